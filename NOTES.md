@@ -1,0 +1,21 @@
+# Notes
+
+## Open questions
+- **Which disk is the simulated one?** SPEC.md has the server store its data "on a simulated disk".
+  The server is written against Stet's disk port. The tests run the whole server on Stet's simulated
+  disk, which loses, reorders and tears writes that weren't flushed, and they cut its power. The
+  built program uses a real folder, and has no switch that cuts the power.
+- **What makes two uploads "the same upload"?** Here it's the accountant and the name that they gave
+  it. The same bytes under another name are another filing.
+- **May an unfinished upload ever be dropped?** SPEC.md says that a safe piece survives, so nothing
+  expires or can be canceled, and an abandoned upload keeps its disk space.
+
+## Rules that must always hold
+1. A piece that I was told is safe is still there after a crash at any later write, even a crash
+   during recovery.
+2. A torn piece is never listed as held: my missing list is exactly what I still have to send.
+3. Finishing the same upload again gives me the same receipt number, and never a second filing.
+4. Nobody else's filing has my receipt number.
+5. A receipt means that the server has my whole bundle, byte for byte.
+6. No other accountant can see or change my uploads.
+7. My piece is flushed once it has waited the set time, or sooner if enough bytes are waiting.
