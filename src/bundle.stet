@@ -1,0 +1,22 @@
+// The words that the rest of the server uses for an upload.
+must not panic
+
+pub const max_piece_size = 1 << 20
+pub const max_piece_count = 1 << 14
+pub const max_bundle_size = max_piece_size * max_piece_count
+
+const name_characters = ascii_set_where(c => c.is_letter() or c.is_digit() or c is '.' | '_' | '-')
+
+pub type Name = Text where 1 <= it.size <= 128 and it.bytes.all(c => name_characters.has(c))
+pub type BundleSize = Int where 1 <= it <= max_bundle_size
+pub type PieceSize = Int where 1 <= it <= max_piece_size
+
+// A SHA-256 digest.
+pub type Digest = [u8; 32]
+
+// What an accountant says that they will send. The bundle is cut into pieces of `piece_size`, which
+// are numbered from 0, and only the last may be shorter.
+pub data Plan { size: BundleSize, piece_size: PieceSize, digest: Digest }
+  where size <= piece_size * max_piece_count
+
+pub fn Plan.piece_count(self) -> Size { @size.ceil_div(@piece_size) }

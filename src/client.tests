@@ -1,0 +1,29 @@
+// Helpers that run the real main on a simulated network, disk and clock, and play its clients.
+import codec
+import sha256 { sha256 }
+import server/scenarios { write_bytes_until }
+import ./main
+
+pub fn with_server(scene: fn()) {
+  scenarios.run(main.main, settings: ["--listen", "127.0.0.1:8090"], scene)
+}
+
+pub fn hex_digest(bytes: [u8]) -> Text { codec.hex(sha256(bytes)) }
+
+// Sends a request on the named connection, and returns the reply without its line ending. It's
+// empty if there was none.
+pub fn ask(connection: Str, line: Str) -> Text {
+  reply = write_bytes_until(connection, "{line}\n", 5s, so_far => so_far.bytes().ends_with("\n"))
+  reply.bytes().utf8_lossy().trim_suffix("\n")
+}
+
+// A bundle that a test uploads.
+pub data Sample { name: Text, contents: Text, piece_size: Int }
+
+pub const acme = Sample { name: "acme", contents: "income 12, costs 5", piece_size: 4 }
+
+pub fn Sample.begin(self, connection: Str) -> Text {
+  ask(connection, "BEGIN {@name} {@contents.size} {@piece_size} {hex_digest(@contents)}")
+}
+
+pub fn Sample.status(self, connection: Str) -> Text { ask(connection, "STATUS {@name}") }

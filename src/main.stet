@@ -1,0 +1,31 @@
+// An upload server whose acknowledgments survive a power cut. README.md describes the protocol.
+import cli
+import net
+import system
+import tasks
+import server/listener
+import ./ledger { Books, Ledger }
+import ./talk
+
+data Options is cli.Cli {
+  listen: net.Address,  // where clients connect
+}
+
+fn serve(address: net.Address) {
+  has_listened = listener.serve(
+    address.host,
+    address.port,
+    talk.options,
+    port => Console.line("listening on {address.line_with_port(port)}"),
+    connection => talk.handle_connection(edit connection),
+    talk.send_goodbye,
+  )
+  if not has_listened { tasks.quit(1) }
+}
+
+// The exit code is 2 for a bad option, and 1 for any other failure.
+pub fn main() {
+  system.private_file_modes()  // so that this machine's other users can't read what it saves
+  options = cli.read<Options>("receipts")
+  with Books = Ledger.new() { serve(options.listen) }
+}

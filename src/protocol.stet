@@ -1,0 +1,48 @@
+// Turns a line into a request, and a reply into a line.
+import arrays
+import codec
+import ./bundle { BundleSize, Digest, Name, PieceSize, Plan }
+
+pub type Request = begin(Name, Plan) | status(Name)
+
+// README.md says what each of these means.
+pub type Refusal = bad_request | busy | unknown | conflict
+
+pub type Reply = missing(List<Size>) | refused(Refusal)
+
+pub fn parse_request(line: [u8]) -> Request? {
+  match (try line.utf8()).words().list() {
+    ["BEGIN", name, size, piece_size, digest] =>
+      :begin(try Name.of(name), try parse_plan(size, piece_size, digest))
+    ["STATUS", name] => :status(try Name.of(name))
+    else => none
+  }
+}
+
+fn parse_plan(size_word: Str, piece_size_word: Str, digest_word: Str) -> Plan? {
+  size = try BundleSize.of(try size_word.parse_digits(10))
+  piece_size = try PieceSize.of(try piece_size_word.parse_digits(10))
+  if size > piece_size * bundle.max_piece_count { return none }
+  Plan { size, piece_size, digest: try parse_digest(digest_word) }
+}
+
+fn parse_digest(word: Str) -> Digest? { arrays.from_list(try codec.from_hex(word)) }
+
+pub fn Reply.line(self) -> Text {
+  match self {
+    :missing(numbers) => "MISSING {numbers.size}{format_ranges(numbers)}\n"
+    :refused(refusal) => "ERR {refusal.name}\n"
+  }
+}
+
+// Writes rising numbers with a space before each run, as in " 0-2 5".
+fn format_ranges(numbers: [Size]) -> Text {
+  var text = ""
+  for at, number in numbers {
+    starts_run = at == 0 or numbers[at - 1] != number - 1
+    ends_run = at == numbers.size - 1 or numbers[at + 1] != number + 1
+    if starts_run { text.add(" {number}") } else if ends_run { text.add("-{number}") }
+  }
+
+  text
+}

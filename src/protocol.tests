@@ -1,0 +1,28 @@
+const digest = "ab".repeat(32)
+
+test format_ranges {
+  []                 => ""
+  [4]                => " 4"
+  [0, 1]             => " 0-1"
+  [0, 1, 2, 5, 7, 8] => " 0-2 5 7-8"
+}
+
+test "a plan may be as large as the limits, and no larger" {
+  expect parse_request("BEGIN a 17179869184 1048576 {digest}") is :begin(_, plan)
+    and plan.piece_count() == 16_384
+  expect parse_request("BEGIN a 16384 1 {digest}") is not none
+
+  sizes = each("17179869185 1048576", "16385 1", "5 1048577", "0 1", "1 0", "-1 1", "1 1e3")
+  expect parse_request("BEGIN a {sizes} {digest}") is none
+}
+
+test "a name is up to 128 plain characters" {
+  expect parse_request("STATUS Acme_2026-v1.zip") == :status("Acme_2026-v1.zip")
+  expect parse_request("STATUS {"a".repeat(128)}") is not none
+  expect parse_request("STATUS {each("a".repeat(129), "a/b", "é", "a b", "")}") is none
+}
+
+test "a digest is 64 hex digits" {
+  expect parse_request("BEGIN a 1 1 {digest.upper_ascii()}") is not none
+  expect parse_request("BEGIN a 1 1 {each("ab", digest + "ab", "zz".repeat(32))}") is none
+}

@@ -1,0 +1,38 @@
+// Handles one connection: it reads each request, has it carried out, and sends the reply.
+import net
+import server/listener
+import ./protocol { Refusal, Reply, Request }
+import ./uploads
+
+const max_line_size = 512
+
+pub const options: listener.Options = listener.Options { shutdown_timeout: 8s }
+
+pub fn handle_connection(edit connection: listener.Connection) {
+  loop {
+    connection.mark_idle()  // A shutdown doesn't wait for a connection that is between requests.
+
+    // A bad line closes the connection, since there's no telling where the next request starts.
+    request = protocol.parse_request(connection.read_line(max_line_size))
+      else return connection.send(Reply.refused(:bad_request).line())
+
+    reply = carry_out(request) catch Refusal(refusal) { Reply.refused(refusal) }
+    connection.send(reply.line())
+  }
+}
+
+fn carry_out(request: Request) -> Reply {
+  match request {
+    :begin(name, plan) => uploads.begin(name, plan)
+    :status(name) => uploads.status(name)
+  }
+}
+
+// The listener calls this whenever a connection ends, unless handle_connection returned normally.
+pub fn send_goodbye(socket: net.Conn, reason: listener.EndReason) {
+  match reason {
+    :full => _ = Net.write(socket, Reply.refused(:busy).line())
+    :too_long => _ = Net.write(socket, Reply.refused(:bad_request).line())
+    :draining | :idle | :stopped(_) | :closed | :aborted => {}
+  }
+}
