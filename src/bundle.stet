@@ -14,6 +14,9 @@ pub type PieceSize = Int where 1 <= it <= max_piece_size
 // A SHA-256 digest.
 pub type Digest = [u8; 32]
 
+// Each accountant has their own names for uploads.
+pub data UploadId { accountant: Text, name: Name }
+
 // What an accountant says that they will send. The bundle is cut into pieces of `piece_size`, which
 // are numbered from 0, and only the last may be shorter.
 pub data Plan { size: BundleSize, piece_size: PieceSize, digest: Digest }

@@ -1,11 +1,24 @@
 // Helpers that run the real main on a simulated network, disk and clock, and play its clients.
 import codec
 import sha256 { sha256 }
-import server/scenarios { write_bytes_until }
+import server/scenarios { close, write_bytes, write_bytes_until }
 import ./main
 
+const tokens = "TOKENS=ann:secret-token-of-ann,bo:secret-token-of-bo"
+
+// Starts the server, with Ann signed in on the connection "ann".
 pub fn with_server(scene: fn()) {
-  scenarios.run(main.main, settings: ["--listen", "127.0.0.1:8090"], scene)
+  scenarios.run(main.main, settings: [tokens, "--listen", "127.0.0.1:8090"], () => {
+    expect sign_in("ann") == "WELCOME"
+    scene()
+  })
+}
+
+// Opens the named connection afresh. A name such as "bo" or "bo-2" signs in as Bo.
+pub fn sign_in(connection: Str) -> Text {
+  _ = write_bytes(connection, "", 1ms)  // A scene can only close a connection that is open.
+  close(connection)
+  ask(connection, "HELLO secret-token-of-{connection.cut('-').0}")
 }
 
 pub fn hex_digest(bytes: [u8]) -> Text { codec.hex(sha256(bytes)) }

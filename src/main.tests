@@ -1,29 +1,49 @@
 // What a client sees of each request.
 import server/scenarios { checkpoint, send_sigterm, write_bytes }
-import ./client { Sample, acme, with_server }
+import ./client { Sample, acme, sign_in, with_server }
 
 with scenarios
 
 test "a new upload is missing every piece, on any connection" {
   with_server(() => {
-    expect acme.status("a") == "ERR unknown"
-    expect acme.begin("a") == "MISSING 5 0-4"
-    expect acme.status("b") == "MISSING 5 0-4"
+    expect acme.status("ann") == "ERR unknown"
+    expect acme.begin("ann") == "MISSING 5 0-4"
+    expect sign_in("ann-2") == "WELCOME"
+    expect acme.status("ann-2") == "MISSING 5 0-4"
   })
 }
 
 test "an upload can be resumed, but its name can't be used for another bundle" {
   with_server(() => {
-    expect acme.begin("a") == "MISSING 5 0-4"
-    expect Sample { ..acme, contents: "income 99, costs 5" }.begin("a") == "ERR conflict"
-    expect Sample { ..acme, piece_size: 9 }.begin("a") == "ERR conflict"
-    expect acme.begin("a") == "MISSING 5 0-4"
+    expect acme.begin("ann") == "MISSING 5 0-4"
+    expect Sample { ..acme, contents: "income 99, costs 5" }.begin("ann") == "ERR conflict"
+    expect Sample { ..acme, piece_size: 9 }.begin("ann") == "ERR conflict"
+    expect acme.begin("ann") == "MISSING 5 0-4"
+  })
+}
+
+test "nothing can be done without a token" {
+  with_server(() => {
+    first_line = each("HELLO wrong-token-of-ann", "HELLO ", "HELLO ann", "STATUS acme")
+    reply = write_bytes("stranger", "{first_line}\nSTATUS acme\n", 1s)
+    expect reply.bytes() == "ERR denied\n"
+    expect reply.is_closed()
+  })
+}
+
+test "each accountant has their own uploads" {
+  with_server(() => {
+    expect acme.begin("ann") == "MISSING 5 0-4"
+    expect sign_in("bo") == "WELCOME"
+    expect acme.status("bo") == "ERR unknown"
+    expect Sample { ..acme, contents: "nil" }.begin("bo") == "MISSING 1 0"
+    expect acme.status("ann") == "MISSING 5 0-4"
   })
 }
 
 test "a line that isn't a request closes the connection" {
   with_server(() => {
-    reply = write_bytes("a", "{each("EAT acme", "x".repeat(600))}\nSTATUS acme\n", 1s)
+    reply = write_bytes("ann", "{each("EAT acme", "x".repeat(600))}\nSTATUS acme\n", 1s)
     expect reply.bytes() == "ERR bad_request\n"
     expect reply.is_closed()
   })
@@ -31,7 +51,7 @@ test "a line that isn't a request closes the connection" {
 
 test "a shutdown doesn't wait for an idle client" {
   with_server(() => {
-    expect acme.begin("a") == "MISSING 5 0-4"
+    expect acme.begin("ann") == "MISSING 5 0-4"
     since = checkpoint()
     send_sigterm()
     expect since.exit_codes() == [0]

@@ -6,9 +6,12 @@ import ./bundle { BundleSize, Digest, Name, PieceSize, Plan }
 pub type Request = begin(Name, Plan) | status(Name)
 
 // README.md says what each of these means.
-pub type Refusal = bad_request | busy | unknown | conflict
+pub type Refusal = bad_request | denied | busy | unknown | conflict
 
-pub type Reply = missing(List<Size>) | refused(Refusal)
+pub type Reply = welcome | missing(List<Size>) | refused(Refusal)
+
+// Returns the token in a connection's first line.
+pub fn parse_hello(line: [u8]) -> Str? { (try line.utf8()).strip_prefix("HELLO ") }
 
 pub fn parse_request(line: [u8]) -> Request? {
   match (try line.utf8()).words().list() {
@@ -30,6 +33,7 @@ fn parse_digest(word: Str) -> Digest? { arrays.from_list(try codec.from_hex(word
 
 pub fn Reply.line(self) -> Text {
   match self {
+    :welcome => "WELCOME\n"
     :missing(numbers) => "MISSING {numbers.size}{format_ranges(numbers)}\n"
     :refused(refusal) => "ERR {refusal.name}\n"
   }

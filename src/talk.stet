@@ -1,6 +1,9 @@
 // Handles one connection: it reads each request, has it carried out, and sends the reply.
 import net
+import server/auth_throttle
+import server/config
 import server/listener
+import ./bundle { UploadId }
 import ./protocol { Refusal, Reply, Request }
 import ./uploads
 
@@ -8,7 +11,13 @@ const max_line_size = 512
 
 pub const options: listener.Options = listener.Options { shutdown_timeout: 8s }
 
-pub fn handle_connection(edit connection: listener.Connection) {
+pub fn handle_connection(edit connection: listener.Connection, tokens: config.Tokens) {
+  hello = connection.read_line(max_line_size)
+  accountant = sign_in(connection.socket, hello, tokens) catch refusal {
+    return connection.send(Reply.refused(refusal).line())
+  }
+
+  connection.send(Reply.welcome.line())
   loop {
     connection.mark_idle()  // A shutdown doesn't wait for a connection that is between requests.
 
@@ -16,15 +25,25 @@ pub fn handle_connection(edit connection: listener.Connection) {
     request = protocol.parse_request(connection.read_line(max_line_size))
       else return connection.send(Reply.refused(:bad_request).line())
 
-    reply = carry_out(request) catch Refusal(refusal) { Reply.refused(refusal) }
+    reply = carry_out(accountant, request) catch Refusal(refusal) { Reply.refused(refusal) }
     connection.send(reply.line())
   }
 }
 
-fn carry_out(request: Request) -> Reply {
+// Returns the accountant's name.
+fn sign_in(socket: net.Conn, hello: [u8], tokens: config.Tokens) -> Text fails Refusal {
+  token = protocol.parse_hello(hello) else fail Refusal.denied
+  match auth_throttle.verify_token_text(socket, token, tokens) {
+    :valid(accountant) => accountant
+    :invalid => fail Refusal.denied
+    :try_later => fail Refusal.busy
+  }
+}
+
+fn carry_out(accountant: Str, request: Request) -> Reply {
   match request {
-    :begin(name, plan) => uploads.begin(name, plan)
-    :status(name) => uploads.status(name)
+    :begin(name, plan) => uploads.begin(UploadId { accountant, name }, plan)
+    :status(name) => uploads.status(UploadId { accountant, name })
   }
 }
 
