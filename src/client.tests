@@ -1,17 +1,26 @@
 // Helpers that run the real main on a simulated network, disk and clock, and play its clients.
 import codec
 import sha256 { sha256 }
-import server/scenarios { close, write_bytes, write_bytes_until }
+import server/scenarios { close, start, write_bytes, write_bytes_until }
 import ./main
 
 const tokens = "TOKENS=ann:secret-token-of-ann,bo:secret-token-of-bo"
 
 // Starts the server, with Ann signed in on the connection "ann".
 pub fn with_server(scene: fn()) {
-  scenarios.run(main.main, settings: [tokens, "--listen", "127.0.0.1:8090"], () => {
-    expect sign_in("ann") == "WELCOME"
-    scene()
-  })
+  scenarios.run(
+    main.main,
+    settings: [tokens, "--listen", "127.0.0.1:8090", "--data", "data"],
+    () => {
+      expect sign_in("ann") == "WELCOME"
+      scene()
+    },
+  )
+}
+
+pub fn restart() {
+  start([])
+  expect sign_in("ann") == "WELCOME"
 }
 
 // Opens the named connection afresh. A name such as "bo" or "bo-2" signs in as Bo.

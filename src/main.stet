@@ -5,11 +5,15 @@ import system
 import tasks
 import server/config
 import server/listener
+import server/mailbox
+import ./flusher { Writes }
+import ./journal { Journal }
 import ./ledger { Books, Ledger }
 import ./talk
 
 data Options is cli.Cli {
   listen: net.Address,  // where clients connect
+  data: cli.File,       // the folder that holds the uploads
 }
 
 fn serve(address: net.Address, tokens: config.Tokens) {
@@ -24,10 +28,14 @@ fn serve(address: net.Address, tokens: config.Tokens) {
   if not has_listened { tasks.quit(1) }
 }
 
-// The exit code is 2 for a bad setting, and 1 for any other failure.
+// The exit code is 2 for a bad setting, 3 if the data is in use, 4 if the journal is damaged, and 1
+// for any other failure.
 pub fn main() {
   system.private_file_modes()  // so that this machine's other users can't read what it saves
   options = cli.read<Options>("receipts")
   tokens = config.tokens_from_env("TOKENS")
-  with Books = Ledger.new() { serve(options.listen, tokens) }
+  with Books = Ledger.new(), Writes = mailbox.new() {
+    var journal = Journal.open(options.data.path())
+    tasks.cancel_when(() => flusher.run(edit journal), () => serve(options.listen, tokens))
+  }
 }

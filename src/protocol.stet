@@ -6,7 +6,7 @@ import ./bundle { BundleSize, Digest, Name, PieceSize, Plan }
 pub type Request = begin(Name, Plan) | status(Name)
 
 // README.md says what each of these means.
-pub type Refusal = bad_request | denied | busy | unknown | conflict
+pub type Refusal = bad_request | denied | busy | unknown | conflict | full | disk
 
 pub type Reply = welcome | missing(List<Size>) | refused(Refusal)
 

@@ -25,6 +25,7 @@ pub fn handle_connection(edit connection: listener.Connection, tokens: config.To
     request = protocol.parse_request(connection.read_line(max_line_size))
       else return connection.send(Reply.refused(:bad_request).line())
 
+    connection.flush()  // Earlier replies shouldn't wait for the disk along with this one.
     reply = carry_out(accountant, request) catch Refusal(refusal) { Reply.refused(refusal) }
     connection.send(reply.line())
   }
