@@ -23,3 +23,12 @@ pub data Plan { size: BundleSize, piece_size: PieceSize, digest: Digest }
   where size <= piece_size * max_piece_count
 
 pub fn Plan.piece_count(self) -> Size { @size.ceil_div(@piece_size) }
+
+// Returns none if the bundle has no such piece.
+pub fn Plan.size_of_piece(self, number: Size) -> Int? {
+  if number >= @piece_count() { return none }
+  min(@piece_size, @size - number * @piece_size)
+}
+
+// Where some bytes are in the pack, and what they have to be.
+pub data Extent { at: Size, size: Size, digest: Digest }

@@ -34,8 +34,9 @@ pub fn hex_digest(bytes: [u8]) -> Text { codec.hex(sha256(bytes)) }
 
 // Sends a request on the named connection, and returns the reply without its line ending. It's
 // empty if there was none.
-pub fn ask(connection: Str, line: Str) -> Text {
-  reply = write_bytes_until(connection, "{line}\n", 5s, so_far => so_far.bytes().ends_with("\n"))
+pub fn ask(connection: Str, line: Str, body: Str = "") -> Text {
+  reply =
+    write_bytes_until(connection, "{line}\n{body}", 5s, so_far => so_far.bytes().ends_with("\n"))
   reply.bytes().utf8_lossy().trim_suffix("\n")
 }
 
@@ -49,3 +50,16 @@ pub fn Sample.begin(self, connection: Str) -> Text {
 }
 
 pub fn Sample.status(self, connection: Str) -> Text { ask(connection, "STATUS {@name}") }
+
+pub fn Sample.piece(self, number: Int) -> Str {
+  @contents[number * @piece_size..min((number + 1) * @piece_size, @contents.size)]
+}
+
+pub fn Sample.put(self, connection: Str, number: Int) -> Text {
+  @put_bytes(connection, number, @piece(number))
+}
+
+// Sends something in place of a piece, with a digest that matches it.
+pub fn Sample.put_bytes(self, connection: Str, number: Int, bytes: Str) -> Text {
+  ask(connection, "PUT {@name} {number} {bytes.size} {hex_digest(bytes)}", bytes)
+}

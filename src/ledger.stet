@@ -3,19 +3,19 @@
 must not panic
 
 import bytes { Bytes }
-import ./bundle { Plan, UploadId }
+import ./bundle { Extent, Plan, UploadId }
 
-pub shared port Books = Ledger { apply_all, progress }
+pub shared port Books = Ledger { apply_all, plan, piece, missing }
 
 // What the journal records. Callers that race may ask for changes that clash, in which case the
 // first one counts and the rest do nothing.
-pub type Change = begun(UploadId, Plan)
+pub type Change = begun(UploadId, Plan) | stored(UploadId, number: Size, Extent)
 
 pub Change is Bytes
 
-pub type Ledger { uploads: Map<UploadId, Plan> = Map() }
+data Upload { plan: Plan, pieces: Map<Size, Extent> = Map() }
 
-pub data Progress { plan: Plan, missing: List<Size> }
+pub type Ledger { uploads: Map<UploadId, Upload> = Map() }
 
 pub fn Ledger.new() -> Ledger { Ledger {} }
 
@@ -25,11 +25,28 @@ pub fn Ledger.apply_all(edit self, changes: [Change]) {
 
 fn Ledger.apply(edit self, change: Change) {
   match change {
-    :begun(id, plan) => if not @uploads.has(id) { @uploads[id] = plan }
+    :begun(id, plan) => if not @uploads.has(id) { @uploads[id] = Upload { plan } }
+    :stored(id, number, extent) => {
+      edit upload = @uploads.get(id) else return
+      if not upload.pieces.has(number) { upload.pieces[number] = extent }
+    }
   }
 }
 
-pub fn Ledger.progress(self, id: UploadId) -> Progress? {
-  plan = try @uploads.get(id)
-  Progress { plan, missing: List.filled_by(plan.piece_count(), number => number) }
+pub fn Ledger.plan(self, id: UploadId) -> Plan? { @uploads.get(id)?.plan }
+
+// Returns where a piece is, if it's held.
+pub fn Ledger.piece(self, id: UploadId, number: Size) -> Extent? {
+  (try @uploads.get(id)).pieces.get(number)
+}
+
+// Returns the numbers of the pieces that an upload still needs, in order.
+pub fn Ledger.missing(self, id: UploadId) -> List<Size>? {
+  upload = try @uploads.get(id)
+  var numbers = List<Size>()
+  for number in 0..upload.plan.piece_count() {
+    if not upload.pieces.has(number) { numbers.push(number) }
+  }
+
+  numbers
 }

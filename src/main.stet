@@ -9,6 +9,7 @@ import server/mailbox
 import ./flusher { Writes }
 import ./journal { Journal }
 import ./ledger { Books, Ledger }
+import ./pack { Pack }
 import ./talk
 
 data Options is cli.Cli {
@@ -35,7 +36,11 @@ pub fn main() {
   options = cli.read<Options>("receipts")
   tokens = config.tokens_from_env("TOKENS")
   with Books = Ledger.new(), Writes = mailbox.new() {
-    var journal = Journal.open(options.data.path())
-    tasks.cancel_when(() => flusher.run(edit journal), () => serve(options.listen, tokens))
+    folder = options.data.path()
+    var journal = Journal.open(folder), pack = Pack.open(folder)
+    tasks.cancel_when(
+      () => flusher.run(edit pack, edit journal),
+      () => serve(options.listen, tokens),
+    )
   }
 }

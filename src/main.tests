@@ -1,6 +1,6 @@
 // What a client sees of each request.
-import server/scenarios { checkpoint, send_sigterm, write_bytes }
-import ./client { Sample, acme, sign_in, with_server }
+import server/scenarios { checkpoint, close, send_sigterm, write_bytes }
+import ./client { Sample, acme, ask, hex_digest, sign_in, with_server }
 
 with scenarios
 
@@ -22,6 +22,46 @@ test "an upload can be resumed, but its name can't be used for another bundle" {
   })
 }
 
+test "pieces leave the missing list in any order, and can be sent twice" {
+  with_server(() => {
+    expect acme.begin("ann") == "MISSING 5 0-4"
+    for number in [4, 1, 4] { expect acme.put("ann", number) == "SAFE {number}" }
+    expect acme.begin("ann") == "MISSING 3 0 2-3"
+    for number in [0, 2, 3] { expect acme.put("ann", number) == "SAFE {number}" }
+    expect acme.status("ann") == "MISSING 0"
+  })
+}
+
+test "a piece that's wrong is refused, and the connection goes on" {
+  with_server(() => {
+    expect acme.put("ann", 0) == "ERR unknown"
+    expect acme.begin("ann") == "MISSING 5 0-4"
+    expect acme.put_bytes("ann", 0, "abc") == "ERR bad_piece"
+    expect acme.put_bytes("ann", 4, "abcd") == "ERR bad_piece"
+    expect acme.put_bytes("ann", 5, "ab") == "ERR bad_piece"
+    expect ask("ann", "PUT acme 0 4 {hex_digest("inco")}", "inc0") == "ERR bad_digest"
+    expect acme.status("ann") == "MISSING 5 0-4"
+  })
+}
+
+test "a safe piece can't be replaced" {
+  with_server(() => {
+    expect acme.begin("ann") == "MISSING 5 0-4"
+    expect acme.put("ann", 0) == "SAFE 0"
+    expect acme.put_bytes("ann", 0, "outg") == "ERR conflict"
+    expect acme.put("ann", 0) == "SAFE 0"
+  })
+}
+
+test "a piece that's cut off on the way isn't held" {
+  with_server(() => {
+    expect acme.begin("ann") == "MISSING 5 0-4"
+    expect ask("ann", "PUT acme 0 4 {hex_digest("inco")}", "inc") == ""
+    expect sign_in("ann") == "WELCOME"
+    expect acme.status("ann") == "MISSING 5 0-4"
+  })
+}
+
 test "nothing can be done without a token" {
   with_server(() => {
     first_line = each("HELLO wrong-token-of-ann", "HELLO ", "HELLO ann", "STATUS acme")
@@ -36,6 +76,7 @@ test "each accountant has their own uploads" {
     expect acme.begin("ann") == "MISSING 5 0-4"
     expect sign_in("bo") == "WELCOME"
     expect acme.status("bo") == "ERR unknown"
+    expect acme.put("bo", 0) == "ERR unknown"
     expect Sample { ..acme, contents: "nil" }.begin("bo") == "MISSING 1 0"
     expect acme.status("ann") == "MISSING 5 0-4"
   })

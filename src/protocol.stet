@@ -3,12 +3,24 @@ import arrays
 import codec
 import ./bundle { BundleSize, Digest, Name, PieceSize, Plan }
 
-pub type Request = begin(Name, Plan) | status(Name)
+pub type Request =
+  | begin(Name, Plan)
+  | status(Name)
+  | put(Name, number: Size, size: PieceSize, Digest)  // The piece's bytes follow the line.
 
 // README.md says what each of these means.
-pub type Refusal = bad_request | denied | busy | unknown | conflict | full | disk
+pub type Refusal =
+  | bad_request
+  | denied
+  | busy
+  | unknown
+  | conflict
+  | bad_piece
+  | bad_digest
+  | full
+  | disk
 
-pub type Reply = welcome | missing(List<Size>) | refused(Refusal)
+pub type Reply = welcome | missing(List<Size>) | safe(Size) | refused(Refusal)
 
 // Returns the token in a connection's first line.
 pub fn parse_hello(line: [u8]) -> Str? { (try line.utf8()).strip_prefix("HELLO ") }
@@ -18,6 +30,12 @@ pub fn parse_request(line: [u8]) -> Request? {
     ["BEGIN", name, size, piece_size, digest] =>
       :begin(try Name.of(name), try parse_plan(size, piece_size, digest))
     ["STATUS", name] => :status(try Name.of(name))
+    ["PUT", name, number, size, digest] => :put(
+      try Name.of(name),
+      try Size.of(try number.parse_digits(10)),
+      try PieceSize.of(try size.parse_digits(10)),
+      try parse_digest(digest),
+    )
     else => none
   }
 }
@@ -35,6 +53,7 @@ pub fn Reply.line(self) -> Text {
   match self {
     :welcome => "WELCOME\n"
     :missing(numbers) => "MISSING {numbers.size}{format_ranges(numbers)}\n"
+    :safe(number) => "SAFE {number}\n"
     :refused(refusal) => "ERR {refusal.name}\n"
   }
 }

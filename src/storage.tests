@@ -14,12 +14,13 @@ fn stop(how: Stop) {
   }
 }
 
-test "an upload that has begun outlasts the server" {
+test "an upload and its safe pieces outlast the server" {
   with_server(() => {
     expect acme.begin("ann") == "MISSING 5 0-4"
+    expect acme.put("ann", 2) == "SAFE 2"
     stop(each(Stop.all))
     restart()
-    expect acme.status("ann") == "MISSING 5 0-4"
+    expect acme.status("ann") == "MISSING 4 0-1 3-4"
     expect Sample { ..acme, piece_size: 9 }.begin("ann") == "ERR conflict"
   })
 }
@@ -35,6 +36,21 @@ test "an upload doesn't begin on a bad disk, and does once it's mended" {
     power_loss()
     restart()
     expect acme.status("ann") == "MISSING 5 0-4"
+  })
+}
+
+test "a piece isn't safe on a bad disk, and can be sent again once it's mended" {
+  with_server(() => {
+    expect acme.begin("ann") == "MISSING 5 0-4"
+    set_disk_fault(each(:full, :error, :error_after(1)))
+    expect acme.put("ann", 0) == "ERR disk"
+    expect acme.status("ann") == "MISSING 5 0-4"
+
+    set_disk_fault(:ok)
+    expect acme.put("ann", 0) == "SAFE 0"
+    power_loss()
+    restart()
+    expect acme.status("ann") == "MISSING 4 1-4"
   })
 }
 

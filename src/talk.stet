@@ -4,12 +4,16 @@ import server/auth_throttle
 import server/config
 import server/listener
 import ./bundle { UploadId }
+import ./pack { Blob }
 import ./protocol { Refusal, Reply, Request }
 import ./uploads
 
 const max_line_size = 512
 
-pub const options: listener.Options = listener.Options { shutdown_timeout: 8s }
+pub const options: listener.Options = listener.Options {
+  shutdown_timeout: 8s,
+  request_read_timeout: 10m,
+}
 
 pub fn handle_connection(edit connection: listener.Connection, tokens: config.Tokens) {
   hello = connection.read_line(max_line_size)
@@ -26,7 +30,10 @@ pub fn handle_connection(edit connection: listener.Connection, tokens: config.To
       else return connection.send(Reply.refused(:bad_request).line())
 
     connection.flush()  // Earlier replies shouldn't wait for the disk along with this one.
-    reply = carry_out(accountant, request) catch Refusal(refusal) { Reply.refused(refusal) }
+    reply = carry_out(edit connection, accountant, request) catch Refusal(refusal) {
+      Reply.refused(refusal)
+    }
+
     connection.send(reply.line())
   }
 }
@@ -41,10 +48,14 @@ fn sign_in(socket: net.Conn, hello: [u8], tokens: config.Tokens) -> Text fails R
   }
 }
 
-fn carry_out(accountant: Str, request: Request) -> Reply {
+fn carry_out(edit connection: listener.Connection, accountant: Str, request: Request) -> Reply {
   match request {
     :begin(name, plan) => uploads.begin(UploadId { accountant, name }, plan)
     :status(name) => uploads.status(UploadId { accountant, name })
+    :put(name, number, size, digest) => {
+      blob = Blob(connection.read_exact(size))
+      uploads.put(UploadId { accountant, name }, number, digest, blob)
+    }
   }
 }
 

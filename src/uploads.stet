@@ -1,24 +1,36 @@
-// Carries out each request.
+// Carries out each request. A reply only says what's in the books, and never what a write was meant
+// to put there, since another caller's may have come first.
 import server/config
-import ./bundle { Plan, UploadId }
-import ./flusher
-import ./ledger { Books, Change }
+import ./bundle { Digest, Plan, UploadId }
+import ./flusher { Write }
+import ./ledger { Books }
+import ./pack { Blob }
 import ./protocol { Refusal, Reply }
 
 // Starts an upload, or resumes it if it has already begun with the same plan.
 pub fn begin(id: UploadId, plan: Plan) -> Reply fails Refusal {
-  if Books.progress(id) is none { save(:begun(id, plan)) }
-  progress = Books.progress(id) else panic("an upload that has begun is never forgotten")
-  if progress.plan != plan { fail Refusal.conflict }
-  :missing(progress.missing)
+  if Books.plan(id) is none { save(:begin(id, plan)) }
+  if Books.plan(id) != plan { fail Refusal.conflict }
+  status(id)
 }
 
 pub fn status(id: UploadId) -> Reply fails Refusal {
-  progress = Books.progress(id) else fail Refusal.unknown
-  :missing(progress.missing)
+  :missing(Books.missing(id) else fail Refusal.unknown)
 }
 
-fn save(change: Change) fails Refusal {
+// Stores a piece, unless it's already held. `digest` is the one that the client sent with it.
+pub fn put(id: UploadId, number: Size, digest: Digest, take blob: Blob) -> Reply fails Refusal {
+  plan = Books.plan(id) else fail Refusal.unknown
+  if plan.size_of_piece(number) != blob.bytes.size { fail Refusal.bad_piece }
+  if blob.digest != digest { fail Refusal.bad_digest }
+
+  if Books.piece(id, number) is none { save(:piece(id, number, blob)) }
+  held = Books.piece(id, number) else fail Refusal.disk
+  if held.digest != digest { fail Refusal.conflict }
+  :safe(number)
+}
+
+fn save(take write: Write) fails Refusal {
   if not config.has_memory_for_growth() { fail Refusal.full }
-  if flusher.save(change) is :unconfirmed { fail Refusal.disk }
+  if flusher.save(write) is :unconfirmed { fail Refusal.disk }
 }

@@ -1,0 +1,54 @@
+// The one file that holds everyone's pieces, so that one flush covers them all. It's only ever
+// added to, and the journal says what is where.
+import io
+import sha256 { sha256 }
+import ./bundle { Digest, Extent }
+
+// Each blob has whole blocks to itself. So a torn write can't harm a blob that's already safe, and
+// nothing builds on a block that a crash or a failed flush has left in doubt.
+const block_size = 4096
+
+// Bytes and their digest.
+pub type Blob { pub readonly bytes: List<u8>, pub readonly digest: Digest }
+
+pub fn Blob.new(take bytes: List<u8>) -> Blob { Blob { digest: sha256(bytes), bytes } }
+
+pub unique type Pack {
+  file: io.Appender,
+  has_unflushed_blobs: Bool = false,
+  has_failed_flush: Bool = false,
+}
+
+fn path_in(folder: Path) -> Path { "{folder}/pieces" }
+
+pub fn Pack.open(folder: Path) -> Pack { Pack { file: io.open_appender(path_in(folder)) } }
+
+// Writes the blob, which isn't safe until the next `flush`.
+pub fn Pack.add(edit self, blob: Blob) -> Extent {
+  if @has_failed_flush {
+    @file.cut_to(@file.synced_size)
+    @has_failed_flush = false
+  }
+
+  @pad_last_block()
+  at = @file.size
+  @file.add(blob.bytes)
+  @pad_last_block()
+  @has_unflushed_blobs = true
+  Extent { at, size: blob.bytes.size, digest: blob.digest }
+}
+
+fn Pack.pad_last_block(edit self) {
+  gap = @file.size.round_up(block_size) - @file.size
+  if gap > 0 { @file.add(List.filled(gap, u8(0))) }
+}
+
+// If this fails, all the blobs that were added since the last flush are gone.
+pub fn Pack.flush(edit self) {
+  if not @has_unflushed_blobs { return }
+  @has_unflushed_blobs = false
+  @file.sync() catch e {
+    @has_failed_flush = true
+    fail e
+  }
+}
