@@ -7,15 +7,13 @@ import ./main
 const tokens = "TOKENS=ann:secret-token-of-ann,bo:secret-token-of-bo"
 
 // Starts the server, with Ann signed in on the connection "ann".
-pub fn with_server(scene: fn()) {
-  scenarios.run(
-    main.main,
-    settings: [tokens, "--listen", "127.0.0.1:8090", "--data", "data"],
-    () => {
-      expect sign_in("ann") == "WELCOME"
-      scene()
-    },
-  )
+pub fn with_server(flags: [Text] = [], scene: fn()) {
+  var settings: List<Str> = [tokens, "--listen", "127.0.0.1:8090", "--data", "data"]
+  for flag in flags { settings.push(flag) }
+  scenarios.run(main.main, settings: settings, () => {
+    expect sign_in("ann") == "WELCOME"
+    scene()
+  })
 }
 
 pub fn restart() {
@@ -28,6 +26,13 @@ pub fn sign_in(connection: Str) -> Text {
   _ = write_bytes(connection, "", 1ms)  // A scene can only close a connection that is open.
   close(connection)
   ask(connection, "HELLO secret-token-of-{connection.cut('-').0}")
+}
+
+// Opens more connections for Ann, and returns their names.
+pub fn sign_in_many(count: Size) -> List<Text> {
+  connections = List.filled_by(count, i => "ann-{i}")
+  for connection in connections { expect sign_in(connection) == "WELCOME" }
+  connections
 }
 
 pub fn hex_digest(bytes: [u8]) -> Text { codec.hex(sha256(bytes)) }

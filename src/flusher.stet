@@ -1,32 +1,77 @@
-// The one task that writes to the disk. Connections hand it their writes, and wait for the flush.
-import server/mailbox
+// The one task that writes to the disk. Connections hand it their writes, which it gathers into
+// batches, so that many callers share each flush.
+import tasks
+import server/mailbox { Ticket }
 import ./bundle { Plan, UploadId }
+import ./flush_policy { FlushPolicy }
 import ./journal { Journal }
 import ./ledger { Change }
 import ./pack { Blob, Pack }
 
-pub shared port Writes = mailbox.Mailbox<Write, Outcome>
+pub shared port Writes = mailbox.Mailbox<Call, Outcome>
 
 pub type Write = begin(UploadId, Plan) | piece(UploadId, number: Size, Blob)
+
+pub data Call { write: Write, sent_at: MonotonicTime }
 
 // A write that's unconfirmed may still turn out to have been saved, after a restart.
 pub type Outcome = saved | unconfirmed
 
 // Returns once the write is on the disk and in the books, or can't be.
 pub fn save(take write: Write) -> Outcome {
-  mailbox.call(Writes, write) catch _ { :unconfirmed }
+  mailbox.call(Writes, Call { write, sent_at: Clock.monotonic() }) catch _ { :unconfirmed }
 }
 
-// Serves calls of `save` until it's canceled.
-pub fn run(edit pack: Pack, edit journal: Journal) {
-  mailbox.serve(Writes, write => {
-    flush(edit pack, edit journal, [stage(edit pack, write)]) catch e {
-      Log.line("a flush failed: {e}")
-      return :unconfirmed
-    }
+// The writes that are waiting for the next flush.
+data Batch { changes: List<Change> = [], callers: List<Ticket> = [], bytes: Int = 0 }
 
-    :saved
-  })
+// Serves calls of `save` until it's canceled.
+pub fn run(edit pack: Pack, edit journal: Journal, policy: FlushPolicy) {
+  while gather(edit pack, policy) is some(batch) {
+    if batch.changes.is_empty() { continue }
+    outcome = flush(edit pack, edit journal, batch.changes)
+    for caller in batch.callers { Writes.reply(caller, outcome) }
+  }
+}
+
+// Waits for a write, and then for more until the policy says to flush. Returns none if it's
+// canceled before the first.
+fn gather(edit pack: Pack, policy: FlushPolicy) -> Batch? {
+  (first_caller, first) = try mailbox.receive(Writes)
+  var batch = Batch {}
+  batch.add(edit pack, first_caller, first.write)
+  while next_call(policy, Clock.monotonic() - first.sent_at, batch.bytes) is some((caller, call)) {
+    batch.add(edit pack, caller, call.write)
+  }
+
+  batch
+}
+
+fn next_call(policy: FlushPolicy, waited: Duration, bytes: Int) -> (Ticket, Call)? {
+  match policy.next_step(waited, bytes) {
+    :flush_now => none
+    :take_queued => Writes.try_receive()
+    :wait(time_left) => tasks.limit_waits(time_left, () => mailbox.receive(Writes))
+  }
+}
+
+// A write that the pack can't take is answered at once, and the rest of the batch goes on.
+fn Batch.add(edit self, edit pack: Pack, caller: Ticket, write: Write) {
+  change = stage(edit pack, write) catch e {
+    Log.line("a write failed: {e}")
+    return Writes.reply(caller, :unconfirmed)
+  }
+
+  @changes.push(change)
+  @callers.push(caller)
+  @bytes += write.size()
+}
+
+fn Write.size(self) -> Size {
+  match self {
+    :begin(_, _) => 0
+    :piece(_, _, blob) => blob.bytes.size
+  }
 }
 
 // Puts a write's bytes in the pack, and returns the change that will record it.
@@ -38,7 +83,14 @@ fn stage(edit pack: Pack, write: Write) -> Change {
 }
 
 // The pack goes first, or the disk could reorder the writes and keep a record without its data.
-fn flush(edit pack: Pack, edit journal: Journal, changes: [Change]) {
-  pack.flush()
-  journal.record(changes)
+fn flush(edit pack: Pack, edit journal: Journal, changes: [Change]) -> Outcome {
+  {
+    pack.flush()
+    journal.record(changes)
+  } catch e {
+    Log.line("a flush failed: {e}")
+    return :unconfirmed
+  }
+
+  :saved
 }

@@ -6,15 +6,22 @@ import tasks
 import server/config
 import server/listener
 import server/mailbox
+import ./flush_policy { FlushPolicy }
 import ./flusher { Writes }
 import ./journal { Journal }
 import ./ledger { Books, Ledger }
 import ./pack { Pack }
 import ./talk
 
+// A longer wait could outlast the time that a shutdown gives to requests.
+type FlushWait = Duration where 0s <= it <= 2s
+type ByteCount = Int where it >= 1
+
 data Options is cli.Cli {
-  listen: net.Address,  // where clients connect
-  data: cli.File,       // the folder that holds the uploads
+  listen: net.Address,               // where clients connect
+  data: cli.File,                    // the folder that holds the uploads
+  flush_after: FlushWait = 5ms,      // the longest that a write waits for others to share its flush
+  flush_bytes: ByteCount = 4 << 20,  // flush sooner once this many bytes are waiting
 }
 
 fn serve(address: net.Address, tokens: config.Tokens) {
@@ -35,11 +42,12 @@ pub fn main() {
   system.private_file_modes()  // so that this machine's other users can't read what it saves
   options = cli.read<Options>("receipts")
   tokens = config.tokens_from_env("TOKENS")
+  policy = FlushPolicy { max_wait: options.flush_after, max_bytes: options.flush_bytes }
   with Books = Ledger.new(), Writes = mailbox.new() {
     folder = options.data.path()
     var journal = Journal.open(folder), pack = Pack.open(folder)
     tasks.cancel_when(
-      () => flusher.run(edit pack, edit journal),
+      () => flusher.run(edit pack, edit journal, policy),
       () => serve(options.listen, tokens),
     )
   }

@@ -11,7 +11,8 @@ import ./uploads
 const max_line_size = 512
 
 pub const options: listener.Options = listener.Options {
-  shutdown_timeout: 8s,
+  drain_timeout: 5s,
+  shutdown_timeout: 10s,
   request_read_timeout: 10m,
 }
 
