@@ -1,9 +1,12 @@
 // Helpers that run the real main on a simulated network, disk and clock, and play its clients.
 import codec
 import sha256 { sha256 }
-import server/scenarios { close, start, write_bytes, write_bytes_until }
+import server/scenarios {
+  close, read_file_bytes, start, write_file, write_bytes, write_bytes_until,
+}
 import ./main
 
+pub const pack_file = "data/pieces"
 const tokens = "TOKENS=ann:secret-token-of-ann,bo:secret-token-of-bo"
 
 // Starts the server, with Ann signed in on the connection "ann".
@@ -45,6 +48,14 @@ pub fn ask(connection: Str, line: Str, body: Str = "") -> Text {
   reply.bytes().utf8_lossy().trim_suffix("\n")
 }
 
+// Flips a bit of the first copy of these bytes in the pack.
+pub fn damage(bytes: [u8]) {
+  var contents = read_file_bytes(pack_file) else panic("there's no pack")
+  at = contents.find_bytes(bytes) else panic("those bytes aren't in the pack")
+  contents[at] ^= 1
+  write_file(pack_file, contents)
+}
+
 // A bundle that a test uploads.
 pub data Sample { name: Text, contents: Text, piece_size: Int }
 
@@ -67,4 +78,12 @@ pub fn Sample.put(self, connection: Str, number: Int) -> Text {
 // Sends something in place of a piece, with a digest that matches it.
 pub fn Sample.put_bytes(self, connection: Str, number: Int, bytes: Str) -> Text {
   ask(connection, "PUT {@name} {number} {bytes.size} {hex_digest(bytes)}", bytes)
+}
+
+// Begins the upload, and sends every piece.
+pub fn Sample.upload(self, connection: Str) {
+  expect @begin(connection).starts_with("MISSING")
+  for number in 0..@contents.size.ceil_div(@piece_size) {
+    expect @put(connection, number) == "SAFE {number}"
+  }
 }

@@ -5,11 +5,14 @@ must not panic
 import bytes { Bytes }
 import ./bundle { Extent, Plan, UploadId }
 
-pub shared port Books = Ledger { apply_all, plan, piece, missing }
+pub shared port Books = Ledger { apply_all, plan, piece, pieces, missing, unfinished }
 
 // What the journal records. Callers that race may ask for changes that clash, in which case the
 // first one counts and the rest do nothing.
-pub type Change = begun(UploadId, Plan) | stored(UploadId, number: Size, Extent)
+pub type Change =
+  | begun(UploadId, Plan)
+  | stored(UploadId, number: Size, Extent)
+  | lost(UploadId, number: Size, Extent)  // The bytes there were found to be damaged.
 
 pub Change is Bytes
 
@@ -30,6 +33,10 @@ fn Ledger.apply(edit self, change: Change) {
       edit upload = @uploads.get(id) else return
       if not upload.pieces.has(number) { upload.pieces[number] = extent }
     }
+    :lost(id, number, extent) => {
+      edit upload = @uploads.get(id) else return
+      if upload.pieces.get(number) == extent { upload.pieces.swap_remove(number) }
+    }
   }
 }
 
@@ -39,6 +46,13 @@ pub fn Ledger.plan(self, id: UploadId) -> Plan? { @uploads.get(id)?.plan }
 pub fn Ledger.piece(self, id: UploadId, number: Size) -> Extent? {
   (try @uploads.get(id)).pieces.get(number)
 }
+
+// Returns the pieces that are held, by number.
+pub fn Ledger.pieces(self, id: UploadId) -> Map<Size, Extent> {
+  @uploads.get(id)?.pieces else Map()
+}
+
+pub fn Ledger.unfinished(self) -> List<UploadId> { @uploads.keys() }
 
 // Returns the numbers of the pieces that an upload still needs, in order.
 pub fn Ledger.missing(self, id: UploadId) -> List<Size>? {

@@ -10,7 +10,8 @@ import ./flush_policy { FlushPolicy }
 import ./flusher { Writes }
 import ./journal { Journal }
 import ./ledger { Books, Ledger }
-import ./pack { Pack }
+import ./pack { Pack, Reader }
+import ./recovery
 import ./talk
 
 // A longer wait could outlast the time that a shutdown gives to requests.
@@ -46,6 +47,8 @@ pub fn main() {
   with Books = Ledger.new(), Writes = mailbox.new() {
     folder = options.data.path()
     var journal = Journal.open(folder), pack = Pack.open(folder)
+    reader = Reader.open(folder)
+    recovery.check_pieces(edit journal, reader)
     tasks.cancel_when(
       () => flusher.run(edit pack, edit journal, policy),
       () => serve(options.listen, tokens),

@@ -52,3 +52,14 @@ pub fn Pack.flush(edit self) {
     fail e
   }
 }
+
+// Reads the pack. Any number of tasks can share one.
+pub type Reader { file: io.File }
+
+pub fn Reader.open(folder: Path) -> Reader { Reader { file: io.open(path_in(folder)) } }
+
+// Returns none if the bytes are torn, damaged or not there.
+pub fn Reader.read(self, extent: Extent) -> List<u8>? {
+  bytes = try @file.read_exact(extent.at, extent.size)
+  if sha256(bytes) == extent.digest { bytes } else { none }
+}
