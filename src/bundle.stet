@@ -1,6 +1,8 @@
 // The words that the rest of the server uses for an upload.
 must not panic
 
+import bytes { Bytes }
+
 pub const max_piece_size = 1 << 20
 pub const max_piece_count = 1 << 14
 pub const max_bundle_size = max_piece_size * max_piece_count
@@ -32,3 +34,8 @@ pub fn Plan.size_of_piece(self, number: Size) -> Int? {
 
 // Where some bytes are in the pack, and what they have to be.
 pub data Extent { at: Size, size: Size, digest: Digest }
+
+// Where each piece of a whole bundle is, in order.
+pub data Index { pieces: List<Extent> }
+
+pub Index is Bytes

@@ -60,12 +60,15 @@ pub fn damage(bytes: [u8]) {
 pub data Sample { name: Text, contents: Text, piece_size: Int }
 
 pub const acme = Sample { name: "acme", contents: "income 12, costs 5", piece_size: 4 }
+pub const globex = Sample { name: "globex", contents: "VAT due: 700", piece_size: 6 }
 
 pub fn Sample.begin(self, connection: Str) -> Text {
   ask(connection, "BEGIN {@name} {@contents.size} {@piece_size} {hex_digest(@contents)}")
 }
 
 pub fn Sample.status(self, connection: Str) -> Text { ask(connection, "STATUS {@name}") }
+
+pub fn Sample.finish(self, connection: Str) -> Text { ask(connection, "FINISH {@name}") }
 
 pub fn Sample.piece(self, number: Int) -> Str {
   @contents[number * @piece_size..min((number + 1) * @piece_size, @contents.size)]

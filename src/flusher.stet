@@ -5,12 +5,16 @@ import server/mailbox { Ticket }
 import ./bundle { Plan, UploadId }
 import ./flush_policy { FlushPolicy }
 import ./journal { Journal }
-import ./ledger { Change }
+import ./ledger { Change, Pieces }
 import ./pack { Blob, Pack }
 
 pub shared port Writes = mailbox.Mailbox<Call, Outcome>
 
-pub type Write = begin(UploadId, Plan) | piece(UploadId, number: Size, Blob)
+pub type Write =
+  | begin(UploadId, Plan)
+  | piece(UploadId, number: Size, Blob)
+  | loss(UploadId, damaged: Pieces)
+  | filing(UploadId, Plan, index: Blob)
 
 pub data Call { write: Write, sent_at: MonotonicTime }
 
@@ -69,8 +73,8 @@ fn Batch.add(edit self, edit pack: Pack, caller: Ticket, write: Write) {
 
 fn Write.size(self) -> Size {
   match self {
-    :begin(_, _) => 0
-    :piece(_, _, blob) => blob.bytes.size
+    :begin(_, _) | :loss(_, _) => 0
+    :piece(_, _, blob) | :filing(_, _, blob) => blob.bytes.size
   }
 }
 
@@ -79,6 +83,8 @@ fn stage(edit pack: Pack, write: Write) -> Change {
   match write {
     :begin(id, plan) => :begun(id, plan)
     :piece(id, number, blob) => :stored(id, number, pack.add(blob))
+    :loss(id, damaged) => :lost(id, damaged)
+    :filing(id, plan, index) => :filed(id, plan, pack.add(index))
   }
 }
 

@@ -25,13 +25,13 @@ data Options is cli.Cli {
   flush_bytes: ByteCount = 4 << 20,  // flush sooner once this many bytes are waiting
 }
 
-fn serve(address: net.Address, tokens: config.Tokens) {
+fn serve(address: net.Address, tokens: config.Tokens, reader: Reader) {
   has_listened = listener.serve(
     address.host,
     address.port,
     talk.options,
     port => Console.line("listening on {address.line_with_port(port)}"),
-    connection => talk.handle_connection(edit connection, tokens),
+    connection => talk.handle_connection(edit connection, tokens, reader),
     talk.send_goodbye,
   )
   if not has_listened { tasks.quit(1) }
@@ -51,7 +51,7 @@ pub fn main() {
     recovery.check_pieces(edit journal, reader)
     tasks.cancel_when(
       () => flusher.run(edit pack, edit journal, policy),
-      () => serve(options.listen, tokens),
+      () => serve(options.listen, tokens, reader),
     )
   }
 }

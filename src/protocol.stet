@@ -6,6 +6,7 @@ import ./bundle { BundleSize, Digest, Name, PieceSize, Plan }
 pub type Request =
   | begin(Name, Plan)
   | status(Name)
+  | finish(Name)
   | put(Name, number: Size, size: PieceSize, Digest)  // The piece's bytes follow the line.
 
 // README.md says what each of these means.
@@ -17,10 +18,12 @@ pub type Refusal =
   | conflict
   | bad_piece
   | bad_digest
+  | filed
+  | mismatch
   | full
   | disk
 
-pub type Reply = welcome | missing(List<Size>) | safe(Size) | refused(Refusal)
+pub type Reply = welcome | missing(List<Size>) | safe(Size) | receipt(Int) | refused(Refusal)
 
 // Returns the token in a connection's first line.
 pub fn parse_hello(line: [u8]) -> Str? { (try line.utf8()).strip_prefix("HELLO ") }
@@ -30,6 +33,7 @@ pub fn parse_request(line: [u8]) -> Request? {
     ["BEGIN", name, size, piece_size, digest] =>
       :begin(try Name.of(name), try parse_plan(size, piece_size, digest))
     ["STATUS", name] => :status(try Name.of(name))
+    ["FINISH", name] => :finish(try Name.of(name))
     ["PUT", name, number, size, digest] => :put(
       try Name.of(name),
       try Size.of(try number.parse_digits(10)),
@@ -54,6 +58,7 @@ pub fn Reply.line(self) -> Text {
     :welcome => "WELCOME\n"
     :missing(numbers) => "MISSING {numbers.size}{format_ranges(numbers)}\n"
     :safe(number) => "SAFE {number}\n"
+    :receipt(number) => "RECEIPT {number}\n"
     :refused(refusal) => "ERR {refusal.name}\n"
   }
 }

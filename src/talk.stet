@@ -4,7 +4,7 @@ import server/auth_throttle
 import server/config
 import server/listener
 import ./bundle { UploadId }
-import ./pack { Blob }
+import ./pack { Blob, Reader }
 import ./protocol { Refusal, Reply, Request }
 import ./uploads
 
@@ -16,7 +16,11 @@ pub const options: listener.Options = listener.Options {
   request_read_timeout: 10m,
 }
 
-pub fn handle_connection(edit connection: listener.Connection, tokens: config.Tokens) {
+pub fn handle_connection(
+  edit connection: listener.Connection,
+  tokens: config.Tokens,
+  reader: Reader,
+) {
   hello = connection.read_line(max_line_size)
   accountant = sign_in(connection.socket, hello, tokens) catch refusal {
     return connection.send(Reply.refused(refusal).line())
@@ -31,7 +35,7 @@ pub fn handle_connection(edit connection: listener.Connection, tokens: config.To
       else return connection.send(Reply.refused(:bad_request).line())
 
     connection.flush()  // Earlier replies shouldn't wait for the disk along with this one.
-    reply = carry_out(edit connection, accountant, request) catch Refusal(refusal) {
+    reply = carry_out(edit connection, reader, accountant, request) catch Refusal(refusal) {
       Reply.refused(refusal)
     }
 
@@ -49,10 +53,16 @@ fn sign_in(socket: net.Conn, hello: [u8], tokens: config.Tokens) -> Text fails R
   }
 }
 
-fn carry_out(edit connection: listener.Connection, accountant: Str, request: Request) -> Reply {
+fn carry_out(
+  edit connection: listener.Connection,
+  reader: Reader,
+  accountant: Str,
+  request: Request,
+) -> Reply {
   match request {
     :begin(name, plan) => uploads.begin(UploadId { accountant, name }, plan)
     :status(name) => uploads.status(UploadId { accountant, name })
+    :finish(name) => uploads.finish(reader, UploadId { accountant, name })
     :put(name, number, size, digest) => {
       blob = Blob(connection.read_exact(size))
       uploads.put(UploadId { accountant, name }, number, digest, blob)

@@ -1,20 +1,24 @@
 // Carries out each request. A reply only says what's in the books, and never what a write was meant
 // to put there, since another caller's may have come first.
+import bytes
+import sha256 { Sha256 }
+import tasks
 import server/config
-import ./bundle { Digest, Plan, UploadId }
+import ./bundle { Digest, Extent, Index, Plan, UploadId }
 import ./flusher { Write }
-import ./ledger { Books }
-import ./pack { Blob }
+import ./ledger { Books, Pieces }
+import ./pack { Blob, Reader }
 import ./protocol { Refusal, Reply }
 
 // Starts an upload, or resumes it if it has already begun with the same plan.
 pub fn begin(id: UploadId, plan: Plan) -> Reply fails Refusal {
-  if Books.plan(id) is none { save(:begin(id, plan)) }
+  if Books.plan(id) is none { save_if_room(:begin(id, plan)) }
   if Books.plan(id) != plan { fail Refusal.conflict }
   status(id)
 }
 
 pub fn status(id: UploadId) -> Reply fails Refusal {
+  if Books.filing(id) is some(filing) { return :receipt(filing.receipt) }
   :missing(Books.missing(id) else fail Refusal.unknown)
 }
 
@@ -24,13 +28,61 @@ pub fn put(id: UploadId, number: Size, digest: Digest, take blob: Blob) -> Reply
   if plan.size_of_piece(number) != blob.bytes.size { fail Refusal.bad_piece }
   if blob.digest != digest { fail Refusal.bad_digest }
 
-  if Books.piece(id, number) is none { save(:piece(id, number, blob)) }
-  held = Books.piece(id, number) else fail Refusal.disk
+  if held_piece(id, number) is none { save_if_room(:piece(id, number, blob)) }
+
+  // It can only be missing now if another caller has already found it damaged.
+  held = held_piece(id, number) else fail Refusal.disk
   if held.digest != digest { fail Refusal.conflict }
   :safe(number)
 }
 
-fn save(take write: Write) fails Refusal {
+fn held_piece(id: UploadId, number: Size) -> Extent? fails Refusal {
+  if Books.filing(id) is not none { fail Refusal.filed }
+  Books.piece(id, number)
+}
+
+// Files an upload if it's whole, and hasn't been filed yet.
+pub fn finish(reader: Reader, id: UploadId) -> Reply fails Refusal {
+  plan = Books.plan(id) else fail Refusal.unknown
+  if Books.index(id) is some(index) {
+    match read_back(reader, index) {
+      :damaged(pieces) => save(:loss(id, pieces))
+      :intact(digest) => {
+        if digest != plan.digest { fail Refusal.mismatch }
+        save(:filing(id, plan, Blob(bytes.encode(index))))
+      }
+    }
+  }
+
+  status(id)
+}
+
+type Condition = intact(Digest) | damaged(Pieces)
+
+// Reads a whole bundle from the pack, and lets other callers run between its pieces.
+fn read_back(reader: Reader, index: Index) -> Condition fails Refusal {
+  var hash = Sha256.new(), damaged: Pieces = Map()
+  for number, extent in index.pieces {
+    if not tasks.yield_now() { fail Refusal.busy }
+    if read(reader, extent) is some(piece) { hash.add(piece) } else { damaged[number] = extent }
+  }
+
+  if damaged.is_empty() { :intact(hash.digest()) } else { :damaged(damaged) }
+}
+
+fn read(reader: Reader, extent: Extent) -> List<u8>? fails Refusal {
+  reader.read(extent) catch e {
+    Log.line("a read failed: {e}")
+    fail Refusal.disk
+  }
+}
+
+// For a write that adds to what the books keep in memory.
+fn save_if_room(take write: Write) fails Refusal {
   if not config.has_memory_for_growth() { fail Refusal.full }
+  save(write)
+}
+
+fn save(take write: Write) fails Refusal {
   if flusher.save(write) is :unconfirmed { fail Refusal.disk }
 }

@@ -1,0 +1,97 @@
+import tasks
+import server/scenarios { power_loss, set_disk_fault }
+import ./client { Sample, acme, damage, globex, restart, sign_in, sign_in_many, with_server }
+
+with scenarios
+
+test "an upload gets a receipt only when it's whole" {
+  with_server(() => {
+    expect acme.finish("ann") == "ERR unknown"
+    expect acme.begin("ann") == "MISSING 5 0-4"
+    for number in [0, 1, 2, 4] { expect acme.put("ann", number) == "SAFE {number}" }
+    expect acme.finish("ann") == "MISSING 1 3"
+    expect acme.put("ann", 3) == "SAFE 3"
+    expect acme.finish("ann") == "RECEIPT 1"
+  })
+}
+
+test "a filing keeps its receipt, and can't be changed or made again" {
+  with_server(() => {
+    acme.upload("ann")
+    expect acme.finish("ann") == "RECEIPT 1"
+    if each(false, true) {
+      power_loss()
+      restart()
+    }
+
+    expect acme.begin("ann") == "RECEIPT 1"
+    expect acme.put("ann", 0) == "ERR filed"
+    expect acme.status("ann") == "RECEIPT 1"
+    expect acme.finish("ann") == "RECEIPT 1"
+    expect Sample { ..acme, contents: "amended" }.begin("ann") == "ERR conflict"
+
+    globex.upload("ann")
+    expect globex.finish("ann") == "RECEIPT 2"
+  })
+}
+
+test "two accountants who file the same name get different receipts" {
+  with_server(() => {
+    acme.upload("ann")
+    expect sign_in("bo") == "WELCOME"
+    expect acme.finish("bo") == "ERR unknown"
+    expect acme.finish("ann") == "RECEIPT 1"
+    acme.upload("bo")
+    expect acme.finish("bo") == "RECEIPT 2"
+  })
+}
+
+test "callers who finish at once make one filing of each upload" {
+  with_server(() => {
+    samples = [acme, globex]
+    for sample in samples { sample.upload("ann") }
+    connections = sign_in_many(4)
+    replies =
+      simulate(only: [], () => tasks.map_index(4, i => samples[i % 2].finish(connections[i])))
+    expect replies[..2].sorted() == ["RECEIPT 1", "RECEIPT 2"]
+    expect replies[..2] == replies[2..]
+
+    power_loss()
+    restart()
+    expect [acme.finish("ann"), globex.finish("ann")] == replies[..2]
+    next = Sample { ..globex, name: "next" }
+    next.upload("ann")
+    expect next.finish("ann") == "RECEIPT 3"
+  })
+}
+
+test "pieces that don't add up to the promised bundle get no receipt" {
+  with_server(() => {
+    expect globex.begin("ann") == "MISSING 2 0-1"
+    expect globex.put_bytes("ann", 0, globex.piece(1)) == "SAFE 0"
+    expect globex.put_bytes("ann", 1, globex.piece(0)) == "SAFE 1"
+    expect globex.finish("ann") == "ERR mismatch"
+    expect globex.status("ann") == "MISSING 0"
+  })
+}
+
+test "pieces that were damaged while the server ran are asked for again" {
+  with_server(() => {
+    acme.upload("ann")
+    for number in [0, 2] { damage(acme.piece(number)) }
+    expect acme.finish("ann") == "MISSING 2 0 2"
+    for number in [0, 2] { expect acme.put("ann", number) == "SAFE {number}" }
+    expect acme.finish("ann") == "RECEIPT 1"
+  })
+}
+
+test "a finish that the disk fails uses up no receipt" {
+  with_server(() => {
+    acme.upload("ann")
+    set_disk_fault(each(:full, :error, :error_after(1)))
+    expect acme.finish("ann") == "ERR disk"
+    expect acme.status("ann") == "MISSING 0"
+    set_disk_fault(:ok)
+    expect acme.finish("ann") == "RECEIPT 1"
+  })
+}
