@@ -70,6 +70,21 @@ pub fn Sample.status(self, connection: Str) -> Text { ask(connection, "STATUS {@
 
 pub fn Sample.finish(self, connection: Str) -> Text { ask(connection, "FINISH {@name}") }
 
+// Returns the bytes that FETCH sends, and its last line.
+pub fn Sample.fetch(self, connection: Str) -> (Text, Text) {
+  reply = write_bytes(connection, "FETCH {@name}\n", 5s).bytes().utf8_lossy()
+  var contents = "", rest: Str = reply
+  while rest.strip_prefix("PIECE ") is some(frame) {
+    (size_word, after) = frame.cut('\n')
+    size = size_word.to_int() else panic("a piece has a size")
+    body = after else panic("a piece has bytes")
+    contents.add(body[..size])
+    rest = body[size..]
+  }
+
+  (contents, rest.trim_suffix("\n"))
+}
+
 pub fn Sample.piece(self, number: Int) -> Str {
   @contents[number * @piece_size..min((number + 1) * @piece_size, @contents.size)]
 }

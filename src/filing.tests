@@ -95,3 +95,29 @@ test "a finish that the disk fails uses up no receipt" {
     expect acme.finish("ann") == "RECEIPT 1"
   })
 }
+
+test "a filing can be fetched, but only by its accountant" {
+  with_server(() => {
+    expect acme.begin("ann") == "MISSING 5 0-4"
+    for number in [3, 0, 4, 2, 1] { expect acme.put("ann", number) == "SAFE {number}" }
+    expect acme.fetch("ann") == ("", "MISSING 0")
+    expect acme.finish("ann") == "RECEIPT 1"
+    expect acme.fetch("ann") == (acme.contents, "RECEIPT 1")
+
+    power_loss()
+    restart()
+    expect acme.fetch("ann") == (acme.contents, "RECEIPT 1")
+    expect sign_in("bo") == "WELCOME"
+    expect acme.fetch("bo") == ("", "ERR unknown")
+  })
+}
+
+test "a fetch stops at a damaged piece, and doesn't send it" {
+  with_server(() => {
+    acme.upload("ann")
+    expect acme.finish("ann") == "RECEIPT 1"
+    damage(acme.piece(2))
+    expect acme.fetch("ann") == ("income 1", "ERR damaged")
+    expect acme.finish("ann") == "RECEIPT 1"
+  })
+}

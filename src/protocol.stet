@@ -7,6 +7,7 @@ pub type Request =
   | begin(Name, Plan)
   | status(Name)
   | finish(Name)
+  | fetch(Name)
   | put(Name, number: Size, size: PieceSize, Digest)  // The piece's bytes follow the line.
 
 // README.md says what each of these means.
@@ -20,6 +21,7 @@ pub type Refusal =
   | bad_digest
   | filed
   | mismatch
+  | damaged
   | full
   | disk
 
@@ -34,6 +36,7 @@ pub fn parse_request(line: [u8]) -> Request? {
       :begin(try Name.of(name), try parse_plan(size, piece_size, digest))
     ["STATUS", name] => :status(try Name.of(name))
     ["FINISH", name] => :finish(try Name.of(name))
+    ["FETCH", name] => :fetch(try Name.of(name))
     ["PUT", name, number, size, digest] => :put(
       try Name.of(name),
       try Size.of(try number.parse_digits(10)),
@@ -62,6 +65,9 @@ pub fn Reply.line(self) -> Text {
     :refused(refusal) => "ERR {refusal.name}\n"
   }
 }
+
+// The line before each piece that FETCH sends.
+pub fn piece_header(size: Size) -> Text { "PIECE {size}\n" }
 
 // Writes rising numbers with a space before each run, as in " 0-2 5".
 fn format_ranges(numbers: [Size]) -> Text {

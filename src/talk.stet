@@ -63,6 +63,10 @@ fn carry_out(
     :begin(name, plan) => uploads.begin(UploadId { accountant, name }, plan)
     :status(name) => uploads.status(UploadId { accountant, name })
     :finish(name) => uploads.finish(reader, UploadId { accountant, name })
+    :fetch(name) => uploads.fetch(reader, UploadId { accountant, name }, piece => {
+      connection.send(protocol.piece_header(piece.size))
+      connection.send(piece)
+    })
     :put(name, number, size, digest) => {
       blob = Blob(connection.read_exact(size))
       uploads.put(UploadId { accountant, name }, number, digest, blob)

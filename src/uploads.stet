@@ -6,7 +6,7 @@ import tasks
 import server/config
 import ./bundle { Digest, Extent, Index, Plan, UploadId }
 import ./flusher { Write }
-import ./ledger { Books, Pieces }
+import ./ledger { Books, Filing, Pieces }
 import ./pack { Blob, Reader }
 import ./protocol { Refusal, Reply }
 
@@ -59,18 +59,36 @@ pub fn finish(reader: Reader, id: UploadId) -> Reply fails Refusal {
 
 type Condition = intact(Digest) | damaged(Pieces)
 
-// Reads a whole bundle from the pack, and lets other callers run between its pieces.
+// Reads a whole bundle from the pack.
 fn read_back(reader: Reader, index: Index) -> Condition fails Refusal {
   var hash = Sha256.new(), damaged: Pieces = Map()
   for number, extent in index.pieces {
-    if not tasks.yield_now() { fail Refusal.busy }
     if read(reader, extent) is some(piece) { hash.add(piece) } else { damaged[number] = extent }
   }
 
   if damaged.is_empty() { :intact(hash.digest()) } else { :damaged(damaged) }
 }
 
+// Passes each piece of a filing to `send`, in order. An unfinished upload just gets its status.
+pub fn fetch<E>(reader: Reader, id: UploadId, send: fn([u8]) fails E) -> Reply fails Refusal | E {
+  filing = Books.filing(id) else return status(id)
+  index = bytes.try_decode<Index>(read_filed(reader, filing, filing.index))
+    else panic("its digest shows that it's the index that `finish` wrote")
+  for extent in index.pieces { send(read_filed(reader, filing, extent)) }
+
+  :receipt(filing.receipt)
+}
+
+fn read_filed(reader: Reader, filing: Filing, extent: Extent) -> List<u8> fails Refusal {
+  read(reader, extent) else {
+    Log.line("filing {filing.receipt} is damaged, at byte {extent.at} of the pack")
+    fail Refusal.damaged
+  }
+}
+
+// A bundle takes long to read, so other callers get a turn before each piece.
 fn read(reader: Reader, extent: Extent) -> List<u8>? fails Refusal {
+  if not tasks.yield_now() { fail Refusal.busy }
   reader.read(extent) catch e {
     Log.line("a read failed: {e}")
     fail Refusal.disk
