@@ -35,6 +35,10 @@ pub fn run(edit pack: Pack, edit journal: Journal, policy: FlushPolicy) {
     if batch.changes.is_empty() { continue }
     outcome = flush(edit pack, edit journal, batch.changes)
     for caller in batch.callers { Writes.reply(caller, outcome) }
+
+    // Until an upload finishes, all of its records are needed.
+    has_filed = outcome is :saved and batch.changes.any(change => change is :filed(_, _, _))
+    if has_filed { journal.compact_if_due() }
   }
 }
 

@@ -7,8 +7,8 @@ import ./ledger { Books, Change }
 pub unique type Journal { log: wal.BlockingLog }
 
 // Opens the journal, and applies the records that have survived to the books.
-pub fn Journal.open(folder: Path) -> Journal {
-  log = wal.open_blocking(folder, "journal", record => {
+pub fn Journal.open(folder: Path, compact_bytes: Int) -> Journal {
+  var log = wal.open_blocking(folder, "journal", record => {
     Books.apply_all(bytes.try_decode<List<Change>>(record) else return false)
     true
   })
@@ -18,6 +18,7 @@ pub fn Journal.open(folder: Path) -> Journal {
     fail config.exit_error(1, "the disk has no room to recover the journal")
   }
 
+  log.set_checkpoint_size(compact_bytes)
   Journal { log }
 }
 
@@ -25,4 +26,11 @@ pub fn Journal.open(folder: Path) -> Journal {
 pub fn Journal.record(edit self, changes: [Change]) {
   @log.append(bytes.encode(changes))
   Books.apply_all(changes)
+}
+
+// Replaces the records with a summary of the books, in which a finished upload is just one change.
+// It's due once the journal has grown by `compact_bytes`, and by the size of the last summary, so
+// the work stays in proportion to what's been recorded. If it fails, the old records stay in use.
+pub fn Journal.compact_if_due(edit self) {
+  @log.checkpoint_if_due(put => for id in Books.ids() { put(bytes.encode(Books.summary(id))) })
 }

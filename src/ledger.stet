@@ -14,6 +14,8 @@ pub shared port Books = Ledger {
   index,
   unfinished,
   filing,
+  ids,
+  summary,
 }
 
 // Where each of some pieces is, by its number.
@@ -98,3 +100,19 @@ pub fn Ledger.index(self, id: UploadId) -> Index? {
 }
 
 pub fn Ledger.filing(self, id: UploadId) -> Filing? { @filings.get(id) }
+
+// ## Compaction
+// Applying the summary of each of `ids`, in order, rebuilds the ledger.
+
+// The filings are in the order that they were made, so they get the same receipts again.
+pub fn Ledger.ids(self) -> List<UploadId> { @filings.keys() + @uploads.keys() }
+
+// Returns the fewest changes that bring an upload to where it is now.
+pub fn Ledger.summary(self, id: UploadId) -> List<Change> {
+  if @filings.get(id) is some(filing) { return [:filed(id, filing.plan, filing.index)] }
+  upload = @uploads.get(id) else return []
+  var changes: List<Change> = [:begun(id, upload.plan)]
+  for number, extent in upload.pieces { changes.push(:stored(id, number, extent)) }
+
+  changes
+}

@@ -19,10 +19,11 @@ type FlushWait = Duration where 0s <= it <= 2s
 type ByteCount = Int where it >= 1
 
 data Options is cli.Cli {
-  listen: net.Address,               // where clients connect
-  data: cli.File,                    // the folder that holds the uploads
-  flush_after: FlushWait = 5ms,      // the longest that a write waits for others to share its flush
+  listen: net.Address,  // where clients connect
+  data: cli.File,  // the folder that holds the uploads
+  flush_after: FlushWait = 5ms,  // the longest that a write waits for others to share its flush
   flush_bytes: ByteCount = 4 << 20,  // flush sooner once this many bytes are waiting
+  compact_bytes: ByteCount = 64 << 10,  // the least that the journal grows between compactions
 }
 
 fn serve(address: net.Address, tokens: config.Tokens, reader: Reader) {
@@ -46,7 +47,7 @@ pub fn main() {
   policy = FlushPolicy { max_wait: options.flush_after, max_bytes: options.flush_bytes }
   with Books = Ledger.new(), Writes = mailbox.new() {
     folder = options.data.path()
-    var journal = Journal.open(folder), pack = Pack.open(folder)
+    var journal = Journal.open(folder, options.compact_bytes), pack = Pack.open(folder)
     reader = Reader.open(folder)
     recovery.check_pieces(edit journal, reader)
     tasks.cancel_when(
