@@ -7,6 +7,9 @@ pub const max_piece_size = 1 << 20
 pub const max_piece_count = 1 << 14
 pub const max_bundle_size = max_piece_size * max_piece_count
 
+// The most that a disk writes as one. A torn write may spoil all of each block that it touches.
+pub const block_size = 4096
+
 const name_characters = ascii_set_where(c => c.is_letter() or c.is_digit() or c is '.' | '_' | '-')
 
 pub type Name = Text where 1 <= it.size <= 128 and it.bytes.all(c => name_characters.has(c))

@@ -1,12 +1,11 @@
 // The one file that holds everyone's pieces, so that one flush covers them all. It's only ever
 // added to, and the journal says what is where.
-import io
-import sha256 { sha256 }
-import ./bundle { Digest, Extent }
-
+//
 // Each blob has whole blocks to itself. So a torn write can't harm a blob that's already safe, and
 // nothing builds on a block that a crash or a failed flush has left in doubt.
-const block_size = 4096
+import io
+import sha256 { sha256 }
+import ./bundle { Digest, Extent, block_size }
 
 // Bytes and their digest.
 pub type Blob { pub readonly bytes: List<u8>, pub readonly digest: Digest }
