@@ -1,4 +1,5 @@
 import server/scenarios { power_loss, read_file_bytes }
+import ./bundle { block_size }
 import ./client { Sample, acme, globex, restart, with_server }
 
 with scenarios
@@ -6,20 +7,16 @@ with scenarios
 const eager: List<Text> = ["--compact-bytes", "1"]
 const many_pieces = Sample { name: "many", contents: "0123456789".repeat(5), piece_size: 1 }
 
-// The size of the journal's files, less the zeros that are set aside for later records.
 fn journal_size() -> Int {
-  ["data/journal.0", "data/journal.1"].sum(path => {
-    contents = read_file_bytes(path) else []
-    contents.find_last_where(byte => byte != 0) else 0
-  })
+  read_file_bytes("data/journal")?.size else panic("there's no journal")
 }
 
 test "the journal shrinks when an upload finishes" {
   with_server(flags: eager, () => {
     many_pieces.upload("ann")
-    expect journal_size() > 4000
+    expect journal_size() > 50 * block_size
     expect many_pieces.finish("ann") == "RECEIPT 1"
-    expect journal_size() < 500
+    expect journal_size() == block_size
   })
 }
 
@@ -32,7 +29,7 @@ test "compaction keeps every receipt, and the pieces of unfinished uploads" {
       expect sample.finish("ann") == "RECEIPT {receipt + 1}"
     }
 
-    expect journal_size() < 1000
+    expect journal_size() == block_size
     power_loss()
     restart()
     expect globex.fetch("ann") == (globex.contents, "RECEIPT 1")
@@ -40,5 +37,12 @@ test "compaction keeps every receipt, and the pieces of unfinished uploads" {
     expect acme.status("ann") == "MISSING 4 0-2 4"
     acme.upload("ann")
     expect acme.finish("ann") == "RECEIPT 3"
+  })
+}
+
+test "the journal stays bounded even if no upload finishes" {
+  with_server(flags: eager, () => {
+    for name in ["one", "two"] { Sample { ..many_pieces, name }.upload("ann") }
+    expect journal_size() < 64 * block_size
   })
 }

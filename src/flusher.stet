@@ -36,9 +36,8 @@ pub fn run(edit pack: Pack, edit journal: Journal, policy: FlushPolicy) {
     outcome = flush(edit pack, edit journal, batch.changes)
     for caller in batch.callers { Writes.reply(caller, outcome) }
 
-    // Until an upload finishes, all of its records are needed.
-    has_filed = outcome is :saved and batch.changes.any(change => change is :filed(_, _, _))
-    if has_filed { journal.compact_if_due() }
+    has_filed = batch.changes.any(change => change is :filed(_, _, _))
+    journal.compact_if_due(has_filed) catch e { Log.line("a compaction failed: {e}") }
   }
 }
 

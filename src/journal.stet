@@ -1,36 +1,93 @@
 // The progress journal. Each record is a list of changes, and a crash keeps all of it or none.
+//
+// This isn't built on server/wal, which won't open again if a power cut during a checkpoint leaves
+// garbage at the start of its spare file.
 import bytes
+import io
 import server/config
-import server/wal
+import ./journal_file { Damaged }
 import ./ledger { Books, Change }
 
-pub unique type Journal { log: wal.BlockingLog }
+// A journal file whose contents are all flushed, and which rebuilds exactly the books.
+unique type GoodFile { appender: io.Appender, salt: List<u8>, summary_size: Size }
 
-// Opens the journal, and applies the records that have survived to the books.
-pub fn Journal.open(folder: Path, compact_bytes: Int) -> Journal {
-  var log = wal.open_blocking(folder, "journal", record => {
-    Books.apply_all(bytes.try_decode<List<Change>>(record) else return false)
-    true
-  })
+// After any failure there's no telling what the file holds, so `file` is none until it's rewritten.
+pub unique type Journal { path: Path, compact_bytes: Int, file: GoodFile? }
 
-  // After a crash, the records that were replayed aren't safe until they've been written again.
-  if not log.is_ok() {
-    fail config.exit_error(1, "the disk has no room to recover the journal")
+// Applies the records that have survived to the books, and starts a new file from them. The old one
+// may have a torn end, or records that read back but were never flushed.
+pub fn Journal.open(folder: Path, compact_bytes: Int, must_exist: Bool) -> Journal {
+  path: Path = "{folder}/journal"
+  if io.exists(path) {
+    replay(io.read(path))
+  } else if must_exist {
+    fail config.exit_error(4, "there are pieces, but the journal is missing")
   }
 
-  log.set_checkpoint_size(compact_bytes)
-  Journal { log }
+  Journal { file: rewrite(path), path, compact_bytes }
+}
+
+fn replay(file: [u8]) {
+  records = journal_file.read_records(file) catch Damaged { at } {
+    fail config.exit_error(4, "the journal is damaged, at byte {at}")
+  }
+
+  for record in records {
+    changes = bytes.try_decode<List<Change>>(record)
+      else fail config.exit_error(4, "the journal has a record that this build can't read")
+    Books.apply_all(changes)
+  }
+}
+
+// Replaces the file with a summary of the books, in which a finished upload is just one change. A
+// crash leaves the old file or the new one, whole.
+fn rewrite(path: Path) -> GoodFile {
+  salt = Random.bytes(journal_file.salt_size)
+  io.save_with(path, add => {
+    add(salt)
+    var size = salt.size
+    for id in Books.ids() {
+      frame = journal_file.frame(salt, bytes.encode(Books.summary(id)))
+      add(frame)
+      size += frame.size
+    }
+
+    add(journal_file.padded_frame(salt, [], size))
+  })
+
+  appender = io.open_appender(path)
+  GoodFile { summary_size: appender.size, appender, salt }
 }
 
 // Flushes the changes to the disk, and then applies them to the books.
 pub fn Journal.record(edit self, changes: [Change]) {
-  @log.append(bytes.encode(changes))
+  var file = @file.take() else rewrite(@path)
+  file.appender.add(journal_file.padded_frame(file.salt, bytes.encode(changes), file.appender.size))
+  file.appender.sync()
+  @file = file
   Books.apply_all(changes)
 }
 
-// Replaces the records with a summary of the books, in which a finished upload is just one change.
-// It's due once the journal has grown by `compact_bytes`, and by the size of the last summary, so
-// the work stays in proportion to what's been recorded. If it fails, the old records stay in use.
-pub fn Journal.compact_if_due(edit self) {
-  @log.checkpoint_if_due(put => for id in Books.ids() { put(bytes.encode(Books.summary(id))) })
+pub fn Journal.compact_if_due(edit self, has_just_filed: Bool) {
+  file = @file else return
+  growth = file.appender.size - file.summary_size
+  if not is_compaction_due(growth, max(@compact_bytes, file.summary_size), has_just_filed) {
+    return
+  }
+
+  @file = none
+  @file = rewrite(@path)
+}
+
+// `least_growth` keeps the work of compacting in proportion to what's been recorded. Until an
+// upload finishes there's only padding to drop, so that waits far longer.
+fn is_compaction_due(growth: Int, least_growth: Int, has_just_filed: Bool) -> Bool {
+  if has_just_filed { growth >= least_growth } else { growth / 64 >= least_growth }
+}
+
+test is_compaction_due {
+  99, 100, true    => false
+  100, 100, true   => true
+  6399, 100, false => false
+  6400, 100, false => true
 }

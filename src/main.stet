@@ -1,5 +1,6 @@
 // An upload server whose acknowledgments survive a power cut. README.md describes the protocol.
 import cli
+import io
 import net
 import system
 import tasks
@@ -23,7 +24,7 @@ data Options is cli.Cli {
   data: cli.File,  // the folder that holds the uploads
   flush_after: FlushWait = 5ms,  // the longest that a write waits for others to share its flush
   flush_bytes: ByteCount = 4 << 20,  // flush sooner once this many bytes are waiting
-  compact_bytes: ByteCount = 64 << 10,  // the least that the journal grows between compactions
+  compact_bytes: ByteCount = 1 << 20,  // the least that the journal grows between compactions
 }
 
 fn serve(address: net.Address, tokens: config.Tokens, reader: Reader) {
@@ -38,6 +39,13 @@ fn serve(address: net.Address, tokens: config.Tokens, reader: Reader) {
   if not has_listened { tasks.quit(1) }
 }
 
+fn lock_folder(folder: Path) -> io.Lock {
+  io.make_folders(folder)
+  io.lock(folder, 0s) catch io.Error { reason: :busy, .. } {
+    fail config.exit_error(3, "another server is using the data folder")
+  }
+}
+
 // The exit code is 2 for a bad setting, 3 if the data is in use, 4 if the journal is damaged, and 1
 // for any other failure.
 pub fn main() {
@@ -45,9 +53,12 @@ pub fn main() {
   options = cli.read<Options>("receipts")
   tokens = config.tokens_from_env("TOKENS")
   policy = FlushPolicy { max_wait: options.flush_after, max_bytes: options.flush_bytes }
+  folder = options.data.path()
+  _lock = lock_folder(folder)
   with Books = Ledger.new(), Writes = mailbox.new() {
-    folder = options.data.path()
-    var journal = Journal.open(folder, options.compact_bytes), pack = Pack.open(folder)
+    // The journal is made first, so a pack without one means that the receipts have been lost.
+    var journal = Journal.open(folder, options.compact_bytes, must_exist: Pack.exists(folder))
+    var pack = Pack.open(folder)
     reader = Reader.open(folder)
     recovery.check_pieces(edit journal, reader)
     tasks.cancel_when(

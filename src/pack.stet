@@ -20,6 +20,8 @@ pub unique type Pack {
 
 fn path_in(folder: Path) -> Path { "{folder}/pieces" }
 
+pub fn Pack.exists(folder: Path) -> Bool { io.exists(path_in(folder)) }
+
 pub fn Pack.open(folder: Path) -> Pack { Pack { file: io.open_appender(path_in(folder)) } }
 
 // Writes the blob, which isn't safe until the next `flush`.

@@ -1,4 +1,7 @@
-import server/scenarios { checkpoint, power_loss, read_file_bytes, remove_file, write_file }
+import server/scenarios {
+  checkpoint, power_loss, read_file_bytes, remove_file, run_command, write_file,
+}
+import ./bundle { block_size }
 import ./client { acme, damage, pack_file, restart, with_server }
 
 with scenarios
@@ -43,5 +46,22 @@ test "records without any data hold nothing" {
     remove_file(pack_file)
     restart()
     expect acme.status("ann") == "MISSING 5 0-4"
+  })
+}
+
+test "the server won't start if it could have lost receipts" {
+  with_server(() => {
+    acme.upload("ann")
+    expect acme.finish("ann") == "RECEIPT 1"
+    power_loss()
+    var journal = read_file_bytes("data/journal") else panic("there's no journal")
+    journal[block_size + 40] ^= 1
+    match each("damaged", "emptied", "removed") {
+      "damaged" => write_file("data/journal", journal)
+      "emptied" => write_file("data/journal", [])
+      else => remove_file("data/journal")
+    }
+
+    expect run_command("--listen 127.0.0.1:8090 --data data").exit_code == 4
   })
 }
