@@ -15,7 +15,7 @@ pub fn Blob.new(take bytes: List<u8>) -> Blob { Blob { digest: sha256(bytes), by
 pub unique type Pack {
   file: io.Appender,
   has_unflushed_blobs: Bool = false,
-  has_failed_flush: Bool = false,
+  good_size: Size? = none,  // After a failure, the size to cut the file to before it's added to.
 }
 
 fn path_in(folder: Path) -> Path { "{folder}/pieces" }
@@ -26,14 +26,12 @@ pub fn Pack.open(folder: Path) -> Pack { Pack { file: io.open_appender(path_in(f
 
 // Writes the blob, which isn't safe until the next `flush`.
 pub fn Pack.add(edit self, blob: Blob) -> Extent {
-  if @has_failed_flush {
-    @file.cut_to(@file.synced_size)
-    @has_failed_flush = false
-  }
+  if @good_size is some(size) { @file.cut_to(size) }
+  @good_size = none
 
   @pad_last_block()
   at = @file.size
-  @file.add(blob.bytes)
+  @write(blob.bytes)
   @pad_last_block()
   @has_unflushed_blobs = true
   Extent { at, size: blob.bytes.size, digest: blob.digest }
@@ -41,7 +39,14 @@ pub fn Pack.add(edit self, blob: Blob) -> Extent {
 
 fn Pack.pad_last_block(edit self) {
   gap = @file.size.round_up(block_size) - @file.size
-  if gap > 0 { @file.add(List.filled(gap, u8(0))) }
+  if gap > 0 { @write(List.filled(gap, u8(0))) }
+}
+
+fn Pack.write(edit self, bytes: [u8]) {
+  @file.add(bytes) catch e {
+    @good_size = @file.size
+    fail e
+  }
 }
 
 // If this fails, all the blobs that were added since the last flush are gone.
@@ -49,7 +54,7 @@ pub fn Pack.flush(edit self) {
   if not @has_unflushed_blobs { return }
   @has_unflushed_blobs = false
   @file.sync() catch e {
-    @has_failed_flush = true
+    @good_size = @file.synced_size
     fail e
   }
 }
