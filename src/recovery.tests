@@ -65,3 +65,19 @@ test "the server won't start if it could have lost receipts" {
     expect run_command("--listen 127.0.0.1:8090 --data data").exit_code == 4
   })
 }
+
+test "a new piece shares no block with a safe one, or with what a crash left" {
+  with_server(() => {
+    expect acme.begin("ann") == "MISSING 5 0-4"
+    expect acme.put("ann", 0) == "SAFE 0"
+    power_loss()
+    write_file(pack_file, concat([read_file_bytes(pack_file) else [], "a torn end"]))
+    restart()
+    expect acme.put("ann", 1) == "SAFE 1"
+
+    contents = read_file_bytes(pack_file) else panic("there's no pack")
+    expect contents.find_bytes("a torn end") == block_size
+    expect contents.find_bytes(acme.piece(1)) == 2 * block_size
+    expect contents.size == 3 * block_size
+  })
+}
