@@ -27,7 +27,11 @@ pub data UploadId { accountant: Text, name: Name }
 pub data Plan { size: BundleSize, piece_size: PieceSize, digest: Digest }
   where size <= piece_size * max_piece_count
 
-pub fn Plan.piece_count(self) -> Size { @size.ceil_div(@piece_size) }
+pub fn Plan.piece_count(self) -> Size {
+  claim (result - 1) * @piece_size < @size <= result * @piece_size
+
+  @size.ceil_div(@piece_size)
+}
 
 // Returns none if the bundle has no such piece.
 pub fn Plan.size_of_piece(self, number: Size) -> Int? {

@@ -38,6 +38,19 @@ pub data Filing { receipt: Int, plan: Plan, index: Extent }
 
 // Receipts count from 1, in the order that the journal has the filings.
 pub type Ledger { uploads: Map<UploadId, Upload> = Map(), filings: Map<UploadId, Filing> = Map() }
+  // No two filings have the same receipt.
+  claim every id, filing in @filings {
+    every other_id, other in @filings { id == other_id or filing.receipt != other.receipt }
+  }
+  claim every _, filing in @filings { 1 <= filing.receipt <= @filings.size }
+
+  // An upload that has been filed is never open again.
+  claim every id, _ in @filings { not @uploads.has(id) }
+
+  // Whatever is applied, a filing stays as it is, with the same receipt.
+  claim every method {
+    every id, filing in old @filings { @filings.get(id) == filing }
+  }
 
 pub fn Ledger.new() -> Ledger { Ledger {} }
 
@@ -46,6 +59,35 @@ pub fn Ledger.apply_all(edit self, changes: [Change]) {
 }
 
 fn Ledger.apply(edit self, change: Change) {
+  // A piece that's held stays held, unless that very copy is found damaged or its upload is filed.
+  claim every id: UploadId, number: Size {
+    if (old self).piece(id, number) is some(extent) {
+      @piece(id, number) == extent
+        or (change is :lost(lost_id, damaged) and lost_id == id and damaged.get(number) == extent)
+        or (change is :filed(filed_id, _, _) and filed_id == id)
+    }
+  }
+
+  // A piece only comes to be held by being stored.
+  claim every id: UploadId, number: Size {
+    if @piece(id, number) is some(extent) {
+      (old self).piece(id, number) == extent or change == :stored(id, number, extent)
+    }
+  }
+
+  // A copy that's found damaged is no longer held.
+  claim if change is :lost(id, damaged) {
+    every number, extent in damaged { @piece(id, number) != extent }
+  }
+
+  // Filing an upload makes one filing the first time, and nothing else makes any.
+  claim if change is :filed(id, _, _) {
+    @filings.has(id)
+      and @filings.size == old @filings.size + if (old @filings).has(id) { 0 } else { 1 }
+  } else {
+    @filings.size == old @filings.size
+  }
+
   match change {
     :begun(id, plan) => if @plan(id) is none { @uploads[id] = Upload { plan } }
     :stored(id, number, extent) => {
@@ -81,6 +123,13 @@ pub fn Ledger.unfinished(self) -> List<UploadId> { @uploads.keys() }
 
 // Returns the numbers of the pieces that an unfinished upload still needs, in order.
 pub fn Ledger.missing(self, id: UploadId) -> List<Size>? {
+  claim (result is not none) == @uploads.has(id)
+  claim if result is some(numbers) and @plan(id) is some(plan) {
+    every number: Size {
+      numbers.has(number) == (number * plan.piece_size < plan.size and @piece(id, number) is none)
+    }
+  }
+
   upload = try @uploads.get(id)
   var numbers = List<Size>()
   for number in 0..upload.plan.piece_count() {
