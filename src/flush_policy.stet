@@ -10,6 +10,12 @@ pub type NextStep =
 
 // `waited` is how long the batch's oldest write has waited, and `bytes` is the size of them all.
 pub fn FlushPolicy.next_step(self, waited: Duration, bytes: Int) -> NextStep {
+  claim (result is :flush_now) == (bytes >= @max_bytes)
+  claim (result is :wait(_)) == (bytes < @max_bytes and waited < @max_wait)
+
+  // Nobody is kept waiting past the limit.
+  claim if result is :wait(more) and waited >= 0s { waited + more <= @max_wait }
+
   if bytes >= @max_bytes { return :flush_now }
   if waited >= @max_wait { :take_queued } else { :wait(@max_wait - waited) }
 }

@@ -93,6 +93,9 @@ fn stage(edit pack: Pack, write: Write) -> Change {
 
 // The pack goes first, or the disk could reorder the writes and keep a record without its data.
 fn flush(edit pack: Pack, edit journal: Journal, changes: [Change]) -> Outcome {
+  claim before Journal.record(_, _) { Pack.flush returned _ }
+  claim (result is :saved) == (Journal.record returned _)
+
   {
     pack.flush()
     journal.record(changes)

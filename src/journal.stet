@@ -61,6 +61,9 @@ fn rewrite(path: Path) -> GoodFile {
 
 // Flushes the changes to the disk, and then applies them to the books.
 pub fn Journal.record(edit self, changes: [Change]) {
+  claim before Books.apply_all(_) { last io.Appender.sync returned _ }
+  claim before io.Appender.sync(_) { last io.Appender.add returned _ }
+
   var file = @file.take() else rewrite(@path)
   file.appender.add(journal_file.padded_frame(file.salt, bytes.encode(changes), file.appender.size))
   file.appender.sync()

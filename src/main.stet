@@ -15,6 +15,9 @@ import ./pack { Pack, Reader }
 import ./recovery
 import ./talk
 
+// Nothing reaches the books but what the journal has flushed or replayed.
+claim never uses Books.apply_all except [Journal.record, Journal.open]
+
 // A longer wait could outlast the time that a shutdown gives to requests.
 type FlushWait = Duration where 0s <= it <= 2s
 type ByteCount = Int where it >= 1

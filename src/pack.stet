@@ -26,6 +26,8 @@ pub fn Pack.open(folder: Path) -> Pack { Pack { file: io.open_appender(path_in(f
 
 // Writes the blob, which isn't safe until the next `flush`.
 pub fn Pack.add(edit self, blob: Blob) -> Extent {
+  claim if succeeds or old @has_unflushed_blobs { @has_unflushed_blobs }
+
   if @good_size is some(size) { @file.cut_to(size) }
   @good_size = none
 
@@ -51,6 +53,8 @@ fn Pack.write(edit self, bytes: [u8]) {
 
 // If this fails, all the blobs that were added since the last flush are gone.
 pub fn Pack.flush(edit self) {
+  claim if succeeds and old @has_unflushed_blobs { io.Appender.sync returned _ }
+
   if not @has_unflushed_blobs { return }
   @has_unflushed_blobs = false
   @file.sync() catch e {
@@ -66,6 +70,8 @@ pub fn Reader.open(folder: Path) -> Reader { Reader { file: io.open(path_in(fold
 
 // Returns none if the bytes are torn, damaged or not there.
 pub fn Reader.read(self, extent: Extent) -> List<u8>? {
+  claim if succeeds and result is some(bytes) { sha256(bytes) == extent.digest }
+
   bytes = try @file.read_exact(extent.at, extent.size)
   if sha256(bytes) == extent.digest { bytes } else { none }
 }

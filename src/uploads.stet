@@ -24,6 +24,11 @@ pub fn status(id: UploadId) -> Reply fails Refusal {
 
 // Stores a piece, unless it's already held. `digest` is the one that the client sent with it.
 pub fn put(id: UploadId, number: Size, digest: Digest, take blob: Blob) -> Reply fails Refusal {
+  // A piece is only called safe if the books hold it, with the digest of the bytes that were sent.
+  claim if succeeds {
+    last Books.piece(id, number) returned some(held) and held.digest == old blob.digest
+  }
+
   plan = Books.plan(id) else fail Refusal.unknown
   if plan.size_of_piece(number) != blob.bytes.size { fail Refusal.bad_piece }
   if blob.digest != digest { fail Refusal.bad_digest }
@@ -43,6 +48,13 @@ fn held_piece(id: UploadId, number: Size) -> Extent? fails Refusal {
 
 // Files an upload if it's whole, and hasn't been filed yet.
 pub fn finish(reader: Reader, id: UploadId) -> Reply fails Refusal {
+  // Nothing is filed unless it reads back with the digest that the accountant promised.
+  claim before flusher.save(write) {
+    if write is :filing(_, promised, _) {
+      last read_back returned :intact(found) and found == promised.digest
+    }
+  }
+
   plan = Books.plan(id) else fail Refusal.unknown
   if Books.index(id) is some(index) {
     match read_back(reader, index) {
