@@ -11,7 +11,6 @@ import ./uploads
 const max_line_size = 512
 
 pub const options: listener.Options = listener.Options {
-  drain_timeout: 5s,
   shutdown_timeout: 10s,
   request_read_timeout: 10m,
 }

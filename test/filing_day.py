@@ -1,0 +1,149 @@
+#!/usr/bin/env python3
+"""Runs the built server on real sockets and a real disk, and kills it in the middle of an upload.
+
+PROGRAM and PORT have to be set. With the argument "largest", it sends a bundle of 16 GiB instead.
+"""
+import hashlib
+import os
+import socket
+import subprocess
+import sys
+import time
+from concurrent.futures import ThreadPoolExecutor
+
+PORT = int(os.environ["PORT"])
+TOKEN = "secret-token-of-ann"
+MAX_PIECES, MAX_PIECE_SIZE = 1 << 14, 1 << 20
+CALLERS = 64
+
+
+def start_server():
+    command = [os.environ["PROGRAM"], "--listen", f"127.0.0.1:{PORT}", "--data", "data"]
+    server = subprocess.Popen(command, env={"TOKENS": f"ann:{TOKEN}"}, stdout=subprocess.PIPE)
+    assert server.stdout.readline().startswith(b"listening"), "the server didn't start"
+    return server
+
+
+class Client:
+    def __init__(self):
+        self.socket = socket.create_connection(("127.0.0.1", PORT), timeout=300)
+        self.input = self.socket.makefile("rb")
+        assert self.ask(f"HELLO {TOKEN}") == "WELCOME"
+
+    def read_line(self):
+        line = self.input.readline()
+        if not line.endswith(b"\n"):
+            raise ConnectionResetError()
+        return line.decode().strip()
+
+    def ask(self, line, body=b""):
+        self.socket.sendall(line.encode() + b"\n" + body)
+        return self.read_line()
+
+
+class Bundle:
+    def __init__(self, name, count, piece_size):
+        self.name, self.count, self.piece_size = name, count, piece_size
+        self.noise = os.urandom(piece_size + count)
+        whole = hashlib.sha256()
+        for number in range(count):
+            whole.update(self.piece(number))
+        self.digest = whole.hexdigest()
+
+    def piece(self, number):
+        return self.noise[number : number + self.piece_size]
+
+    def begin(self):
+        """Begins or resumes the upload, and returns the missing pieces."""
+        size = self.count * self.piece_size
+        word, count, *runs = Client().ask(f"BEGIN {self.name} {size} {self.piece_size} {self.digest}").split()
+        missing = []
+        for run in runs:
+            ends = run.split("-")
+            missing += range(int(ends[0]), int(ends[-1]) + 1)
+        assert (word, int(count)) == ("MISSING", len(missing))
+        return missing
+
+    def put(self, client, number):
+        piece = self.piece(number)
+        line = f"PUT {self.name} {number} {len(piece)} {hashlib.sha256(piece).hexdigest()}"
+        assert client.ask(line, piece) == f"SAFE {number}"
+
+    def send(self, numbers, kill_midway=None):
+        """Sends pieces on many connections, and returns those that were acknowledged."""
+        safe, clients = set(), [Client() for _ in range(CALLERS)]
+
+        def send_share(caller):
+            for number in numbers[caller::CALLERS]:
+                try:
+                    self.put(clients[caller], number)
+                except ConnectionError:
+                    assert kill_midway
+                    return
+                safe.add(number)
+                if kill_midway and len(safe) >= len(numbers) // 2:
+                    kill_midway.kill()
+
+        with ThreadPoolExecutor(CALLERS) as pool:
+            list(pool.map(send_share, range(CALLERS)))
+        return safe
+
+    def expect_fetched(self, receipt):
+        client = Client()
+        line = client.ask(f"FETCH {self.name}")
+        for number in range(self.count):
+            assert line == f"PIECE {self.piece_size}"
+            assert client.input.read(self.piece_size) == self.piece(number)
+            line = client.read_line()
+        assert line == receipt
+
+
+def timed(label, work):
+    began = time.monotonic()
+    result = work()
+    print(f"{label}: {time.monotonic() - began:.2f} s", flush=True)
+    return result
+
+
+def main():
+    if sys.argv[1:] == ["largest"]:
+        bundles = [Bundle("largest", MAX_PIECES, MAX_PIECE_SIZE)]
+    else:
+        bundles = [Bundle("most-pieces", MAX_PIECES, 100), Bundle("large-pieces", 256, MAX_PIECE_SIZE)]
+
+    server = start_server()
+    try:
+        for index, bundle in enumerate(bundles):
+            receipt = f"RECEIPT {index + 1}"
+            safe = timed("first half", lambda: bundle.send(bundle.begin(), kill_midway=server))
+            server.wait()
+            server = timed("recovery", start_server)
+            missing = bundle.begin()
+            assert missing and safe.isdisjoint(missing)
+            timed("second half", lambda: bundle.send(missing))
+            assert timed("finish", lambda: Client().ask(f"FINISH {bundle.name}")) == receipt
+
+            server.kill()
+            server.wait()
+            server = start_server()
+            assert Client().ask(f"FINISH {bundle.name}") == receipt
+            timed("fetch", lambda: bundle.expect_fetched(receipt))
+
+        # Many accountants file small bundles at once, and each gets a receipt of their own.
+        def file_small(index):
+            bundle, client = Bundle(f"small-{index}", 1, 1000), Client()
+            assert bundle.begin() == [0]
+            bundle.put(client, 0)
+            return int(client.ask(f"FINISH {bundle.name}").removeprefix("RECEIPT "))
+
+        with ThreadPoolExecutor(200) as pool:
+            receipts = timed("2,000 filings", lambda: sorted(pool.map(file_small, range(2000))))
+        assert receipts == [len(bundles) + 1 + index for index in range(2000)]
+
+        server.terminate()
+        assert server.wait(15) == 0, "the server didn't stop cleanly"
+    finally:
+        server.kill()
+
+
+main()
