@@ -19,3 +19,18 @@
 5. A receipt means that the server has my whole bundle, byte for byte.
 6. No other accountant can see or change my uploads.
 7. My piece is flushed once it has waited the set time, or sooner if enough bytes are waiting.
+
+## Other rules
+- Receipts count from 1, across all accountants, with no gaps.
+- Accountants share the disk and the memory, and have no quotas. A piece takes whole 4 KiB blocks.
+- The journal is compacted when an upload finishes, if it has grown by `--compact-bytes` and by the
+  size of its last summary. If none finishes, it's compacted after 64 times that growth.
+- Starting needs room on the disk for a new copy of the journal's summary, and reads every piece of
+  every unfinished upload. If a read fails, the server exits, and doesn't call the piece missing.
+- A piece that the disk spoils after it was flushed goes back on the missing list at the next start
+  or FINISH. A filing that it spoils keeps its receipt, and only FETCH notices.
+- If the disk spoils the journal's very last record after it was flushed, that looks like a torn
+  write, and the record is dropped. Damage to an earlier one stops the server from starting, as does
+  a missing journal beside a `pieces` file.
+- A connection is closed after 60 s of silence, or if one request takes over 10 minutes to arrive.
+- SIGTERM gives running requests about 10 s. A FINISH that's cut off can be sent again.
