@@ -1,5 +1,4 @@
 // Turns a line into a request, and a reply into a line.
-import arrays
 import codec
 import ./bundle { BundleSize, Digest, Name, PieceSize, Plan }
 
@@ -54,7 +53,14 @@ fn parse_plan(size_word: Str, piece_size_word: Str, digest_word: Str) -> Plan? {
   Plan { size, piece_size, digest: try parse_digest(digest_word) }
 }
 
-fn parse_digest(word: Str) -> Digest? { arrays.from_list(try codec.from_hex(word)) }
+fn parse_digest(word: Str) -> Digest? {
+  bytes = try codec.from_hex(word)
+  var digest: Digest = [0; 32]
+  if bytes.size != digest.size { return none }
+  for at, byte in bytes { digest[at] = byte }
+
+  digest
+}
 
 pub fn Reply.line(self) -> Text {
   match self {
