@@ -9,6 +9,7 @@ import ./bundle { Digest, Extent, block_size }
 
 // Bytes and their digest.
 pub type Blob { pub readonly bytes: List<u8>, pub readonly digest: Digest }
+  claim @digest == sha256(@bytes)
 
 pub fn Blob.new(take bytes: List<u8>) -> Blob { Blob { digest: sha256(bytes), bytes } }
 
