@@ -9,6 +9,10 @@
   it. The same bytes under another name are another filing.
 - **May an unfinished upload ever be dropped?** SPEC.md says that a safe piece survives, so nothing
   expires or can be canceled, and an abandoned upload keeps its disk space.
+- **Must receipts outlast a disk that loses flushed data?** SPEC.md only speaks of crashes. Damage to
+  any one record can't break rules 3 and 4. But if the end of the journal is cut off or wiped, from
+  a filing's record onward, or an older copy is put back, the server can't tell. That filing is
+  forgotten and its number is given again. Ruling that out would take a copy on another disk.
 
 ## Rules that must always hold
 1. A piece that I was told is safe is still there after a crash at any later write, even a crash
@@ -30,7 +34,10 @@
 - A piece that the disk spoils after it was flushed goes back on the missing list at the next start
   or FINISH. A filing that it spoils keeps its receipt, and only FETCH notices.
 - If the disk spoils the journal's very last record after it was flushed, that looks like a torn
-  write, and the record is dropped. Damage to an earlier one stops the server from starting, as does
-  a missing journal beside a `pieces` file.
+  write. The record is dropped with a line in the log, and its BEGINs and pieces have to be sent
+  again. It's never a filing whose receipt was given, since a blank record is flushed after each
+  batch of filings first.
+- Damage to an earlier record stops the server from starting, as does a missing journal beside a
+  `pieces` file.
 - A connection is closed after 60 s of silence, or if one request takes over 10 minutes to arrive.
 - SIGTERM gives running requests about 10 s. A FINISH that's cut off can be sent again.

@@ -108,7 +108,7 @@ fn day_failing_after(changes: Int, failures: Int) -> List<Heard> {
   heard
 }
 
-const changes_in_a_day = 38
+const changes_in_a_day = 42
 
 test "the sweeps reach every write of the day" {
   with_server(flags: eager, () => {

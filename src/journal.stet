@@ -28,8 +28,12 @@ pub fn Journal.open(folder: Path, compact_bytes: Int, must_exist: Bool) -> Journ
 }
 
 fn replay(file: [u8]) {
-  records = journal_file.read_records(file) catch Damaged { at } {
+  (records, end) = journal_file.read_records(file) catch Damaged { at } {
     fail config.exit_error(4, "the journal is damaged, at byte {at}")
+  }
+
+  if end < file.size {
+    Log.line("dropped the journal's last {file.size - end} bytes, which aren't a whole record")
   }
 
   for record in records {
@@ -65,10 +69,19 @@ pub fn Journal.record(edit self, changes: [Change]) {
   claim before io.Appender.sync(_) { last io.Appender.add returned _ }
 
   var file = @file.take() else rewrite(@path)
-  file.appender.add(journal_file.padded_frame(file.salt, bytes.encode(changes), file.appender.size))
-  file.appender.sync()
+  file.append(changes)
+
+  // If the disk spoils the last record, that looks like a torn write and the record is dropped. A
+  // piece can be sent again, but a receipt can't be taken back. So a filing is never left last.
+  if changes.any(change => change is :filed(_, _, _)) { file.append([]) }
+
   @file = file
   Books.apply_all(changes)
+}
+
+fn GoodFile.append(edit self, changes: [Change]) {
+  @appender.add(journal_file.padded_frame(@salt, bytes.encode(changes), @appender.size))
+  @appender.sync()
 }
 
 pub fn Journal.compact_if_due(edit self, has_just_filed: Bool) {

@@ -41,8 +41,8 @@ fn record_at(file: [u8], at: Size) -> [u8]? {
   if file[at + 4..start] == checksum(file[..salt_size], record) { record } else { none }
 }
 
-// Returns the records in order, without the last if it's torn.
-pub fn read_records(file: [u8]) -> List<[u8]> fails Damaged {
+// Returns the records in order, without the last if it's torn, and where the next would start.
+pub fn read_records(file: [u8]) -> (List<[u8]>, Size) fails Damaged {
   var records = List<[u8]>(), at: Size = salt_size
   loop {
     record = record_at(file, at) else fail Damaged { at }
@@ -62,5 +62,5 @@ pub fn read_records(file: [u8]) -> List<[u8]> fails Damaged {
     if record_at(file, later) is not none { fail Damaged { at } }
   }
 
-  records
+  (records, at)
 }

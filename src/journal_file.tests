@@ -12,7 +12,7 @@ fn file_with(summary: [Text], later: [Text]) -> List<u8> {
   file
 }
 
-fn read_texts(file: [u8]) -> List<Text> { read_records(file).map(record => record.utf8_lossy()) }
+fn read_texts(file: [u8]) -> List<Text> { read_records(file).0.map(record => record.utf8_lossy()) }
 
 type Record = Text where not it.is_empty()
 

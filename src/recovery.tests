@@ -1,8 +1,8 @@
 import server/scenarios {
-  checkpoint, power_loss, read_file_bytes, remove_file, run_command, write_file,
+  checkpoint, power_loss, read_file_bytes, remove_file, run_command, send_sigterm, write_file,
 }
 import ./bundle { block_size }
-import ./client { acme, damage, pack_file, restart, with_server }
+import ./client { acme, damage, globex, pack_file, restart, sign_in, with_server }
 
 with scenarios
 
@@ -54,15 +54,67 @@ test "the server won't start if it could have lost receipts" {
     acme.upload("ann")
     expect acme.finish("ann") == "RECEIPT 1"
     power_loss()
-    var journal = read_file_bytes("data/journal") else panic("there's no journal")
-    journal[block_size + 40] ^= 1
     match each("damaged", "emptied", "removed") {
-      "damaged" => write_file("data/journal", journal)
+      "damaged" => spoil_journal(block_size + 40)
       "emptied" => write_file("data/journal", [])
       else => remove_file("data/journal")
     }
 
     expect run_command("--listen 127.0.0.1:8090 --data data").exit_code == 4
+  })
+}
+
+// In a record of one block, these are a byte of its size, of its checksum and of its changes.
+const places_in_a_record = [3, 20, 36]
+
+fn read_journal() -> List<u8> {
+  read_file_bytes("data/journal") else panic("there's no journal")
+}
+
+fn spoil_journal(at: Int) {
+  var journal = read_journal()
+  journal[at] ^= 1
+  write_file("data/journal", journal)
+}
+
+test "a filing whose record is spoiled stops the server, even if nothing was saved after it" {
+  with_server(() => {
+    acme.upload("ann")
+    start_of_filing = read_journal().size
+    expect acme.finish("ann") == "RECEIPT 1"
+    if each(false, true) { send_sigterm() } else { power_loss() }
+    spoil_journal(start_of_filing + each(places_in_a_record))
+    expect run_command("--listen 127.0.0.1:8090 --data data").exit_code == 4
+  })
+}
+
+test "no receipt is lost or given again if the record after a filing is spoiled" {
+  with_server(() => {
+    acme.upload("ann")
+    expect acme.finish("ann") == "RECEIPT 1"
+    send_sigterm()
+    spoil_journal(read_journal().size - block_size + each(places_in_a_record))
+    restart()
+    expect sign_in("bo") == "WELCOME"
+    globex.upload("bo")
+    expect globex.finish("bo") == "RECEIPT 2"
+    expect acme.finish("ann") == "RECEIPT 1"
+  })
+}
+
+test "if the last record is a piece's and is spoiled, the log says so and the piece is missing" {
+  with_server(() => {
+    acme.upload("ann")
+    send_sigterm()
+    is_spoiled = each(false, true)
+    if is_spoiled {
+      spoil_journal(read_journal().size - block_size + each(places_in_a_record))
+    }
+
+    since = checkpoint()
+    restart()
+    expect since.was_logged("aren't a whole record") == is_spoiled
+    expect acme.status("ann") == if is_spoiled { "MISSING 1 4" } else { "MISSING 0" }
   })
 }
 
