@@ -85,6 +85,8 @@ pub fn Sample.fetch(self, connection: Str) -> (Text, Text) {
   (contents, rest.trim_suffix("\n"))
 }
 
+pub fn Sample.piece_count(self) -> Size { @contents.size.ceil_div(@piece_size) }
+
 pub fn Sample.piece(self, number: Int) -> Str {
   @contents[number * @piece_size..min((number + 1) * @piece_size, @contents.size)]
 }
@@ -101,7 +103,5 @@ pub fn Sample.put_bytes(self, connection: Str, number: Int, bytes: Str) -> Text 
 // Begins the upload, and sends every piece.
 pub fn Sample.upload(self, connection: Str) {
   expect @begin(connection).starts_with("MISSING")
-  for number in 0..@contents.size.ceil_div(@piece_size) {
-    expect @put(connection, number) == "SAFE {number}"
-  }
+  for number in 0..@piece_count() { expect @put(connection, number) == "SAFE {number}" }
 }

@@ -1,63 +1,156 @@
 // Cuts the power at every write, and checks that the server keeps its word.
 import tasks
 import server/scenarios { kill, main_host, power_loss, program_is_running, start_command, wait }
-import ./client { Sample, acme, damage, restart, sign_in, sign_in_many, with_server }
+import ./client { Sample, acme, damage, restart, sign_in, with_server }
 
 with scenarios
 
 // Compaction runs as often as it can, so that it meets the faults too.
 const eager: List<Text> = ["--compact-bytes", "1"]
 
+// `sent_earlier` is how many of its first pieces were safe before the day began.
+data Upload { who: Text, sample: Sample, sent_earlier: Size = 0 }
+
+// Makes a bundle with a piece for each letter, of which the last is `last_size` bytes.
+fn upload(who: Str, name: Str, letters: Str, piece_size: Size, last_size: Size) -> Upload {
+  var contents = ""
+  for at in 0..letters.size {
+    contents.add(
+      letters[at..=at].repeat(if at == letters.size - 1 { last_size } else { piece_size })
+    )
+  }
+
+  Upload { who, sample: Sample { name, contents, piece_size } }
+}
+
 // Each piece spans several of the disk's sectors, so its write can be torn.
-const samples = [
-  Sample { name: "first", contents: "a".repeat(1500) + "b".repeat(700), piece_size: 1500 },
-  Sample { name: "second", contents: "c".repeat(5000) + "d".repeat(5000), piece_size: 5000 },
+const two_uploads: List<Upload> = [
+  upload("ann", "first", "ab", 1500, 700),
+  upload("ann", "second", "cd", 5000, 5000),
 ]
 
-// The replies about one sample: to each of its two pieces, and to its finish.
-data Heard { puts: List<Text>, finish: Text }
+// Two accountants use the same names, and one is halfway through an upload.
+const mixed_uploads: List<Upload> = [
+  upload("ann", "2027", "jkl", 1500, 700),
+  Upload { ..upload("bo", "2027", "mnop", 4096, 4096), sent_earlier: 2 },
+  upload("ann", "vat", "q", 9000, 9000),
+]
 
-// Sends all four pieces at once, so that they share a flush, and then finishes each upload.
-fn filing_day(connections: [Text]) -> List<Heard> {
-  _ = tasks.map_index(2, i => samples[i].begin(connections[i]))
-  puts = tasks.map_index(4, i => samples[i / 2].put(connections[i], i % 2))
-  List.filled_by(2, i => {
-    Heard { puts: copy puts[i * 2..i * 2 + 2], finish: samples[i].finish(connections[i]) }
+const old_filings: List<Upload> = [
+  upload("bo", "2026", "e", 600, 1),
+  upload("ann", "2026", "g", 600, 600),
+  upload("bo", "2025", "hi", 600, 600),
+]
+
+// `changes` is the number of writes, flushes and the like that the day takes if nothing fails.
+// Without compaction, recovery has to replay the record of each filing.
+table Day     | filed_earlier: List<Upload> | uploads: List<Upload> | flags: List<Text> | changes: Int {
+  short       | []                          | two_uploads           | eager             | 42
+  busy        | old_filings                 | mixed_uploads         | eager             | 45
+  uncompacted | old_filings                 | mixed_uploads         | []                | 31
+}
+
+fn Day.new_receipts(self) -> List<Text> {
+  List.filled_by(@uploads.size, i => "RECEIPT {@filed_earlier.size + 1 + i}")
+}
+
+// Starts the server, and runs the scene once all that came before the day has been saved.
+fn with_day(day: Day, scene: fn()) {
+  with_server(flags: day.flags, () => {
+    expect sign_in("bo") == "WELCOME"
+    for Upload { who, sample, sent_earlier } in day.uploads {
+      if sent_earlier > 0 { expect sample.begin(who).starts_with("MISSING") }
+      for number in 0..sent_earlier { expect sample.put(who, number) == "SAFE {number}" }
+    }
+
+    // The receipts aren't in the order that the uploads began.
+    for Upload { who, sample, .. } in reverse day.filed_earlier { sample.upload(who) }
+    for i, Upload { who, sample, .. } in day.filed_earlier {
+      expect sample.finish(who) == "RECEIPT {i + 1}"
+    }
+
+    for upload in day.uploads {
+      for number in upload.pieces_to_send() {
+        expect sign_in(upload.connection(number)) == "WELCOME"
+      }
+    }
+
+    scene()
   })
 }
 
+fn Upload.pieces_to_send(self) -> List<Int> {
+  List.filled_by(@sample.piece_count() - @sent_earlier, i => @sent_earlier + i)
+}
+
+// Each of the day's pieces is sent on a connection of its own.
+fn Upload.connection(self, number: Int) -> Text { "{@who}-{@sample.name}-{number}" }
+
+fn Upload.begin(self) -> Text { @sample.begin(@connection(@sent_earlier)) }
+fn Upload.finish(self) -> Text { @sample.finish(@connection(@sent_earlier)) }
+
+// The replies about one upload: to each of its pieces, and to its finish.
+data Heard { puts: List<Text>, finish: Text }
+
+// Sends all the pieces at once, so that they share a flush. Then it finishes the first upload, and
+// then all the rest at once.
+fn filing_day(day: Day) -> List<Heard> {
+  _ = tasks.map(day.uploads, upload => upload.begin())
+  puts = tasks.map(day.uploads, upload => {
+    tasks.map(
+      upload.pieces_to_send(),
+      number => upload.sample.put(upload.connection(number), number),
+    )
+  })
+
+  finishes = [day.uploads[0].finish()] + tasks.map(day.uploads[1..], upload => upload.finish())
+  List.filled_by(day.uploads.size, i => Heard { puts: puts[i], finish: finishes[i] })
+}
+
 fn missing_pieces(status: Str) -> List<Int> {
-  match status {
-    "MISSING 0" | "RECEIPT 1" | "RECEIPT 2" => []
-    "MISSING 1 0" => [0]
-    "MISSING 1 1" => [1]
-    "MISSING 2 0-1" => [0, 1]
-    else => panic("an unexpected status: {status}")
+  if status.starts_with("RECEIPT ") { return [] }
+  words = status.words().list()
+  ["MISSING", count, ..] = words else panic("an unexpected status: {status}")
+  var numbers = List<Int>()
+  for run in words[2..] {
+    ends = run.split('-').map(end => end.to_int() else panic("an unexpected status: {status}"))
+    for number in ends[0]..=ends[ends.size - 1] { numbers.push(number) }
   }
+
+  expect count == "{numbers.size}"
+  numbers
 }
 
 // Resumes each upload as an accountant would, by sending only what's listed as missing. So if a
 // torn piece were listed as held, there'd be no receipt.
-fn expect_promises_kept(heard: [Heard]) {
+fn expect_promises_kept(day: Day, heard: [Heard]) {
+  expect sign_in("bo") == "WELCOME"
   var receipts = List<Text>()
-  for i, sample in samples {
-    status = sample.begin("ann")
+  for i, Upload { who, sample, sent_earlier } in day.uploads {
+    status = sample.begin(who)
     if heard[i].finish.starts_with("RECEIPT") { expect status == heard[i].finish }
     for number in missing_pieces(status) {
-      expect heard[i].puts[number] != "SAFE {number}"
-      expect sample.put("ann", number) == "SAFE {number}"
+      expect number >= sent_earlier and not heard[i].puts.has("SAFE {number}")
+      expect sample.put(who, number) == "SAFE {number}"
     }
 
-    receipts.push(sample.finish("ann"))
+    receipts.push(sample.finish(who))
     if status.starts_with("RECEIPT") { expect receipts[i] == status }
   }
 
-  expect receipts.sorted() == ["RECEIPT 1", "RECEIPT 2"]
+  expect receipts.sorted() == day.new_receipts()
 
   // What was saved after the trouble has to last too.
   power_loss()
   restart()
-  for i, sample in samples { expect sample.fetch("ann") == (sample.contents, receipts[i]) }
+  expect sign_in("bo") == "WELCOME"
+  for i, Upload { who, sample, .. } in day.filed_earlier {
+    expect sample.fetch(who) == (sample.contents, "RECEIPT {i + 1}")
+  }
+
+  for i, Upload { who, sample, .. } in day.uploads {
+    expect sample.fetch(who) == (sample.contents, receipts[i])
+  }
 }
 
 fn changes_so_far() -> Int { main_host().edit_disk(disk => disk.changes_tried) }
@@ -76,18 +169,18 @@ fn reboot(seed: Int) {
   })
 }
 
-fn day_cut_after(changes: Int, seed: Int) -> List<Heard> {
+fn day_cut_after(day: Day, changes: Int, seed: Int) -> List<Heard> {
   cut_power_after(changes)
-  heard = filing_day(sign_in_many(4))
+  heard = filing_day(day)
   reboot(seed)
   heard
 }
 
 // The writes that weren't flushed stay in the disk's cache, where a later power cut can tear them.
-fn day_killed_after(changes: Int) -> List<Heard> {
+fn day_killed_after(day: Day, changes: Int) -> List<Heard> {
   main_host().edit_disk(disk => { disk.snapshot_at = changes })
   cut_power_after(changes)  // This keeps it from acknowledging anything after the snapshot.
-  heard = filing_day(sign_in_many(4))
+  heard = filing_day(day)
   kill()
   main_host().edit_disk(disk => {
     disk = disk.at_snapshot()
@@ -98,34 +191,35 @@ fn day_killed_after(changes: Int) -> List<Heard> {
 }
 
 // That many writes and flushes work, and then the next `failures` of them fail.
-fn day_failing_after(changes: Int, failures: Int) -> List<Heard> {
+fn day_failing_after(day: Day, changes: Int, failures: Int) -> List<Heard> {
   main_host().edit_disk(disk => {
     disk.failing_changes = [changes] + List.filled(failures - 1, 0)
   })
 
-  heard = filing_day(sign_in_many(4))
+  heard = filing_day(day)
   main_host().edit_disk(disk => disk.failing_changes.clear())
   heard
 }
 
-const changes_in_a_day = 42
-
 test "the sweeps reach every write of the day" {
-  with_server(flags: eager, () => {
+  day = each(Day.all)
+  with_day(day, () => {
     before = changes_so_far()
-    heard = filing_day(sign_in_many(4))
-    expect heard.map(replies => replies.finish) == ["RECEIPT 1", "RECEIPT 2"]
-    expect changes_so_far() - before == changes_in_a_day
+    heard = filing_day(day)
+    expect heard[0].finish == day.new_receipts()[0]
+    expect heard.map(replies => replies.finish).sorted() == day.new_receipts()
+    expect changes_so_far() - before == day.changes
   })
 }
 
 test "promises are kept through a power cut at any write" {
   set_time_limit(120s)
-  (changes, seed) = (each(0..=changes_in_a_day), each(0..40))
-  with_server(flags: eager, () => {
-    heard = day_cut_after(changes, seed)
+  day = each(Day.all)
+  (changes, seed) = (each(0..=day.changes), each(0..40))
+  with_day(day, () => {
+    heard = day_cut_after(day, changes, seed)
     restart()
-    expect_promises_kept(heard)
+    expect_promises_kept(day, heard)
   })
 }
 
@@ -146,14 +240,15 @@ const changes_in_recovery = 24
 
 test "promises are kept through a power cut at any write of the recovery" {
   set_time_limit(120s)
-  (first, second) = (each(0..=changes_in_a_day), each(0..=changes_in_recovery))
+  day = each(Day.all)
+  (first, second) = (each(0..=day.changes), each(0..=changes_in_recovery))
 
   ending = each(Ending.all)
-  with_server(flags: eager, () => {
+  with_day(day, () => {
     heard = match ending {
-      :power_cut => day_cut_after(first, seed: first + second)
-      :kill => day_killed_after(first)
-      :bad_disk => day_failing_after(first, failures: 500)
+      :power_cut => day_cut_after(day, first, seed: first + second)
+      :kill => day_killed_after(day, first)
+      :bad_disk => day_failing_after(day, first, failures: 500)
     }
 
     if program_is_running() { kill() }
@@ -161,7 +256,7 @@ test "promises are kept through a power cut at any write of the recovery" {
     if second == 0 { expect not has_recovered }
     if second == changes_in_recovery { expect has_recovered }
     restart()
-    expect_promises_kept(heard)
+    expect_promises_kept(day, heard)
   })
 }
 
@@ -179,15 +274,18 @@ test "a damaged piece is never held, whenever the recovery that finds it is cut 
 }
 
 test "the server carries on after any write fails, even if the next one does too" {
-  (changes, failures) = (each(0..changes_in_a_day), each(1..=3))
-  with_server(flags: eager, () => { expect_promises_kept(day_failing_after(changes, failures)) })
+  day = each(Day.all)
+  (changes, failures) = (each(0..day.changes), each(1..=3))
+  with_day(day, () => {
+    expect_promises_kept(day, day_failing_after(day, changes, failures))
+  })
 }
 
 test "promises are kept through whatever faults the simulation finds" {
-  with_server(flags: eager, () => {
-    connections = sign_in_many(4)
-    heard = simulate(() => filing_day(connections))
+  day = each(Day.all)
+  with_day(day, () => {
+    heard = simulate(() => filing_day(day))
     expect sign_in("ann") == "WELCOME"
-    expect_promises_kept(heard)
+    expect_promises_kept(day, heard)
   })
 }
