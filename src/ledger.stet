@@ -2,6 +2,8 @@
 // whatever is read here can be told to a client at once.
 must not panic
 
+part ledger_rules
+
 import bytes { Bytes }
 import ./bundle { Extent, Index, Plan, UploadId }
 
@@ -31,6 +33,12 @@ pub type Change =
 
 pub Change is Bytes
 
+pub spec fn Change.id(self) -> UploadId {
+  match self {
+    :begun(id, _) | :stored(id, _, _) | :lost(id, _) | :filed(id, _, _) => id
+  }
+}
+
 data Upload { plan: Plan, pieces: Pieces = Map() }
 
 // A finished upload. Its list of pieces is at `index` in the pack, so it takes little room here.
@@ -44,6 +52,9 @@ pub type Ledger { uploads: Map<UploadId, Upload> = Map(), filings: Map<UploadId,
   }
   claim every _, filing in @filings { 1 <= filing.receipt <= @filings.size }
 
+  // They have no gaps, and are in the order of their receipts, which compaction relies on.
+  claim every i, entry in @filings.entry_list() { entry.value.receipt == i + 1 }
+
   // An upload that has been filed is never open again.
   claim every id, _ in @filings { not @uploads.has(id) }
 
@@ -55,10 +66,31 @@ pub type Ledger { uploads: Map<UploadId, Upload> = Map(), filings: Map<UploadId,
 pub fn Ledger.new() -> Ledger { Ledger {} }
 
 pub fn Ledger.apply_all(edit self, changes: [Change]) {
-  for change in changes { @apply(change) }
+  // It follows the model in ledger_rules.stet, for every piece and for the order of the filings.
+  claim every id: UploadId, number: Size {
+    @slot(id, number) == slot_after_all((old self).slot(id, number), id, number, changes)
+  }
+
+  claim @filed_ids() == filed_after_all((old self).filed_ids(), changes)
+
+  for done, change in changes {
+    invariant every id: UploadId, number: Size {
+      @slot(id, number) == slot_after_all((old self).slot(id, number), id, number, changes[..done])
+    }
+
+    invariant @filed_ids() == filed_after_all((old self).filed_ids(), changes[..done])
+
+    @apply(change)
+  }
 }
 
 fn Ledger.apply(edit self, change: Change) {
+  claim every id: UploadId, number: Size {
+    @slot(id, number) == slot_after((old self).slot(id, number), id, number, change)
+  }
+
+  claim @filed_ids() == filed_after((old self).filed_ids(), change)
+
   // A piece that's held stays held, unless that very copy is found damaged or its upload is filed.
   claim every id: UploadId, number: Size {
     if (old self).piece(id, number) is some(extent) {
@@ -151,13 +183,26 @@ pub fn Ledger.index(self, id: UploadId) -> Index? {
 pub fn Ledger.filing(self, id: UploadId) -> Filing? { @filings.get(id) }
 
 // ## Compaction
-// Applying the summary of each of `ids`, in order, rebuilds the ledger.
+// Applying the summary of each of `ids`, in order, rebuilds the ledger, as ledger_rules.stet
+// proves.
 
 // The filings are in the order that they were made, so they get the same receipts again.
 pub fn Ledger.ids(self) -> List<UploadId> { @filings.keys() + @uploads.keys() }
 
 // Returns the fewest changes that bring an upload to where it is now.
 pub fn Ledger.summary(self, id: UploadId) -> List<Change> {
+  claim every change in result { change.id() == id }
+
+  // In books that don't know the upload, they restore each piece, and give a filing the next place.
+  claim every number: Size {
+    slot_after_all(:unknown, id, number, result) == @slot(id, number)
+  }
+
+  claim every filed: List<UploadId> {
+    filed_after_all(filed, result)
+      == if @filings.has(id) and not filed.has(id) { filed + [id] } else { filed }
+  }
+
   if @filings.get(id) is some(filing) { return [:filed(id, filing.plan, filing.index)] }
   upload = @uploads.get(id) else return []
   var changes: List<Change> = [:begun(id, upload.plan)]

@@ -1,0 +1,97 @@
+// A plain model of the ledger, and what's proved with it. The server never calls this code.
+part of ledger
+
+// All that the books say about one piece of one upload, apart from the receipt.
+spec type Slot = unknown | open(Plan, held: Extent?) | filed(Plan, index: Extent)
+
+spec fn Ledger.slot(self, id: UploadId, number: Size) -> Slot {
+  if @filings.get(id) is some(filing) { return :filed(filing.plan, filing.index) }
+  upload = @uploads.get(id) else return :unknown
+  :open(upload.plan, upload.pieces.get(number))
+}
+
+spec fn slot_after(slot: Slot, id: UploadId, number: Size, change: Change) -> Slot {
+  if change.id() != id or slot is :filed(_, _) { return slot }
+  match change {
+    :begun(_, plan) if slot is :unknown => :open(plan, none)
+    :stored(_, stored, extent) if stored == number and slot is :open(plan, none) =>
+      :open(plan, extent)
+    :lost(_, damaged) if slot is :open(plan, held) and damaged.get(number) == held =>
+      :open(plan, none)
+    :filed(_, plan, index) => :filed(plan, index)
+    else => slot
+  }
+}
+
+spec fn slot_after_all(slot: Slot, id: UploadId, number: Size, changes: [Change]) -> Slot {
+  last = changes.last() else return slot
+  slot_after(slot_after_all(slot, id, number, changes[..changes.size - 1]), id, number, last)
+}
+
+// The uploads that have been filed, in the order of their receipts.
+spec fn Ledger.filed_ids(self) -> [UploadId] { @filings.entry_list().map(entry => entry.key) }
+
+spec fn filed_after(filed: [UploadId], change: Change) -> [UploadId] {
+  if change is :filed(id, _, _) and not filed.has(id) { filed + [id] } else { filed }
+}
+
+spec fn filed_after_all(filed: [UploadId], changes: [Change]) -> [UploadId] {
+  last = changes.last() else return filed
+  filed_after(filed_after_all(filed, changes[..changes.size - 1]), last)
+}
+
+// ## Compaction and restarts
+
+spec fn agree(a: Ledger, b: Ledger) -> Bool {
+  a.filed_ids() == b.filed_ids()
+    and every id: UploadId, number: Size { a.slot(id, number) == b.slot(id, number) }
+}
+
+// The books that come from replaying what `journal.rewrite` saves.
+fn from_summary(ledger: Ledger) -> Ledger {
+  claim agree(result, ledger)
+
+  var rebuilt = Ledger.new()
+  ids = ledger.ids()
+  for done, id in ids {
+    invariant rebuilt.filed_ids() == ids[..min(done, ledger.filings.size)]
+    invariant every other: UploadId, number: Size {
+      rebuilt.slot(other, number)
+        == if ids[..done].has(other) { ledger.slot(other, number) } else { :unknown }
+    }
+
+    rebuilt.apply_all(ledger.summary(id))
+  }
+
+  rebuilt
+}
+
+// Summarize any books, record any batches, and replay it all into new books. Those have the same
+// plans, pieces and filings as the ones that never stopped, and so the same receipts.
+pub fn replay_rebuilds_the_books(
+  edit live: Ledger,
+  batches: [List<Change>],
+  id: UploadId,
+  number: Size,
+) -> Bool {
+  claim result
+
+  var replayed = from_summary(live)
+  for batch in batches {
+    invariant agree(replayed, live)
+
+    live.apply_all(batch)
+    replayed.apply_all(batch)
+  }
+
+  replayed.filing(id) == live.filing(id)
+    and replayed.plan(id) == live.plan(id)
+    and replayed.piece(id, number) == live.piece(id, number)
+}
+
+proof fn others_change_nothing(slot: Slot, id: UploadId, number: Size, changes: [Change]) {
+  require every change in changes { change.id() != id }
+
+  about slot_after_all(slot, id, number, changes)
+  claim slot_after_all(slot, id, number, changes) == slot
+}
