@@ -162,6 +162,10 @@ pub fn Ledger.missing(self, id: UploadId) -> List<Size>? {
     }
   }
 
+  claim if result is some(numbers) {
+    every i in 1..numbers.size { numbers[i - 1] < numbers[i] }
+  }
+
   upload = try @uploads.get(id)
   var numbers = List<Size>()
   for number in 0..upload.plan.piece_count() {
@@ -173,6 +177,16 @@ pub fn Ledger.missing(self, id: UploadId) -> List<Size>? {
 
 // Returns where all of an unfinished upload's pieces are, or none if any is missing.
 pub fn Ledger.index(self, id: UploadId) -> Index? {
+  claim (result is not none)
+    == (@uploads.get(id) is some(upload)
+      and every number in 0..upload.plan.piece_count() { upload.pieces.has(number) })
+  claim if result is some(index) {
+    @filing(id) is none
+      and @plan(id) is some(plan)
+      and index.pieces.size == plan.piece_count()
+      and every number, extent in index.pieces { @piece(id, number) == extent }
+  }
+
   upload = try @uploads.get(id)
   var pieces = List<Extent>()
   for number in 0..upload.plan.piece_count() { pieces.push(try upload.pieces.get(number)) }

@@ -63,6 +63,12 @@ fn parse_digest(word: Str) -> Digest? {
 }
 
 pub fn Reply.line(self) -> Text {
+  claim if self is :receipt(number) { result == "RECEIPT {number}\n" }
+  claim if self is :safe(number) { result == "SAFE {number}\n" }
+  claim if self is :missing(numbers) {
+    result == "MISSING {numbers.size}{format_ranges(numbers)}\n"
+  }
+
   match self {
     :welcome => "WELCOME\n"
     :missing(numbers) => "MISSING {numbers.size}{format_ranges(numbers)}\n"
@@ -77,12 +83,43 @@ pub fn piece_header(size: Size) -> Text { "PIECE {size}\n" }
 
 // Writes rising numbers with a space before each run, as in " 0-2 5".
 fn format_ranges(numbers: [Size]) -> Text {
+  claim result == runs_of(numbers).flat_map(run => written(run))
+
   var text = ""
-  for at, number in numbers {
-    starts_run = at == 0 or numbers[at - 1] != number - 1
-    ends_run = at == numbers.size - 1 or numbers[at + 1] != number + 1
-    if starts_run { text.add(" {number}") } else if ends_run { text.add("-{number}") }
+  for Run { first, last } in runs_of(numbers) {
+    text.add(if first == last { " {first}" } else { " {first}-{last}" })
   }
 
   text
+}
+
+data Run { first: Size, last: Size }
+
+spec fn written(run: Run) -> [u8] {
+  " "
+    + signed_decimal(run.first)
+    + if run.first == run.last { "" } else { "-" + signed_decimal(run.last) }
+}
+
+fn runs_of(numbers: [Size]) -> List<Run> {
+  // The runs cover every one of the numbers, and nothing else.
+  claim every number: Size {
+    numbers.has(number) == any run in result { run.first <= number <= run.last }
+  }
+
+  var runs = List<Run>()
+  for done, number in numbers {
+    invariant every run in runs { run.first <= run.last }
+    invariant every earlier: Size {
+      numbers[..done].has(earlier) == any run in runs { run.first <= earlier <= run.last }
+    }
+
+    if runs.last()?.last == number - 1 {
+      runs[runs.size - 1].last = number
+    } else {
+      runs.push(Run { first: number, last: number })
+    }
+  }
+
+  runs
 }

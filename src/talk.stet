@@ -4,6 +4,7 @@ import server/auth_throttle
 import server/config
 import server/listener
 import ./bundle { UploadId }
+import ./ledger { Books }
 import ./pack { Blob, Reader }
 import ./protocol { Refusal, Reply, Request }
 import ./uploads
@@ -20,25 +21,35 @@ pub fn handle_connection(
   tokens: config.Tokens,
   reader: Reader,
 ) {
-  hello = connection.read_line(max_line_size)
-  accountant = sign_in(connection.socket, hello, tokens) catch refusal {
-    return connection.send(Reply.refused(refusal).line())
+  // A SAFE, a MISSING or a RECEIPT is only sent as the outcome of the latest request that was read.
+  claim never uses listener.Connection.send except [send_reply, send_piece]
+  claim before carry_out(_, _, _, request) {
+    last protocol.parse_request returned some(parsed) and parsed == request
   }
 
-  connection.send(Reply.welcome.line())
+  claim before send_reply(_, reply) {
+    reply is :welcome | :refused(_) or (last carry_out returned outcome and outcome == reply)
+  }
+
+  hello = connection.read_line(max_line_size)
+  accountant = sign_in(connection.socket, hello, tokens) catch refusal {
+    return send_reply(edit connection, :refused(refusal))
+  }
+
+  send_reply(edit connection, :welcome)
   loop {
     connection.mark_idle()  // A shutdown doesn't wait for a connection that is between requests.
 
     // A bad line closes the connection, since there's no telling where the next request starts.
     request = protocol.parse_request(connection.read_line(max_line_size))
-      else return connection.send(Reply.refused(:bad_request).line())
+      else return send_reply(edit connection, :refused(:bad_request))
 
     connection.flush()  // Earlier replies shouldn't wait for the disk along with this one.
     reply = carry_out(edit connection, reader, accountant, request) catch Refusal(refusal) {
       Reply.refused(refusal)
     }
 
-    connection.send(reply.line())
+    send_reply(edit connection, reply)
   }
 }
 
@@ -58,19 +69,40 @@ fn carry_out(
   accountant: Str,
   request: Request,
 ) -> Reply {
+  // The reply is about this accountant's upload of the name that they asked for.
+  claim if succeeds {
+    match request {
+      :begin(name, _) | :status(name) | :finish(name) | :fetch(name) =>
+        uploads.is_status_of(UploadId { accountant, name }, result)
+      :put(name, number, _, digest) => result == :safe(number)
+        and last Books.piece(UploadId { accountant, name }, number) returned some(held)
+        and held.digest == digest
+    }
+  }
+
   match request {
     :begin(name, plan) => uploads.begin(UploadId { accountant, name }, plan)
     :status(name) => uploads.status(UploadId { accountant, name })
     :finish(name) => uploads.finish(reader, UploadId { accountant, name })
     :fetch(name) => uploads.fetch(reader, UploadId { accountant, name }, piece => {
-      connection.send(protocol.piece_header(piece.size))
-      connection.send(piece)
+      send_piece(edit connection, piece)
     })
     :put(name, number, size, digest) => {
       blob = Blob(connection.read_exact(size))
       uploads.put(UploadId { accountant, name }, number, digest, blob)
     }
   }
+}
+
+fn send_reply(edit connection: listener.Connection, reply: Reply) {
+  claim before listener.Connection.send(_, sent) { sent == reply.line() }
+
+  connection.send(reply.line())
+}
+
+fn send_piece(edit connection: listener.Connection, piece: [u8]) {
+  connection.send(protocol.piece_header(piece.size))
+  connection.send(piece)
 }
 
 // The listener calls this whenever a connection ends, unless handle_connection returned normally.

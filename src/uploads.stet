@@ -10,14 +10,33 @@ import ./ledger { Books, Filing, Pieces }
 import ./pack { Blob, Reader }
 import ./protocol { Refusal, Reply }
 
+// The reply has the receipt or the missing list that the books last gave for this upload.
+pub spec fn is_status_of(id: UploadId, reply: Reply) -> Bool {
+  match reply {
+    :receipt(number) => last Books.filing(id) returned some(filing) and filing.receipt == number
+    :missing(numbers) => last Books.missing(id) returned some(listed) and listed == numbers
+    else => false
+  }
+}
+
 // Starts an upload, or resumes it if it has already begun with the same plan.
 pub fn begin(id: UploadId, plan: Plan) -> Reply fails Refusal {
+  claim if succeeds { is_status_of(id, result) }
+
+  // The status is never that of another bundle with the same name.
+  claim if succeeds { last Books.plan(id) returned some(held) and held == plan }
+
   if Books.plan(id) is none { save_if_room(:begin(id, plan)) }
   if Books.plan(id) != plan { fail Refusal.conflict }
   status(id)
 }
 
 pub fn status(id: UploadId) -> Reply fails Refusal {
+  claim if succeeds { is_status_of(id, result) }
+
+  // It's only refused if the books have neither.
+  claim fails == (Books.filing(id) returned none and Books.missing(id) returned none)
+
   if Books.filing(id) is some(filing) { return :receipt(filing.receipt) }
   :missing(Books.missing(id) else fail Refusal.unknown)
 }
@@ -28,6 +47,8 @@ pub fn put(id: UploadId, number: Size, digest: Digest, take blob: Blob) -> Reply
   claim if succeeds {
     last Books.piece(id, number) returned some(held) and held.digest == old blob.digest
   }
+
+  claim if succeeds { result == :safe(number) }
 
   plan = Books.plan(id) else fail Refusal.unknown
   if plan.size_of_piece(number) != blob.bytes.size { fail Refusal.bad_piece }
@@ -48,6 +69,16 @@ fn held_piece(id: UploadId, number: Size) -> Extent? fails Refusal {
 
 // Files an upload if it's whole, and hasn't been filed yet.
 pub fn finish(reader: Reader, id: UploadId) -> Reply fails Refusal {
+  claim if succeeds { is_status_of(id, result) }
+
+  // A filing has no `index` in the books. So finishing it again writes nothing, and isn't refused.
+  claim before flusher.save(_) { Books.index(id) returned some(_) }
+  claim if fails {
+    Books.plan(id) returned none
+      or Books.index(id) returned some(_)
+      or Books.filing(id) returned none
+  }
+
   // Nothing is filed unless it reads back with the digest that the accountant promised.
   claim before flusher.save(write) {
     if write is :filing(_, promised, _) {
@@ -83,6 +114,8 @@ fn read_back(reader: Reader, index: Index) -> Condition fails Refusal {
 
 // Passes each piece of a filing to `send`, in order. An unfinished upload just gets its status.
 pub fn fetch<E>(reader: Reader, id: UploadId, send: fn([u8]) fails E) -> Reply fails Refusal | E {
+  claim if succeeds { is_status_of(id, result) }
+
   filing = Books.filing(id) else return status(id)
   index = bytes.try_decode<Index>(read_filed(reader, filing, filing.index))
     else panic("its digest shows that it's the index that `finish` wrote")
