@@ -16,6 +16,12 @@ pub type Write =
   | loss(UploadId, damaged: Pieces)
   | filing(UploadId, Plan, index: Blob)
 
+pub spec fn Write.id(self) -> UploadId {
+  match self {
+    :begin(id, _) | :piece(id, _, _) | :loss(id, _) | :filing(id, _, _) => id
+  }
+}
+
 pub data Call { write: Write, sent_at: MonotonicTime }
 
 // A write that's unconfirmed may still turn out to have been saved, after a restart.
@@ -31,6 +37,14 @@ data Batch { changes: List<Change> = [], callers: List<Ticket> = [], bytes: Int 
 
 // Serves calls of `save` until it's canceled.
 pub fn run(edit pack: Pack, edit journal: Journal, policy: FlushPolicy) {
+  // Nobody hears that a write is saved unless the latest flush succeeded.
+  claim before Writes.reply(_, outcome) { outcome is :unconfirmed or last flush returned :saved }
+
+  // Each flush is of the batch that was just gathered.
+  claim before flush(_, _, changes) {
+    last gather returned some(batch) and identical(changes, batch.changes)
+  }
+
   while gather(edit pack, policy) is some(batch) {
     if batch.changes.is_empty() { continue }
     outcome = flush(edit pack, edit journal, batch.changes)
@@ -55,11 +69,19 @@ fn gather(edit pack: Pack, policy: FlushPolicy) -> Batch? {
 }
 
 fn next_call(policy: FlushPolicy, waited: Duration, bytes: Int) -> (Ticket, Call)? {
+  // It takes no more once enough bytes are waiting, and never waits past the time limit.
+  claim if bytes >= policy.max_bytes { result is none and receive_within never called }
+  claim before receive_within(limit) { waited < 0s or waited + limit <= policy.max_wait }
+
   match policy.next_step(waited, bytes) {
     :flush_now => none
     :take_queued => Writes.try_receive()
-    :wait(time_left) => tasks.limit_waits(time_left, () => mailbox.receive(Writes))
+    :wait(time_left) => receive_within(time_left)
   }
+}
+
+fn receive_within(limit: Duration) -> (Ticket, Call)? {
+  tasks.limit_waits(limit, () => mailbox.receive(Writes))
 }
 
 // A write that the pack can't take is answered at once, and the rest of the batch goes on.
@@ -83,6 +105,18 @@ fn Write.size(self) -> Size {
 
 // Puts a write's bytes in the pack, and returns the change that will record it.
 fn stage(edit pack: Pack, write: Write) -> Change {
+  claim if succeeds {
+    match (write, result) {
+      (:begin(id, plan), :begun(to, recorded)) => to == id and recorded == plan
+      (:piece(id, number, blob), :stored(to, stored, extent)) =>
+        to == id and stored == number and Pack.add(_, blob) returned extent
+      (:loss(id, damaged), :lost(to, recorded)) => to == id and recorded == damaged
+      (:filing(id, plan, blob), :filed(to, recorded, extent)) =>
+        to == id and recorded == plan and Pack.add(_, blob) returned extent
+      else => false
+    }
+  }
+
   match write {
     :begin(id, plan) => :begun(id, plan)
     :piece(id, number, blob) => :stored(id, number, pack.add(blob))
@@ -94,6 +128,7 @@ fn stage(edit pack: Pack, write: Write) -> Change {
 // The pack goes first, or the disk could reorder the writes and keep a record without its data.
 fn flush(edit pack: Pack, edit journal: Journal, changes: [Change]) -> Outcome {
   claim before Journal.record(_, _) { Pack.flush returned _ }
+  claim before Journal.record(_, recorded) { identical(recorded, changes) }
   claim (result is :saved) == (Journal.record returned _)
 
   {

@@ -27,7 +27,23 @@ pub fn Journal.open(folder: Path, compact_bytes: Int, must_exist: Bool) -> Journ
   Journal { file: rewrite(path), path, compact_bytes }
 }
 
+// What a record says is what was recorded.
+pub proof fn changes_read_back(changes: [Change]) {
+  claim bytes.try_decode<List<Change>>(bytes.encode(changes)) is some(read) and read == changes
+}
+
 fn replay(file: [u8]) {
+  // Each of the file's records is applied once, in order.
+  claim before Books.apply_all(changes) {
+    journal_file.read_records(file) returns (records, _)
+      and records.get(Books.apply_all.calls.size) is some(record)
+      and bytes.try_decode<List<Change>>(record) == changes
+  }
+
+  claim if succeeds {
+    Books.apply_all.calls.size == journal_file.read_records(file).0.size
+  }
+
   (records, end) = journal_file.read_records(file) catch Damaged { at } {
     fail config.exit_error(4, "the journal is damaged, at byte {at}")
   }
@@ -68,6 +84,29 @@ pub fn Journal.record(edit self, changes: [Change]) {
   claim before Books.apply_all(_) { last io.Appender.sync returned _ }
   claim before io.Appender.sync(_) { last io.Appender.add returned _ }
 
+  // The books get the very changes that were flushed, once, or nothing if the call fails.
+  claim before Books.apply_all(applied) {
+    identical(applied, changes)
+      and any GoodFile.append(_, flushed) returned _ { identical(flushed, changes) }
+  }
+
+  claim Books.apply_all.calls.size == if succeeds { 1 } else { 0 }
+
+  // The file gets those changes once, and then only blank records.
+  claim before GoodFile.append(_, flushed) {
+    if GoodFile.append called { flushed.is_empty() } else { identical(flushed, changes) }
+  }
+
+  // No receipt comes from the journal's last record.
+  claim before Books.apply_all(applied) {
+    if applied.any(change => change is :filed(_, _, _)) {
+      last GoodFile.append(_, flushed) returned _ and flushed.is_empty()
+    }
+  }
+
+  // Nothing is added to a file after a write to it has failed.
+  claim if fails { @file is none }
+
   var file = @file.take() else rewrite(@path)
   file.append(changes)
 
@@ -80,6 +119,15 @@ pub fn Journal.record(edit self, changes: [Change]) {
 }
 
 fn GoodFile.append(edit self, changes: [Change]) {
+  claim if succeeds {
+    @appender.added
+        == old @appender.added
+          + journal_file.padded_frame(@salt, bytes.encode(changes), old @appender.size)
+      and @appender.synced_size == @appender.size
+  }
+
+  claim @salt == old @salt
+
   @appender.add(journal_file.padded_frame(@salt, bytes.encode(changes), @appender.size))
   @appender.sync()
 }

@@ -29,6 +29,17 @@ pub fn Pack.open(folder: Path) -> Pack { Pack { file: io.open_appender(path_in(f
 pub fn Pack.add(edit self, blob: Blob) -> Extent {
   claim if succeeds or old @has_unflushed_blobs { @has_unflushed_blobs }
 
+  // The extent says where those very bytes were written, in blocks that they have to themselves.
+  claim if succeeds {
+    result.digest == blob.digest
+      and result.size == blob.bytes.size
+      and any io.Appender.add(file, written) returned _ {
+        written == blob.bytes and file.size == result.at + result.size
+      }
+  }
+
+  claim if succeeds { result.at % block_size == 0 and @file.size % block_size == 0 }
+
   if @good_size is some(size) { @file.cut_to(size) }
   @good_size = none
 
