@@ -62,6 +62,15 @@ fn replay(file: [u8]) {
 // Replaces the file with a summary of the books, in which a finished upload is just one change. A
 // crash leaves the old file or the new one, whole.
 fn rewrite(path: Path) -> GoodFile {
+  // The summary takes in every upload, in the order that keeps their receipts.
+  claim before Books.summary(id) {
+    last Books.ids returned ids and ids.get(Books.summary.calls.size) == id
+  }
+
+  claim if succeeds {
+    last Books.ids returned ids and Books.summary.calls.size == ids.size
+  }
+
   salt = Random.bytes(journal_file.salt_size)
   io.save_with(path, add => {
     add(salt)
