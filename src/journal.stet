@@ -17,6 +17,13 @@ pub unique type Journal { path: Path, compact_bytes: Int, file: GoodFile? }
 // Applies the records that have survived to the books, and starts a new file from them. The old one
 // may have a torn end, or records that read back but were never flushed.
 pub fn Journal.open(folder: Path, compact_bytes: Int, must_exist: Bool) -> Journal {
+  // A journal that's there is replayed before it's replaced, and one that should be there isn't
+  // made.
+  claim before rewrite(_) {
+    (last io.read returned contents and replay(contents) returned _)
+      or (io.exists returned false and not must_exist)
+  }
+
   path: Path = "{folder}/journal"
   if io.exists(path) {
     replay(io.read(path))

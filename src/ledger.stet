@@ -149,9 +149,17 @@ pub fn Ledger.piece(self, id: UploadId, number: Size) -> Extent? {
   (try @uploads.get(id)).pieces.get(number)
 }
 
-pub fn Ledger.pieces(self, id: UploadId) -> Pieces { @uploads.get(id)?.pieces else Map() }
+pub fn Ledger.pieces(self, id: UploadId) -> Pieces {
+  claim every number: Size { result.get(number) == @piece(id, number) }
 
-pub fn Ledger.unfinished(self) -> List<UploadId> { @uploads.keys() }
+  @uploads.get(id)?.pieces else Map()
+}
+
+pub fn Ledger.unfinished(self) -> List<UploadId> {
+  claim every id: UploadId, number: Size { @piece(id, number) is none or result.has(id) }
+
+  @uploads.keys()
+}
 
 // Returns the numbers of the pieces that an unfinished upload still needs, in order.
 pub fn Ledger.missing(self, id: UploadId) -> List<Size>? {

@@ -18,6 +18,10 @@ import ./talk
 // Nothing reaches the books but what the journal has flushed or replayed.
 claim never uses Books.apply_all except [Journal.record, Journal.open]
 
+// No client is served until the journal has been replayed, and then the pieces have been checked.
+claim before recovery.check_pieces(_, _) { Journal.open returned _ }
+claim before serve(_, _, _) { recovery.check_pieces returned _ }
+
 // A longer wait could outlast the time that a shutdown gives to requests.
 type FlushWait = Duration where 0s <= it <= 2s
 type ByteCount = Int where it >= 1

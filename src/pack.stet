@@ -84,6 +84,13 @@ pub fn Reader.open(folder: Path) -> Reader { Reader { file: io.open(path_in(fold
 pub fn Reader.read(self, extent: Extent) -> List<u8>? {
   claim if succeeds and result is some(bytes) { sha256(bytes) == extent.digest }
 
+  // Bytes that are intact are never refused.
+  claim before io.File.read_exact(_, at, size) { at == extent.at and size == extent.size }
+  claim if succeeds {
+    last io.File.read_exact returned found
+      and (result is not none) == (found is some(bytes) and sha256(bytes) == extent.digest)
+  }
+
   bytes = try @file.read_exact(extent.at, extent.size)
   if sha256(bytes) == extent.digest { bytes } else { none }
 }
