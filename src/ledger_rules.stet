@@ -89,6 +89,48 @@ pub fn replay_rebuilds_the_books(
     and replayed.piece(id, number) == live.piece(id, number)
 }
 
+// ## Keeping accountants apart
+
+// Two ledgers start with the same upload, whatever else they hold. One gets everybody's changes,
+// and the other only those of that upload's accountant. They then give the same answers about it,
+// apart from the number of its receipt.
+pub fn others_make_no_difference(
+  edit crowded: Ledger,
+  edit alone: Ledger,
+  changes: [Change],
+  id: UploadId,
+  number: Size,
+) -> Bool {
+  proved require every piece: Size { crowded.slot(id, piece) == alone.slot(id, piece) }
+  claim result
+
+  for change in changes {
+    invariant every piece: Size { crowded.slot(id, piece) == alone.slot(id, piece) }
+
+    crowded.apply(change)
+    if accountant_of(change) == id.accountant { alone.apply(change) }
+  }
+
+  missing = crowded.missing(id)
+  missing_alone = alone.missing(id)
+  proof if missing is some(a) and missing_alone is some(b) {
+    same_members_sorted(a, b, (x, y) => x < y)
+  }
+
+  crowded.plan(id) == alone.plan(id)
+    and crowded.piece(id, number) == alone.piece(id, number)
+    and missing == missing_alone
+    and crowded.index(id) == alone.index(id)
+    and crowded.filing(id)?.plan == alone.filing(id)?.plan
+    and crowded.filing(id)?.index == alone.filing(id)?.index
+}
+
+fn accountant_of(change: Change) -> Str {
+  match change {
+    :begun(id, _) | :stored(id, _, _) | :lost(id, _) | :filed(id, _, _) => id.accountant
+  }
+}
+
 proof fn others_change_nothing(slot: Slot, id: UploadId, number: Size, changes: [Change]) {
   require every change in changes { change.id() != id }
 

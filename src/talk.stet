@@ -4,6 +4,7 @@ import server/auth_throttle
 import server/config
 import server/listener
 import ./bundle { UploadId }
+import ./flusher { Writes }
 import ./ledger { Books }
 import ./pack { Blob, Reader }
 import ./protocol { Refusal, Reply, Request }
@@ -14,6 +15,11 @@ const max_line_size = 512
 pub const options: listener.Options = listener.Options {
   shutdown_timeout: 10s,
   request_read_timeout: 10m,
+}
+
+// The upload belongs to the accountant whose token this connection gave.
+spec fn is_own(id: UploadId) -> Bool {
+  last auth_throttle.verify_token_text returned :valid(accountant) and id.accountant == accountant
 }
 
 pub fn handle_connection(
@@ -30,6 +36,18 @@ pub fn handle_connection(
   claim before send_reply(_, reply) {
     reply is :welcome | :refused(_) or (last carry_out returned outcome and outcome == reply)
   }
+
+  // A connection only asks about its accountant's own uploads, and only writes to those.
+  // ledger_rules.stet proves that the answers don't depend on anyone else's.
+  claim never uses Books except [Books.plan, Books.piece, Books.missing, Books.index, Books.filing]
+  claim before Books.plan(id) { is_own(id) }
+  claim before Books.piece(id, _) { is_own(id) }
+  claim before Books.missing(id) { is_own(id) }
+  claim before Books.index(id) { is_own(id) }
+  claim before Books.filing(id) { is_own(id) }
+  claim never uses Writes except [flusher.save]
+  claim before flusher.save(write) { is_own(write.id()) }
+  claim never uses files except [Reader.read]
 
   hello = connection.read_line(max_line_size)
   accountant = sign_in(connection.socket, hello, tokens) catch refusal {
