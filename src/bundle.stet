@@ -35,6 +35,12 @@ pub fn Plan.piece_count(self) -> Size {
 
 // Returns none if the bundle has no such piece.
 pub fn Plan.size_of_piece(self, number: Size) -> Int? {
+  // The pieces follow each other with no gap, and end where the bundle does.
+  claim (result is none) == (number * @piece_size >= @size)
+  claim if result is some(size) {
+    number * @piece_size + size == min((number + 1) * @piece_size, @size)
+  }
+
   if number >= @piece_count() { return none }
   min(@piece_size, @size - number * @piece_size)
 }

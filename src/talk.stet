@@ -98,6 +98,11 @@ fn carry_out(
     }
   }
 
+  claim before send_piece(_, piece) { last uploads.read_filed returned read and read == piece }
+
+  // Each of these has claims about what it saves.
+  claim never uses flusher.save except [uploads.begin, uploads.put, uploads.finish]
+
   match request {
     :begin(name, plan) => uploads.begin(UploadId { accountant, name }, plan)
     :status(name) => uploads.status(UploadId { accountant, name })

@@ -1,7 +1,7 @@
 // Carries out each request. A reply only says what's in the books, and never what a write was meant
 // to put there, since another caller's may have come first.
 import bytes
-import sha256 { Sha256 }
+import sha256 { Sha256, sha256_of }
 import tasks
 import server/config
 import ./bundle { Digest, Extent, Index, Plan, UploadId }
@@ -26,6 +26,10 @@ pub fn begin(id: UploadId, plan: Plan) -> Reply fails Refusal {
   // The status is never that of another bundle with the same name.
   claim if succeeds { last Books.plan(id) returned some(held) and held == plan }
 
+  claim before flusher.save(write) {
+    write is :begin(begun, saved) and begun == id and saved == plan
+  }
+
   if Books.plan(id) is none { save_if_room(:begin(id, plan)) }
   if Books.plan(id) != plan { fail Refusal.conflict }
   status(id)
@@ -49,6 +53,16 @@ pub fn put(id: UploadId, number: Size, digest: Digest, take blob: Blob) -> Reply
   }
 
   claim if succeeds { result == :safe(number) }
+
+  // What's stored is the bytes that were sent, as that piece, and only if it has the planned size.
+  claim before flusher.save(write) {
+    write is :piece(to, stored, written)
+      and to == id
+      and stored == number
+      and written.bytes == blob.bytes
+      and last Books.plan(id) returned some(plan)
+      and plan.size_of_piece(number) == written.bytes.size
+  }
 
   plan = Books.plan(id) else fail Refusal.unknown
   if plan.size_of_piece(number) != blob.bytes.size { fail Refusal.bad_piece }
@@ -86,6 +100,18 @@ pub fn finish(reader: Reader, id: UploadId) -> Reply fails Refusal {
     }
   }
 
+  // What's read back is this upload's whole index, and that index and its plan are what's filed.
+  claim before read_back(_, index) { last Books.index(id) returned some(held) and held == index }
+  claim before flusher.save(write) {
+    if write is :filing(filed, plan, blob) {
+      filed == id
+        and last Books.plan(id) returned some(begun)
+        and begun == plan
+        and last Books.index(id) returned some(index)
+        and bytes.spells(blob.bytes, index)
+    }
+  }
+
   plan = Books.plan(id) else fail Refusal.unknown
   if Books.index(id) is some(index) {
     match read_back(reader, index) {
@@ -102,11 +128,55 @@ pub fn finish(reader: Reader, id: UploadId) -> Reply fails Refusal {
 
 type Condition = intact(Digest) | damaged(Pieces)
 
+spec data Contents { each: List<List<u8>> }
+
+spec fn joined(pieces: [[u8]]) -> [u8] { pieces.flat_map(piece => piece) }
+
+spec fn are_pieces_of(index: Index, pieces: [[u8]]) -> Bool {
+  pieces.size == index.pieces.size
+    and every i, piece in pieces { sha256_of(piece) == index.pieces[i].digest }
+}
+
 // Reads a whole bundle from the pack.
 fn read_back(reader: Reader, index: Index) -> Condition fails Refusal {
+  // It's only intact if every piece is, and then the digest is that of all their bytes, in order.
+  // SHA-256 is only specified below 2^60 bytes, which is far more than a bundle can have.
+  claim if succeeds and result is :intact(digest) {
+    any pieces: Contents {
+      are_pieces_of(index, pieces.each)
+        and (joined(pieces.each).size >= 1 << 60 or digest == sha256_of(joined(pieces.each)))
+    }
+  }
+
+  // A piece is only called damaged if it didn't read back.
+  claim if succeeds and result is :damaged(found) {
+    every _, extent in found { Reader.read(_, extent) returned none }
+  }
+
   var hash = Sha256.new(), damaged: Pieces = Map()
+  spec var seen = Contents { each: [] }
   for number, extent in index.pieces {
-    if read(reader, extent) is some(piece) { hash.add(piece) } else { damaged[number] = extent }
+    invariant if damaged.is_empty() {
+      seen.each.size == number
+        and (every i, piece in seen.each { sha256_of(piece) == index.pieces[i].digest })
+        and (joined(seen.each).size >= 1 << 60 or hash.has_input(joined(seen.each)))
+    }
+
+    if read(reader, extent) is some(piece) {
+      spec before = hash
+      hash.add(piece)
+      proof if damaged.is_empty() and joined(seen.each).size + piece.size < 1 << 60 {
+        hash.add_appends_input(before, joined(seen.each), piece)
+      }
+
+      spec seen = Contents { each: seen.each + [piece] }
+    } else {
+      damaged[number] = extent
+    }
+  }
+
+  proof if damaged.is_empty() and joined(seen.each).size < 1 << 60 {
+    hash.digest_matches_spec(joined(seen.each))
   }
 
   if damaged.is_empty() { :intact(hash.digest()) } else { :damaged(damaged) }
@@ -116,15 +186,38 @@ fn read_back(reader: Reader, index: Index) -> Condition fails Refusal {
 pub fn fetch<E>(reader: Reader, id: UploadId, send: fn([u8]) fails E) -> Reply fails Refusal | E {
   claim if succeeds { is_status_of(id, result) }
 
+  // It reads this filing's index, and then every piece that's listed there, in order.
+  claim before read_index(_, filing) {
+    last Books.filing(id) returned some(held) and held == filing
+  }
+
+  claim before read_filed(_, _, extent) {
+    if last read_index returned index { index.pieces.get(read_filed.calls.size - 1) == extent }
+  }
+
+  claim if succeeds and last read_index returned index {
+    read_filed.calls.size == 1 + index.pieces.size
+  }
+
   filing = Books.filing(id) else return status(id)
-  index = bytes.try_decode<Index>(read_filed(reader, filing, filing.index))
-    else panic("its digest shows that it's the index that `finish` wrote")
+  index = read_index(reader, filing)
   for extent in index.pieces { send(read_filed(reader, filing, extent)) }
 
   :receipt(filing.receipt)
 }
 
+fn read_index(reader: Reader, filing: Filing) -> Index fails Refusal {
+  claim if succeeds {
+    last read_filed(_, _, filing.index) returned saved and bytes.try_decode<Index>(saved) == result
+  }
+
+  bytes.try_decode<Index>(read_filed(reader, filing, filing.index))
+    else panic("its digest shows that it's the index that `finish` wrote")
+}
+
 fn read_filed(reader: Reader, filing: Filing, extent: Extent) -> List<u8> fails Refusal {
+  claim if succeeds { sha256_of(result) == extent.digest }
+
   read(reader, extent) else {
     Log.line("filing {filing.receipt} is damaged, at byte {extent.at} of the pack")
     fail Refusal.damaged
