@@ -202,7 +202,13 @@ pub fn Ledger.index(self, id: UploadId) -> Index? {
   Index { pieces }
 }
 
-pub fn Ledger.filing(self, id: UploadId) -> Filing? { @filings.get(id) }
+pub fn Ledger.filing(self, id: UploadId) -> Filing? {
+  // The receipt is the upload's place among the filings, so nobody else is told the same one.
+  claim (result is not none) == @filed_ids().has(id)
+  claim if result is some(filing) { @filed_ids().get(filing.receipt - 1) == id }
+
+  @filings.get(id)
+}
 
 // ## Compaction
 // Applying the summary of each of `ids`, in order, rebuilds the ledger, as ledger_rules.stet

@@ -137,8 +137,17 @@ def main():
             return int(client.ask(f"FINISH {bundle.name}").removeprefix("RECEIPT "))
 
         with ThreadPoolExecutor(200) as pool:
-            receipts = timed("2,000 filings", lambda: sorted(pool.map(file_small, range(2000))))
-        assert receipts == [len(bundles) + 1 + index for index in range(2000)]
+            receipts = timed("2,000 filings", lambda: list(pool.map(file_small, range(2000))))
+        assert sorted(receipts) == [len(bundles) + 1 + index for index in range(2000)]
+
+        # Receipts are counted again at each start: first from the records, and then from a summary.
+        for _ in range(2):
+            server.kill()
+            server.wait()
+            server = start_server()
+            client = Client()
+            for index, number in enumerate(receipts):
+                assert client.ask(f"FINISH small-{index}") == f"RECEIPT {number}"
 
         server.terminate()
         assert server.wait(15) == 0, "the server didn't stop cleanly"
