@@ -86,6 +86,17 @@ fn receive_within(limit: Duration) -> (Ticket, Call)? {
 
 // A write that the pack can't take is answered at once, and the rest of the batch goes on.
 fn Batch.add(edit self, edit pack: Pack, caller: Ticket, write: Write) {
+  // The write's change, its caller and its size join the batch together, or none of them does.
+  claim if last stage returned change {
+    @changes == old @changes + [change]
+      and @callers == old @callers + [caller]
+      and @bytes == old @bytes + write.size()
+  } else {
+    identical(self, old self)
+  }
+
+  claim before stage(_, staged) { identical(staged, write) }
+
   change = stage(edit pack, write) catch e {
     Log.line("a write failed: {e}")
     return Writes.reply(caller, :unconfirmed)

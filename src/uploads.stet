@@ -112,6 +112,15 @@ pub fn finish(reader: Reader, id: UploadId) -> Reply fails Refusal {
     }
   }
 
+  // All else that it saves is the loss of pieces that didn't read back.
+  claim before flusher.save(write) {
+    write is :filing(_, _, _)
+      or (write is :loss(of, lost)
+        and of == id
+        and last read_back returned :damaged(found)
+        and found == lost)
+  }
+
   plan = Books.plan(id) else fail Refusal.unknown
   if Books.index(id) is some(index) {
     match read_back(reader, index) {
