@@ -22,9 +22,7 @@ fn checksum(salt: [u8], record: [u8]) -> Digest {
   claim result == sha256_of(salt + record)
 
   var hash = Sha256.new()
-  spec empty = hash
   hash.add(salt)
-  proof hash.add_appends_input(empty, [], salt)
   proof hash.digest_after_matches_spec(salt, record)
   hash.digest_with(record)
 }

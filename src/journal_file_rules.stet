@@ -127,12 +127,6 @@ proof fn frame_reads_back(salt: [u8], before: [u8], record: [u8], file: [u8]) {
   require salt.size == salt_size, salt.is_prefix_of(before), record.size < 1 << 32
   require (before + framed(salt, record)).is_prefix_of(file)
   claim whole_record_at(file, before.size) == record
-
-  at = before.size
-  prove file[..salt_size] == salt
-  prove file[at..at + 4] == big_endian_bytes(record.size, 4)
-  prove file[at + 4..at + header_size] == sha256_of(salt + record)
-  prove file[at + header_size..at + header_size + record.size] == record
 }
 
 proof fn written_summary_is_whole(salt: [u8], summary: [[u8]], file: [u8]) {
@@ -146,6 +140,8 @@ proof fn written_summary_is_whole(salt: [u8], summary: [[u8]], file: [u8]) {
   if summary.last() is some(last) {
     earlier = summary[..summary.size - 1]
     written_summary_is_whole(salt, earlier, file)
+
+    // The last record starts where the earlier ones end.
     frame_reads_back(salt, summary_bytes(salt, earlier), last, file)
   }
 }
@@ -162,9 +158,13 @@ proof fn written_file_has_records(salt: [u8], summary: [[u8]], later: [[u8]], fi
   if later.last() is some(last) {
     earlier = later[..later.size - 1]
     written_file_has_records(salt, summary, earlier, file)
+
+    // The last record starts on the block after the earlier ones.
     frame_reads_back(salt, file_of(salt, summary, earlier), last, file)
   } else {
     written_summary_is_whole(salt, summary, file)
+
+    // An empty record ends the summary.
     frame_reads_back(salt, summary_bytes(salt, summary), [], file)
   }
 }

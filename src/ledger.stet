@@ -73,15 +73,7 @@ pub fn Ledger.apply_all(edit self, changes: [Change]) {
 
   claim @filed_ids() == filed_after_all((old self).filed_ids(), changes)
 
-  for done, change in changes {
-    invariant every id: UploadId, number: Size {
-      @slot(id, number) == slot_after_all((old self).slot(id, number), id, number, changes[..done])
-    }
-
-    invariant @filed_ids() == filed_after_all((old self).filed_ids(), changes[..done])
-
-    @apply(change)
-  }
+  for change in changes { @apply(change) }
 }
 
 fn Ledger.apply(edit self, change: Change) {

@@ -108,11 +108,8 @@ fn runs_of(numbers: [Size]) -> List<Run> {
   }
 
   var runs = List<Run>()
-  for done, number in numbers {
+  for number in numbers {
     invariant every run in runs { run.first <= run.last }
-    invariant every earlier: Size {
-      numbers[..done].has(earlier) == any run in runs { run.first <= earlier <= run.last }
-    }
 
     if runs.last()?.last == number - 1 {
       runs[runs.size - 1].last = number

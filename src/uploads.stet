@@ -172,20 +172,11 @@ fn read_back(reader: Reader, index: Index) -> Condition fails Refusal {
     }
 
     if read(reader, extent) is some(piece) {
-      spec before = hash
       hash.add(piece)
-      proof if damaged.is_empty() and joined(seen.each).size + piece.size < 1 << 60 {
-        hash.add_appends_input(before, joined(seen.each), piece)
-      }
-
       spec seen = Contents { each: seen.each + [piece] }
     } else {
       damaged[number] = extent
     }
-  }
-
-  proof if damaged.is_empty() and joined(seen.each).size < 1 << 60 {
-    hash.digest_matches_spec(joined(seen.each))
   }
 
   if damaged.is_empty() { :intact(hash.digest()) } else { :damaged(damaged) }
