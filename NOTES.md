@@ -9,9 +9,9 @@
   it. The same bytes under another name are another filing.
 - **May an unfinished upload ever be dropped?** SPEC.md says that a safe piece survives, so nothing
   expires or can be canceled, and an abandoned upload keeps its disk space.
-- **Must receipts outlast a disk that loses flushed data?** SPEC.md only speaks of crashes. Damage to
-  any one record can't break rules 3 and 4. But if the end of the journal is cut off or wiped, from
-  a filing's record onward, or an older copy is put back, the server can't tell. That filing is
+- **Must receipts outlast a disk that loses flushed data?** SPEC.md only speaks of crashes. Damage
+  to any one record can't break rules 3 and 4. But if the end of the journal is cut off or wiped,
+  from a filing's record onward, or an older copy is put back, the server can't tell. That filing is
   forgotten and its number is given again. Ruling that out would take a copy on another disk.
 
 ## Rules that must always hold
