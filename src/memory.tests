@@ -1,9 +1,12 @@
-// The books may fill most of the memory, so a start can't need much besides them.
+// The books may fill most of the memory, so a start or a compaction can't need much besides them.
+import io
 import system { FakeDisk }
 import tasks
-import ./bundle { Extent, Plan, UploadId }
+import ./bundle { Extent, Plan, UploadId, block_size }
 import ./journal { Journal }
-import ./ledger { Books, Ledger }
+import ./ledger { Books, Change, Ledger }
+import ./pack { Blob, Pack, Reader }
+import ./recovery
 
 with Fs, Disk, FileInfo, FileControl = FakeDisk.new()
 
@@ -29,5 +32,62 @@ test "a start doesn't need memory for a journal of pieces that were sent one at 
     })
 
     expect Books.missing(id) == [500]
+  }
+}
+
+// Just the names of this many uploads take several times that memory.
+const upload_count = 8000
+
+fn id_of(number: Int) -> UploadId { UploadId { accountant: "ann", name: number.zero_pad(128) } }
+
+type Progress = begun | sent | filed
+
+fn changes_of(id: UploadId, progress: Progress, piece: Extent) -> List<Change> {
+  plan = Plan { size: 1, piece_size: 1, digest: piece.digest }
+  match progress {
+    :begun => [:begun(id, plan)]
+    :sent => [:begun(id, plan), :stored(id, 0, piece)]
+    :filed => [:begun(id, plan), :stored(id, 0, piece), :filed(id, plan, piece)]
+  }
+}
+
+fn save_many_uploads(progress: Progress, uploads_per_batch: Size) {
+  with Books = Ledger.new() {
+    var journal = Journal.open(folder, compact_bytes, must_exist: false), pack = Pack.open(folder)
+    piece = pack.add(Blob(['x']))
+    pack.flush()
+    for ids in List.filled_by(upload_count, number => id_of(number)).chunks(uploads_per_batch) {
+      journal.record(ids.flat_map(id => changes_of(id, progress, piece)))
+    }
+  }
+}
+
+// Each start ends with a compaction.
+test "a start needs little memory besides the books, whatever has been saved" {
+  progress = each(Progress.all)
+  save_many_uploads(progress, uploads_per_batch: each(8, 64))
+
+  // A torn record may give any size.
+  if each(false, true) {
+    io.open_appender("journal").add(List.filled(2 * block_size, u8(0x7f)))
+  }
+
+  // The first start replays the records, and the second the summary that the first one wrote.
+  for _ in 0..2 {
+    with Books = Ledger.new() {
+      tasks.isolated(limits: little_memory, () => {
+        var journal = Journal.open(folder, compact_bytes, must_exist: true)
+        recovery.check_pieces(edit journal, Reader.open(folder))
+      })
+
+      for number in 0..upload_count {
+        id = id_of(number)
+        match progress {
+          :begun => expect Books.missing(id) == [0]
+          :sent => expect Books.missing(id) == []
+          :filed => expect Books.filing(id)?.receipt == number + 1
+        }
+      }
+    }
   }
 }
