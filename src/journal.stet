@@ -3,6 +3,7 @@
 // This isn't built on server/wal, which won't open again if a power cut during a checkpoint leaves
 // garbage at the start of its spare file.
 import bytes
+import error
 import io
 import server/config
 import ./journal_file { Damaged }
@@ -19,14 +20,13 @@ pub unique type Journal { path: Path, compact_bytes: Int, file: GoodFile? }
 pub fn Journal.open(folder: Path, compact_bytes: Int, must_exist: Bool) -> Journal {
   // A journal that's there is replayed before it's replaced, and one that should be there isn't
   // made.
-  claim before rewrite(_) {
-    (last io.read returned contents and replay(contents) returned _)
-      or (io.exists returned false and not must_exist)
+  claim before rewrite(replaced) {
+    replay(replaced) returned _ or (io.exists returned false and not must_exist)
   }
 
   path: Path = "{folder}/journal"
   if io.exists(path) {
-    replay(io.read(path))
+    replay(path)
   } else if must_exist {
     fail config.exit_error(4, "there are pieces, but the journal is missing")
   }
@@ -39,60 +39,74 @@ pub proof fn changes_read_back(changes: [Change]) {
   claim bytes.try_decode<List<Change>>(bytes.encode(changes)) is some(read) and read == changes
 }
 
-fn replay(file: [u8]) {
+fn replay(path: Path) {
+  claim never uses files except [files.read]
+  claim before journal_file.find_records(file) { file.name == path.display() }
+  claim before journal_file.record_at(file, _) { file.name == path.display() }
+
   // Each of the file's records is applied once, in order.
   claim before Books.apply_all(changes) {
-    journal_file.read_records(file) returns (records, _)
-      and records.get(Books.apply_all.calls.size) is some(record)
+    last journal_file.find_records returned (starts, _)
+      and starts.get(Books.apply_all.calls.size) is some(at)
+      and last journal_file.record_at(_, at) returned some(record)
       and bytes.try_decode<List<Change>>(record) == changes
   }
 
   claim if succeeds {
-    Books.apply_all.calls.size == journal_file.read_records(file).0.size
+    last journal_file.find_records returned (starts, _)
+      and Books.apply_all.calls.size == starts.size
   }
 
-  (records, end) = journal_file.read_records(file) catch Damaged { at } {
-    fail config.exit_error(4, "the journal is damaged, at byte {at}")
+  file = io.open(path)
+  (starts, end) = journal_file.find_records(file) catch Damaged { at } { fail damaged(at) }
+  torn_size = file.size() - end
+  if torn_size > 0 {
+    Log.line("dropped the journal's last {torn_size} bytes, which aren't a whole record")
   }
 
-  if end < file.size {
-    Log.line("dropped the journal's last {file.size - end} bytes, which aren't a whole record")
-  }
-
-  for record in records {
+  for at in starts {
+    record = journal_file.record_at(file, at) else fail damaged(at)
     changes = bytes.try_decode<List<Change>>(record)
       else fail config.exit_error(4, "the journal has a record that this build can't read")
     Books.apply_all(changes)
   }
 }
 
+fn damaged(at: Size) -> error.Error { config.exit_error(4, "the journal is damaged, at byte {at}") }
+
 // Replaces the file with a summary of the books, in which a finished upload is just one change. A
 // crash leaves the old file or the new one, whole.
 fn rewrite(path: Path) -> GoodFile {
   // The summary takes in every upload, in the order that keeps their receipts.
   claim before Books.summary(id) {
-    last Books.ids returned ids and ids.get(Books.summary.calls.size) == id
+    last Books.id_at(position) returned some(next)
+      and position == Books.summary.calls.size
+      and next == id
   }
 
   claim if succeeds {
-    last Books.ids returned ids and Books.summary.calls.size == ids.size
+    last Books.id_at(position) returned none and position == Books.summary.calls.size
   }
 
   salt = Random.bytes(journal_file.salt_size)
-  io.save_with(path, add => {
-    add(salt)
-    var size = salt.size
-    for id in Books.ids() {
-      frame = journal_file.frame(salt, bytes.encode(Books.summary(id)))
-      add(frame)
-      size += frame.size
-    }
-
-    add(journal_file.padded_frame(salt, [], size))
-  })
-
+  io.save_with(path, add => write_summary(salt, add))
   appender = io.open_appender(path)
   GoodFile { summary_size: appender.size, appender, salt }
+}
+
+fn write_summary(salt: [u8], add: fn([u8]) fails io.Error) {
+  add(salt)
+  var size = salt.size, position: Size = 0
+  while Books.id_at(position) is some(id) {
+    invariant position == Books.summary.calls.size
+
+    frame = journal_file.frame(salt, bytes.encode(Books.summary(id)))
+    add(frame)
+    size += frame.size
+    position += 1
+  }
+
+  add(journal_file.padded_frame(salt, [], size))
 }
 
 // Flushes the changes to the disk, and then applies them to the books.

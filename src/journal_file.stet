@@ -6,6 +6,7 @@
 // and flushed one at a time, each in blocks of its own, so a crash can only tear the last.
 part journal_file_rules
 
+import io
 import sha256 { Sha256, sha256_of }
 import ./bundle { Digest, block_size }
 
@@ -43,82 +44,105 @@ pub fn padded_frame(salt: [u8], record: [u8], at: Size) -> List<u8> {
   bytes
 }
 
-// Returns none unless there's a whole record at that offset.
-fn record_at(file: [u8], at: Size) -> [u8]? {
-  proved require at >= salt_size
-  claim result == whole_record_at(file, at)
+// The offset of a record in the file.
+pub type Start = Size where it >= salt_size
 
-  start = at + header_size
-  record = try file.slice(start, start + try file.be32(at))
-  if file[at + 4..start] == checksum(file[..salt_size], record) { record } else { none }
+// Returns none unless there's a whole record at that offset.
+pub fn record_at(file: io.File, at: Start) -> List<u8>? {
+  claim every contents: List<u8> {
+    if succeeds and io.holds(file.name, contents) { result == whole_record_at(contents, at) }
+  }
+
+  header = try file.read_exact(at, header_size)
+  record = try file.read_exact(at + header_size, try header.be32(0))
+  salt = try file.read_exact(0, salt_size)
+  if header[4..] == checksum(salt, record) { record } else { none }
 }
 
-// Returns the records in order, without the last if it's torn, and where the next would start.
-pub fn read_records(file: [u8]) -> (List<[u8]>, Size) fails Damaged {
+// Returns where each record is, in order, without the last if it's torn, and where the next would
+// start. The file may be larger than the memory, so it only holds one record at a time.
+pub fn find_records(file: io.File) -> (List<Start>, Size) fails Damaged | io.Error {
+  claim never uses files except [files.read]
+
   // Whatever follows some whole records, they're all kept, or else the damage is reported.
-  claim every summary: Records, later: Records {
-    if succeeds and has_records(file, summary, later) { is_start_of(summary + later, result.0) }
+  claim every contents: List<u8>, summary: Records, later: Records {
+    if succeeds and io.holds(file.name, contents) and has_records(contents, summary, later) {
+      is_start_of(summary + later, records_at(contents, result.0))
+    }
   }
 
   // If nothing whole follows them, as after a torn write, they're all that it returns.
-  claim every summary: Records, later: Records {
-    if has_records(file, summary, later) and is_torn_from(file, end_of(summary, later)) {
-      succeeds and result.0.size == summary.size + later.size and result.1 == end_of(summary, later)
+  claim every contents: List<u8>, summary: Records, later: Records {
+    if io.holds(file.name, contents)
+        and has_records(contents, summary, later)
+        and is_torn_from(contents, end_of(summary, later)) {
+      fails io.Error
+        or (succeeds
+          and result.0.size == summary.size + later.size
+          and result.1 == end_of(summary, later))
     }
   }
 
   // A bad record is never passed over if a whole one follows it.
-  claim every summary: Records, later: Records {
+  claim every contents: List<u8>, summary: Records, later: Records {
     if succeeds
-        and has_records(file, summary, later)
-        and whole_record_at(file, end_of(summary, later)) is none {
-      is_torn_from(file, end_of(summary, later))
+        and io.holds(file.name, contents)
+        and has_records(contents, summary, later)
+        and whole_record_at(contents, end_of(summary, later)) is none {
+      is_torn_from(contents, end_of(summary, later))
     }
   }
 
-  var records = List<[u8]>(), at: Size = salt_size
+  var starts = List<Start>(), at: Start = salt_size
   loop {
-    invariant at >= salt_size
-    invariant every summary: Records {
-      if has_summary(file, summary) {
-        is_start_of(records, summary) and at == summary_size(summary[..records.size])
+    invariant every contents: List<u8>, summary: Records {
+      if io.holds(file.name, contents) and has_summary(contents, summary) {
+        is_start_of(records_at(contents, starts), summary)
+          and at == summary_size(summary[..starts.size])
       }
     }
 
     record = record_at(file, at) else fail Damaged { at }
-    at += header_size + record.size
     if record.is_empty() { break }
-    records.push(record)
+    starts.push(at)
+    at += header_size + record.size
   }
 
-  at = at.round_up(block_size)
-  spec count = records.size
+  at = (at + header_size).round_up(block_size)
+  spec count = starts.size
   while record_at(file, at) is some(record) {
-    invariant at >= salt_size and at % block_size == 0 and count <= records.size
-    invariant every summary: Records, later: Records {
-      if has_records(file, summary, later) {
+    invariant at % block_size == 0 and count <= starts.size
+    invariant every contents: List<u8>, summary: Records, later: Records {
+      if io.holds(file.name, contents) and has_records(contents, summary, later) {
         count == summary.size
-          and if records.size <= count + later.size {
-            is_start_of(records, summary + later)
-              and at == end_of(summary, later[..records.size - count])
+          and if starts.size <= count + later.size {
+            is_start_of(records_at(contents, starts), summary + later)
+              and at == end_of(summary, later[..starts.size - count])
           } else {
-            is_start_of(summary + later, records)
-              and whole_record_at(file, end_of(summary, later)) is not none
+            is_start_of(summary + later, records_at(contents, starts))
+              and whole_record_at(contents, end_of(summary, later)) is not none
           }
       }
     }
 
-    records.push(record)
+    starts.push(at)
     at = (at + header_size + record.size).round_up(block_size)
   }
 
   // If anything whole follows a bad record, then that one had been flushed, and wasn't torn.
-  for later in at..file.size by block_size {
-    invariant every earlier in at..later by block_size { whole_record_at(file, earlier) is none }
+  for later in at..file.size() by block_size {
+    invariant every contents: List<u8> {
+      if io.holds(file.name, contents) {
+        every earlier in at..later by block_size { whole_record_at(contents, earlier) is none }
+      }
+    }
 
     if record_at(file, later) is not none { fail Damaged { at } }
   }
 
-  prove is_torn_from(file, at)
-  (records, at)
+  prove every contents: List<u8> {
+    if io.holds(file.name, contents) { is_torn_from(contents, at) }
+  }
+
+  (starts, at)
 }

@@ -1,4 +1,7 @@
 import random
+import system { FakeDisk }
+
+with Fs, Disk, FileInfo, FileControl = FakeDisk.new()
 
 const salt = "0123456789abcdef"
 const long_record = "long ".repeat(2000)
@@ -12,7 +15,11 @@ fn file_with(summary: [Text], later: [Text]) -> List<u8> {
   file
 }
 
-fn read_texts(file: [u8]) -> List<Text> { read_records(file).0.map(record => record.utf8_lossy()) }
+fn read_texts(contents: [u8]) -> List<Text> {
+  io.save("journal", contents)
+  file = io.open("journal")
+  find_records(file).0.map(at => (record_at(file, at) else panic("it was found")).utf8_lossy())
+}
 
 type Record = Text where not it.is_empty()
 
@@ -47,11 +54,11 @@ test "damage before the last record is reported" {
   var file = file_with(["summary"], ["safe", "last"])
   at = each(0..salt_size + 2 * header_size + "summary".size)
   file[each(at, block_size + at % (header_size + "safe".size))] ^= 1
-  expect read_records(file) fails Damaged { .. }
+  expect read_texts(file) fails Damaged { .. }
 }
 
 test "a summary that's cut short is reported" {
   file = file_with(["summary"], [])
   size = each(0..salt_size + 2 * header_size + "summary".size)
-  expect read_records(file[..size]) fails Damaged { .. }
+  expect read_texts(file[..size]) fails Damaged { .. }
 }

@@ -45,6 +45,10 @@ spec fn whole_record_at(file: [u8], at: Int) -> [u8]? {
   }
 }
 
+spec fn records_at(file: [u8], starts: [Start]) -> [[u8]] {
+  starts.map(at => whole_record_at(file, at) else [])
+}
+
 spec fn summary_size(summary: [[u8]]) -> Int {
   salt_size + summary.sum(record => header_size + record.size)
 }
@@ -86,41 +90,55 @@ spec fn can_be_written(salt: [u8], summary: [[u8]], later: [[u8]]) -> Bool {
     and every record in later { record.size < 1 << 32 }
 }
 
-// `file` is what a crash leaves: all that was flushed, and then anything at all.
-pub proof fn flushed_records_survive(salt: [u8], summary: Records, later: Records, file: [u8]) {
-  require can_be_written(salt, summary, later), file_of(salt, summary, later).is_prefix_of(file)
+// `contents` is what a crash leaves: all that was flushed, and then anything at all.
+pub fn flushed_records_survive(
+  salt: [u8],
+  summary: Records,
+  later: Records,
+  contents: List<u8>,
+  file: io.File,
+) -> List<Start> fails Damaged | io.Error {
+  proved require can_be_written(salt, summary, later)
+  proved require file_of(salt, summary, later).is_prefix_of(contents)
 
   // No flushed record is lost, changed or moved.
-  claim if read_records(file) returns (records, _) { is_start_of(summary + later, records) }
-
-  // If the rest is torn, the file is accepted, and none of the rest is taken for a record.
-  claim if is_torn_from(file, file_of(salt, summary, later).size) {
-    read_records(file) succeeds and read_records(file).0.size == summary.size + later.size
+  claim if succeeds and io.holds(file.name, contents) {
+    is_start_of(summary + later, records_at(contents, result))
   }
 
-  written_file_has_records(salt, summary, later, file)
+  // If the rest is torn, the file is accepted, and none of the rest is taken for a record.
+  claim if io.holds(file.name, contents)
+      and is_torn_from(contents, file_of(salt, summary, later).size) {
+    fails io.Error or (succeeds and result.size == summary.size + later.size)
+  }
+
+  proof written_file_has_records(salt, summary, later, contents)
+  find_records(file).0
 }
 
 // The record that starts after `later` is spoiled, but one that was written after it is whole. That
 // can't pass for a torn write, which is why a blank record after a filing protects its receipt.
-pub proof fn spoiled_record_is_reported(
+pub fn spoiled_record_is_reported(
   salt: [u8],
   summary: Records,
   later: Records,
   spoiled: [u8],
   next: [u8],
-  file: [u8],
-) {
+  contents: List<u8>,
+  file: io.File,
+) fails Damaged | io.Error {
   spec intact = file_of(salt, summary, later)
 
-  require can_be_written(salt, summary, later), next.size < 1 << 32, spoiled.size % block_size == 0
-  require (intact + spoiled + framed(salt, next)).is_prefix_of(file)
-  require whole_record_at(file, intact.size) is none
+  proved require can_be_written(salt, summary, later)
+  proved require next.size < 1 << 32 and spoiled.size % block_size == 0
+  proved require (intact + spoiled + framed(salt, next)).is_prefix_of(contents)
+  proved require whole_record_at(contents, intact.size) is none
 
-  claim read_records(file) fails _
+  claim if io.holds(file.name, contents) { fails }
 
-  written_file_has_records(salt, summary, later, file)
-  frame_reads_back(salt, intact + spoiled, next, file)
+  proof written_file_has_records(salt, summary, later, contents)
+  proof frame_reads_back(salt, intact + spoiled, next, contents)
+  _ = find_records(file)
 }
 
 proof fn frame_reads_back(salt: [u8], before: [u8], record: [u8], file: [u8]) {

@@ -14,9 +14,8 @@ pub shared port Books = Ledger {
   pieces,
   missing,
   index,
-  unfinished,
   filing,
-  ids,
+  id_at,
   summary,
 }
 
@@ -73,6 +72,9 @@ pub fn Ledger.apply_all(edit self, changes: [Change]) {
 
   claim @filed_ids() == filed_after_all((old self).filed_ids(), changes)
 
+  // Recording a loss moves no upload, so the check at startup can't skip one.
+  claim if changes is [:lost(_, _)] { @ids() == (old self).ids() }
+
   for change in changes { @apply(change) }
 }
 
@@ -82,6 +84,7 @@ fn Ledger.apply(edit self, change: Change) {
   }
 
   claim @filed_ids() == filed_after((old self).filed_ids(), change)
+  claim if change is :lost(_, _) { @ids() == (old self).ids() }
 
   // A piece that's held stays held, unless that very copy is found damaged or its upload is filed.
   claim every id: UploadId, number: Size {
@@ -147,12 +150,6 @@ pub fn Ledger.pieces(self, id: UploadId) -> Pieces {
   @uploads.get(id)?.pieces else Map()
 }
 
-pub fn Ledger.unfinished(self) -> List<UploadId> {
-  claim every id: UploadId, number: Size { @piece(id, number) is none or result.has(id) }
-
-  @uploads.keys()
-}
-
 // Returns the numbers of the pieces that an unfinished upload still needs, in order.
 pub fn Ledger.missing(self, id: UploadId) -> List<Size>? {
   claim (result is not none) == @uploads.has(id)
@@ -203,11 +200,18 @@ pub fn Ledger.filing(self, id: UploadId) -> Filing? {
 }
 
 // ## Compaction
-// Applying the summary of each of `ids`, in order, rebuilds the ledger, as ledger_rules.stet
-// proves.
+// Applying the summary of each upload, in the order of `id_at`, rebuilds the ledger, as
+// ledger_rules.stet proves.
 
-// The filings are in the order that they were made, so they get the same receipts again.
-pub fn Ledger.ids(self) -> List<UploadId> { @filings.keys() + @uploads.keys() }
+// The filings come first, in the order that they were made, so they get the same receipts again.
+// It gives one at a time, since a list of them all might not fit in memory beside the books.
+pub fn Ledger.id_at(self, position: Size) -> UploadId? {
+  claim result == @ids().get(position)
+
+  if position < @filings.size { return @filings.key_at(position) }
+  among_uploads = position - @filings.size
+  if among_uploads < @uploads.size { @uploads.key_at(among_uploads) } else { none }
+}
 
 // Returns the fewest changes that bring an upload to where it is now.
 pub fn Ledger.summary(self, id: UploadId) -> List<Change> {

@@ -18,7 +18,11 @@ fn change_of(step: Step) -> Change {
 test "a summary rebuilds the same ledger" (steps: List<Step>) {
   var ledger = Ledger.new(), rebuilt = Ledger.new()
   ledger.apply_all(steps.map(step => change_of(step)))
-  for id in ledger.ids() { rebuilt.apply_all(ledger.summary(id)) }
+  var position = 0
+  while ledger.id_at(position) is some(id) {
+    rebuilt.apply_all(ledger.summary(id))
+    position += 1
+  }
 
   expect rebuilt == ledger
 }

@@ -31,6 +31,13 @@ spec fn slot_after_all(slot: Slot, id: UploadId, number: Size, changes: [Change]
 // The uploads that have been filed, in the order of their receipts.
 spec fn Ledger.filed_ids(self) -> [UploadId] { @filings.entry_list().map(entry => entry.key) }
 
+// All the uploads, with the filed ones first.
+spec fn Ledger.ids(self) -> [UploadId] {
+  claim every id: UploadId, number: Size { @piece(id, number) is none or result.has(id) }
+
+  @filed_ids() + @uploads.entry_list().map(entry => entry.key)
+}
+
 spec fn filed_after(filed: [UploadId], change: Change) -> [UploadId] {
   if change is :filed(id, _, _) and not filed.has(id) { filed + [id] } else { filed }
 }
@@ -51,9 +58,10 @@ spec fn agree(a: Ledger, b: Ledger) -> Bool {
 fn from_summary(ledger: Ledger) -> Ledger {
   claim agree(result, ledger)
 
-  var rebuilt = Ledger.new()
-  ids = ledger.ids()
-  for done, id in ids {
+  var rebuilt = Ledger.new(), done: Size = 0
+  spec ids = ledger.ids()
+  while ledger.id_at(done) is some(id) {
+    invariant done <= ids.size
     invariant rebuilt.filed_ids() == ids[..min(done, ledger.filings.size)]
     invariant every other: UploadId, number: Size {
       rebuilt.slot(other, number)
@@ -61,6 +69,7 @@ fn from_summary(ledger: Ledger) -> Ledger {
     }
 
     rebuilt.apply_all(ledger.summary(id))
+    done += 1
   }
 
   rebuilt

@@ -10,8 +10,8 @@ import ./recovery
 
 with Fs, Disk, FileInfo, FileControl = FakeDisk.new()
 
-// This counts neither the books nor the disk.
-const little_memory = tasks.Limits { memory: 256 << 10 }
+// This counts neither the books nor the disk. Saving a file takes a buffer of about 256 KB.
+const little_memory = tasks.Limits { memory: 640 << 10 }
 
 const folder: Path = "."
 const compact_bytes = 1 << 20

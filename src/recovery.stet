@@ -4,20 +4,27 @@ import ./journal { Journal }
 import ./ledger { Books, Pieces }
 import ./pack
 
+spec fn was_checked(position: Size) -> Bool {
+  any Books.id_at(asked) returned some(id) { asked == position and check_upload(id: id) returned _ }
+}
+
 // Reads every piece of every unfinished upload, and records the loss of any that isn't intact. It
 // only ever adds to the journal, so a crash here just leaves the work for the next start.
 //
 // A read that fails says nothing about the piece, so it stops the server from starting.
 pub fn check_pieces(edit journal: Journal, reader: pack.Reader) {
   claim if succeeds {
-    last Books.unfinished returned ids and every id in ids { check_upload(id: id) returned _ }
+    last Books.id_at(count) returned none and every position in 0..count { was_checked(position) }
   }
 
-  var intact = 0, lost = 0
-  for id in Books.unfinished() {
+  var intact = 0, lost = 0, position: Size = 0
+  while Books.id_at(position) is some(id) {
+    invariant every earlier in 0..position { was_checked(earlier) }
+
     (held, damaged) = check_upload(edit journal, reader, id)
     intact += held - damaged
     lost += damaged
+    position += 1
   }
 
   Log.line("checked the pieces of unfinished uploads: {intact} intact, {lost} damaged")
