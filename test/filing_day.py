@@ -17,9 +17,10 @@ MAX_PIECES, MAX_PIECE_SIZE = 1 << 14, 1 << 20
 CALLERS = 64
 
 
-def start_server():
+def start_server(**settings):
     command = [os.environ["PROGRAM"], "--listen", f"127.0.0.1:{PORT}", "--data", "data"]
-    server = subprocess.Popen(command, env={"TOKENS": f"ann:{TOKEN}"}, stdout=subprocess.PIPE)
+    env = {"TOKENS": f"ann:{TOKEN}", **settings}
+    server = subprocess.Popen(command, env=env, stdout=subprocess.PIPE)
     assert server.stdout.readline().startswith(b"listening"), "the server didn't start"
     return server
 
@@ -155,4 +156,5 @@ def main():
         server.kill()
 
 
-main()
+if __name__ == "__main__":
+    main()
