@@ -3,21 +3,30 @@
 
 PROGRAM and PORT have to be set.
 """
+import hashlib
 import time
 from concurrent.futures import ThreadPoolExecutor
+from contextlib import contextmanager
 
-from filing_day import MAX_PIECE_SIZE, Bundle, Client, start_server
+from filing_day import MAX_PIECE_SIZE, MAX_PIECES, Bundle, Client, TurnedAway, start_server
+
+TRY_LATER = {"ERR busy", "ERR full"}
+
+
+@contextmanager
+def small_server():
+    """Each part starts the server again, so that no earlier connection still has a place."""
+    server = start_server("--flush-after", "1ms", STET_MEMORY="32M")
+    try:
+        yield
+    finally:
+        server.kill()
+        server.wait()
 
 
 def at_once(work, clients):
     with ThreadPoolExecutor(len(clients)) as pool:
         return list(pool.map(work, clients))
-
-
-def upload(bundle):
-    client = Client()
-    for number in bundle.begin():
-        bundle.put(client, number)
 
 
 def fetch(bundle, client):
@@ -35,14 +44,44 @@ def fetch(bundle, client):
 
 def everyone_fetches():
     bundle = Bundle("shared", 8, MAX_PIECE_SIZE)
-    upload(bundle)
-    assert Client().ask("FINISH shared") == "RECEIPT 1"
-    clients = [Client() for _ in range(50)]
-    assert at_once(lambda client: fetch(bundle, client), clients) == ["RECEIPT 1"] * 50
+    with small_server():
+        bundle.send(bundle.begin(), callers=8)
+        assert Client().ask("FINISH shared") == "RECEIPT 1"
+        clients = [Client() for _ in range(50)]
+        assert at_once(lambda client: fetch(bundle, client), clients) == ["RECEIPT 1"] * 50
 
 
-server = start_server(STET_MEMORY="32M")
-try:
-    everyone_fetches()
-finally:
-    server.kill()
+def expect_answered(work, answer):
+    """As many callers as the server lets in do the work at once. Each has to get the answer or be
+    told to try later, and never be cut off."""
+    with small_server():
+        clients = []
+        try:
+            while len(clients) < 800:
+                clients.append(Client())
+        except TurnedAway:
+            assert len(clients) >= 50, "it lets too few in"
+
+        replies = set(at_once(work, clients))
+        assert replies - TRY_LATER == {answer}, replies
+
+
+def nobody_is_cut_off(bundle, receipt):
+    with small_server():
+        bundle.begin()
+    piece = bundle.piece(0)
+    put = f"PUT {bundle.name} 0 {len(piece)} {hashlib.sha256(piece).hexdigest()}"
+    expect_answered(lambda client: client.ask(put, piece), "SAFE 0")
+
+    with small_server():
+        bundle.send(bundle.begin(), callers=32)
+    expect_answered(lambda client: client.ask(f"FINISH {bundle.name}"), receipt)
+    expect_answered(lambda client: fetch(bundle, client), receipt)
+
+
+everyone_fetches()
+
+# The listener only waits for memory before a reply of over 64 KiB, or a read of over 128 KiB.
+shapes = [(100, 64 << 10), (50, 128 << 10), (8, MAX_PIECE_SIZE), (MAX_PIECES, 100)]
+for index, (count, piece_size) in enumerate(shapes):
+    nobody_is_cut_off(Bundle(f"shape-{index}", count, piece_size), f"RECEIPT {index + 2}")

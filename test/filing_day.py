@@ -17,19 +17,26 @@ MAX_PIECES, MAX_PIECE_SIZE = 1 << 14, 1 << 20
 CALLERS = 64
 
 
-def start_server(**settings):
-    command = [os.environ["PROGRAM"], "--listen", f"127.0.0.1:{PORT}", "--data", "data"]
+def start_server(*flags, **settings):
+    command = [os.environ["PROGRAM"], "--listen", f"127.0.0.1:{PORT}", "--data", "data", *flags]
     env = {"TOKENS": f"ann:{TOKEN}", **settings}
     server = subprocess.Popen(command, env=env, stdout=subprocess.PIPE)
     assert server.stdout.readline().startswith(b"listening"), "the server didn't start"
     return server
 
 
+class TurnedAway(Exception):
+    """The server has no room for another connection."""
+
+
 class Client:
     def __init__(self):
         self.socket = socket.create_connection(("127.0.0.1", PORT), timeout=300)
         self.input = self.socket.makefile("rb")
-        assert self.ask(f"HELLO {TOKEN}") == "WELCOME"
+        greeting = self.ask(f"HELLO {TOKEN}")
+        if greeting == "ERR busy":
+            raise TurnedAway()
+        assert greeting == "WELCOME"
 
     def read_line(self):
         line = self.input.readline()
@@ -70,12 +77,12 @@ class Bundle:
         line = f"PUT {self.name} {number} {len(piece)} {hashlib.sha256(piece).hexdigest()}"
         assert client.ask(line, piece) == f"SAFE {number}"
 
-    def send(self, numbers, kill_midway=None):
+    def send(self, numbers, kill_midway=None, callers=CALLERS):
         """Sends pieces on many connections, and returns those that were acknowledged."""
-        safe, clients = set(), [Client() for _ in range(CALLERS)]
+        safe, clients = set(), [Client() for _ in range(callers)]
 
         def send_share(caller):
-            for number in numbers[caller::CALLERS]:
+            for number in numbers[caller::callers]:
                 try:
                     self.put(clients[caller], number)
                 except ConnectionError:
@@ -85,8 +92,8 @@ class Bundle:
                 if kill_midway and len(safe) >= len(numbers) // 2:
                     kill_midway.kill()
 
-        with ThreadPoolExecutor(CALLERS) as pool:
-            list(pool.map(send_share, range(CALLERS)))
+        with ThreadPoolExecutor(callers) as pool:
+            list(pool.map(send_share, range(callers)))
         return safe
 
     def expect_fetched(self, receipt):
