@@ -15,6 +15,10 @@ const max_line_size = 512
 pub const options: listener.Options = listener.Options {
   shutdown_timeout: 10s,
   request_read_timeout: 10m,
+
+  // A piece of up to 128 KiB is read without waiting for memory, and copied for the flusher.
+  // Anything larger waits for its own.
+  memory_per_connection: 256 << 10,
 }
 
 // The upload belongs to the accountant whose token this connection gave.
@@ -28,7 +32,7 @@ pub fn handle_connection(
   reader: Reader,
 ) {
   // A SAFE, a MISSING or a RECEIPT is only sent as the outcome of the latest request that was read.
-  claim never uses listener.Connection.send except [send_reply, send_piece]
+  claim never uses listener.Connection.send except [send_reply, uploads.send_piece]
   claim before carry_out(_, _, _, request) {
     last protocol.parse_request returned some(parsed) and parsed == request
   }
@@ -98,7 +102,9 @@ fn carry_out(
     }
   }
 
-  claim before send_piece(_, piece) { last uploads.read_filed returned read and read == piece }
+  claim before uploads.send_piece(_, piece) {
+    last uploads.read_filed returned read and read == piece
+  }
 
   // Each of these has claims about what it saves.
   claim never uses flusher.save except [uploads.begin, uploads.put, uploads.finish]
@@ -106,10 +112,8 @@ fn carry_out(
   match request {
     :begin(name, plan) => uploads.begin(UploadId { accountant, name }, plan)
     :status(name) => uploads.status(UploadId { accountant, name })
-    :finish(name) => uploads.finish(reader, UploadId { accountant, name })
-    :fetch(name) => uploads.fetch(reader, UploadId { accountant, name }, piece => {
-      send_piece(edit connection, piece)
-    })
+    :finish(name) => uploads.finish(edit connection, reader, UploadId { accountant, name })
+    :fetch(name) => uploads.fetch(edit connection, reader, UploadId { accountant, name })
     :put(name, number, size, digest) => {
       blob = Blob(connection.read_exact(size))
       uploads.put(UploadId { accountant, name }, number, digest, blob)
@@ -121,11 +125,6 @@ fn send_reply(edit connection: listener.Connection, reply: Reply) {
   claim before listener.Connection.send(_, sent) { sent == reply.line() }
 
   connection.send(reply.line())
-}
-
-fn send_piece(edit connection: listener.Connection, piece: [u8]) {
-  connection.send(protocol.piece_header(piece.size))
-  connection.send(piece)
 }
 
 // The listener calls this whenever a connection ends, unless handle_connection returned normally.

@@ -1,9 +1,11 @@
 // Carries out each request. A reply only says what's in the books, and never what a write was meant
 // to put there, since another caller's may have come first.
 import bytes
+import runtime
 import sha256 { Sha256, sha256_of }
 import tasks
 import server/config
+import server/listener
 import ./bundle { Digest, Extent, Index, Plan, UploadId }
 import ./flusher { Write }
 import ./ledger { Books, Filing, Pieces }
@@ -82,7 +84,7 @@ fn held_piece(id: UploadId, number: Size) -> Extent? fails Refusal {
 }
 
 // Files an upload if it's whole, and hasn't been filed yet.
-pub fn finish(reader: Reader, id: UploadId) -> Reply fails Refusal {
+pub fn finish(edit connection: listener.Connection, reader: Reader, id: UploadId) -> Reply {
   claim if succeeds { is_status_of(id, result) }
 
   // A filing has no `index` in the books. So finishing it again writes nothing, and isn't refused.
@@ -122,6 +124,7 @@ pub fn finish(reader: Reader, id: UploadId) -> Reply fails Refusal {
   }
 
   plan = Books.plan(id) else fail Refusal.unknown
+  if Books.filing(id) is none { connection.reserve_memory(memory_to_read(plan)) }
   if Books.index(id) is some(index) {
     match read_back(reader, index) {
       :damaged(pieces) => save(:loss(id, pieces))
@@ -134,6 +137,12 @@ pub fn finish(reader: Reader, id: UploadId) -> Reply fails Refusal {
 
   status(id)
 }
+
+// Reading a bundle holds one piece, and about three copies of its index, at 48 bytes a piece.
+const memory_per_piece = 3 * 48
+const most_memory_to_read = bundle.max_piece_size + memory_per_piece * bundle.max_piece_count
+
+fn memory_to_read(plan: Plan) -> Int { plan.piece_size + memory_per_piece * plan.piece_count() }
 
 type Condition = intact(Digest) | damaged(Pieces)
 
@@ -182,8 +191,8 @@ fn read_back(reader: Reader, index: Index) -> Condition fails Refusal {
   if damaged.is_empty() { :intact(hash.digest()) } else { :damaged(damaged) }
 }
 
-// Passes each piece of a filing to `send`, in order. An unfinished upload just gets its status.
-pub fn fetch<E>(reader: Reader, id: UploadId, send: fn([u8]) fails E) -> Reply fails Refusal | E {
+// Sends each piece of a filing, in order. An unfinished upload just gets its status.
+pub fn fetch(edit connection: listener.Connection, reader: Reader, id: UploadId) -> Reply {
   claim if succeeds { is_status_of(id, result) }
 
   // It reads this filing's index, and then every piece that's listed there, in order.
@@ -200,10 +209,19 @@ pub fn fetch<E>(reader: Reader, id: UploadId, send: fn([u8]) fails E) -> Reply f
   }
 
   filing = Books.filing(id) else return status(id)
+  connection.reserve_memory(memory_to_read(filing.plan))
   index = read_index(reader, filing)
-  for extent in index.pieces { send(read_filed(reader, filing, extent)) }
+  for extent in index.pieces {
+    connection.reserve_memory(extent.size)
+    send_piece(edit connection, read_filed(reader, filing, extent))
+  }
 
   :receipt(filing.receipt)
+}
+
+pub fn send_piece(edit connection: listener.Connection, piece: [u8]) {
+  connection.send(protocol.piece_header(piece.size))
+  connection.send(piece)
 }
 
 fn read_index(reader: Reader, filing: Filing) -> Index fails Refusal {
@@ -233,9 +251,11 @@ fn read(reader: Reader, extent: Extent) -> List<u8>? fails Refusal {
   }
 }
 
-// For a write that adds to what the books keep in memory.
+// For a write that adds to what the books keep in memory. Only finishing an upload frees any, so it
+// leaves room for that, even if this write makes one of the books' tables grow.
 fn save_if_room(take write: Write) fails Refusal {
-  if not config.has_memory_for_growth() { fail Refusal.full }
+  room = most_memory_to_read + (runtime.read(:memory_limit) else 0) / 10
+  if not config.has_memory_for_growth(room) { fail Refusal.full }
   save(write)
 }
 

@@ -4,6 +4,7 @@
 PROGRAM and PORT have to be set.
 """
 import hashlib
+import itertools
 import time
 from concurrent.futures import ThreadPoolExecutor
 from contextlib import contextmanager
@@ -29,17 +30,24 @@ def at_once(work, clients):
         return list(pool.map(work, clients))
 
 
-def fetch(bundle, client):
-    """Returns the last line of the reply. It's slow to start reading, so the server has to wait."""
-    line = client.ask(f"FETCH {bundle.name}")
-    time.sleep(0.2)
-    for number in range(bundle.count):
-        if not line.startswith("PIECE"):
-            assert line.startswith("ERR"), line
-            break
-        assert client.input.read(bundle.piece_size) == bundle.piece(number), "a piece was cut off"
-        line = client.read_line()
-    return line
+def fetcher(bundle, receipt):
+    """Returns a function that fetches the bundle, checks its pieces and returns the last line."""
+    header = f"PIECE {bundle.piece_size}\n".encode()
+    pieces = b"".join(header + bundle.piece(number) for number in range(bundle.count))
+
+    def fetch(client):
+        client.socket.sendall(f"FETCH {bundle.name}\n".encode())
+        time.sleep(0.2)  # The server has to wait for a slow reader.
+        reply = client.input.read(len(pieces) + len(receipt) + 1)
+        if reply == pieces + f"{receipt}\n".encode():
+            return receipt
+
+        sent = reply.removesuffix(b"ERR busy\n")
+        assert sent != reply and pieces.startswith(sent), "the reply was cut off, or is wrong"
+        assert len(sent) % (len(header) + bundle.piece_size) == 0, "a piece was cut off"
+        return "ERR busy"
+
+    return fetch
 
 
 def everyone_fetches():
@@ -48,7 +56,7 @@ def everyone_fetches():
         bundle.send(bundle.begin(), callers=8)
         assert Client().ask("FINISH shared") == "RECEIPT 1"
         clients = [Client() for _ in range(50)]
-        assert at_once(lambda client: fetch(bundle, client), clients) == ["RECEIPT 1"] * 50
+        assert at_once(fetcher(bundle, "RECEIPT 1"), clients) == ["RECEIPT 1"] * 50
 
 
 def expect_answered(work, answer):
@@ -76,12 +84,29 @@ def nobody_is_cut_off(bundle, receipt):
     with small_server():
         bundle.send(bundle.begin(), callers=32)
     expect_answered(lambda client: client.ask(f"FINISH {bundle.name}"), receipt)
-    expect_answered(lambda client: fetch(bundle, client), receipt)
+    expect_answered(fetcher(bundle, receipt), receipt)
+
+
+def full_books_can_be_filed(bundle, receipt):
+    def begin_until_refused(caller):
+        client = Client()
+        for number in itertools.count():
+            reply = client.ask(f"BEGIN {caller}-{number:0120} 1 1 {bundle.digest}")
+            if reply != "MISSING 1 0":
+                return reply
+
+    with small_server():
+        bundle.send(bundle.begin(), callers=24)
+        assert set(at_once(begin_until_refused, range(24))) == {"ERR full"}
+        assert Client().ask(f"FINISH {bundle.name}") == receipt
+        bundle.expect_fetched(receipt)
 
 
 everyone_fetches()
 
 # The listener only waits for memory before a reply of over 64 KiB, or a read of over 128 KiB.
-shapes = [(100, 64 << 10), (50, 128 << 10), (8, MAX_PIECE_SIZE), (MAX_PIECES, 100)]
+shapes = [(100, 64 << 10), (50, 128 << 10), (8, MAX_PIECE_SIZE), (MAX_PIECES // 2, 100)]
 for index, (count, piece_size) in enumerate(shapes):
     nobody_is_cut_off(Bundle(f"shape-{index}", count, piece_size), f"RECEIPT {index + 2}")
+
+full_books_can_be_filed(Bundle("last", MAX_PIECES, 100), f"RECEIPT {len(shapes) + 2}")
