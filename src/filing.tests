@@ -1,8 +1,15 @@
 import tasks
-import server/scenarios { power_loss, set_disk_fault }
-import ./client { Sample, acme, damage, globex, restart, sign_in, sign_in_many, with_server }
+import server/scenarios { power_loss, read_file_bytes, set_disk_fault }
+import ./bundle { block_size }
+import ./client {
+  Sample, acme, damage, globex, pack_file, restart, sign_in, sign_in_many, with_server,
+}
 
 with scenarios
+
+fn pack_size() -> Int {
+  read_file_bytes(pack_file)?.size else panic("there's no pack")
+}
 
 test "an upload gets a receipt only when it's whole" {
   with_server(() => {
@@ -62,6 +69,16 @@ test "callers who finish at once make one filing of each upload" {
     next = Sample { ..globex, name: "next" }
     next.upload("ann")
     expect next.finish("ann") == "RECEIPT 3"
+  })
+}
+
+test "callers who finish an upload at once save its list of pieces only once" {
+  with_server(() => {
+    acme.upload("ann")
+    connections = sign_in_many(3)
+    before = pack_size()
+    expect tasks.map(connections, caller => acme.finish(caller)) == List.filled(3, "RECEIPT 1")
+    expect pack_size() - before == block_size
   })
 }
 
