@@ -87,8 +87,13 @@ test "pieces that don't add up to the promised bundle get no receipt" {
     expect globex.begin("ann") == "MISSING 2 0-1"
     expect globex.put_bytes("ann", 0, globex.piece(1)) == "SAFE 0"
     expect globex.put_bytes("ann", 1, globex.piece(0)) == "SAFE 1"
-    expect globex.finish("ann") == "ERR mismatch"
+    for _ in 0..2 { expect globex.finish("ann") == "ERR mismatch" }
     expect globex.status("ann") == "MISSING 0"
+
+    // It isn't held against the same name or the same bundle in another upload.
+    expect sign_in("bo") == "WELCOME"
+    globex.upload("bo")
+    expect globex.finish("bo") == "RECEIPT 1"
   })
 }
 

@@ -11,6 +11,7 @@ import ./flush_policy { FlushPolicy }
 import ./flusher { Writes }
 import ./journal { Journal }
 import ./ledger { Books, Ledger }
+import ./mismatches { Mismatches }
 import ./pack { Pack, Reader }
 import ./recovery
 import ./talk
@@ -62,7 +63,7 @@ pub fn main() {
   policy = FlushPolicy { max_wait: options.flush_after, max_bytes: options.flush_bytes }
   folder = options.data.path()
   _lock = lock_folder(folder)
-  with Books = Ledger.new(), Writes = mailbox.new() {
+  with Books = Ledger.new(), Mismatches = mismatches.Found.new(), Writes = mailbox.new() {
     // The journal is made first, so a pack without one means that the receipts have been lost.
     var journal = Journal.open(folder, options.compact_bytes, must_exist: Pack.exists(folder))
     var pack = Pack.open(folder)

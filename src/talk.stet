@@ -6,6 +6,7 @@ import server/listener
 import ./bundle { UploadId }
 import ./flusher { Writes }
 import ./ledger { Books }
+import ./mismatches { Mismatches }
 import ./pack { Blob, Reader }
 import ./protocol { Refusal, Reply, Request }
 import ./uploads
@@ -49,6 +50,8 @@ pub fn handle_connection(
   claim before Books.missing(id) { is_own(id) }
   claim before Books.index(id) { is_own(id) }
   claim before Books.filing(id) { is_own(id) }
+  claim before Mismatches.add(id, _) { is_own(id) }
+  claim before Mismatches.has(id, _) { is_own(id) }
   claim never uses Writes except [flusher.save]
   claim before flusher.save(write) { is_own(write.id()) }
   claim never uses files except [Reader.read]

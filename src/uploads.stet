@@ -6,9 +6,11 @@ import sha256 { Sha256, sha256_of }
 import tasks
 import server/config
 import server/listener
+import server/slots
 import ./bundle { Digest, Extent, Index, Plan, UploadId }
 import ./flusher { Write }
 import ./ledger { Books, Filing, Pieces }
+import ./mismatches { Mismatches }
 import ./pack { Blob, Reader }
 import ./protocol { Refusal, Reply }
 
@@ -87,14 +89,30 @@ fn held_piece(id: UploadId, number: Size) -> Extent? fails Refusal {
 pub fn finish(edit connection: listener.Connection, reader: Reader, id: UploadId) -> Reply {
   claim if succeeds { is_status_of(id, result) }
 
-  // A filing has no `index` in the books. So finishing it again writes nothing, and isn't refused.
-  claim before flusher.save(_) { Books.index(id) returned some(_) }
+  // Finishing a filing again writes nothing, and isn't refused.
+  claim before flusher.save(_) { Books.filing(id) returned none }
   claim if fails {
-    Books.plan(id) returned none
-      or Books.index(id) returned some(_)
-      or Books.filing(id) returned none
+    Books.plan(id) returned none or Books.filing(id) returned none
   }
 
+  // Only this upload can be filed, and only with the plan that it began with.
+  claim never uses flusher.save except [file_if_whole]
+  claim before file_if_whole(_, _, filed, plan) {
+    filed == id and last Books.plan(id) returned some(begun) and begun == plan
+  }
+
+  plan = Books.plan(id) else fail Refusal.unknown
+  if Books.filing(id) is none {
+    // Callers take turns at an upload, so that the first one's reading serves them all.
+    slots.run_when_free("{id.accountant}/{id.name}", () => 1, forever, () => {
+      file_if_whole(edit connection, reader, id, plan)
+    }) else fail Refusal.busy
+  }
+
+  status(id)
+}
+
+fn file_if_whole(edit connection: listener.Connection, reader: Reader, id: UploadId, plan: Plan) {
   // Nothing is filed unless it reads back with the digest that the accountant promised.
   claim before flusher.save(write) {
     if write is :filing(_, promised, _) {
@@ -105,10 +123,9 @@ pub fn finish(edit connection: listener.Connection, reader: Reader, id: UploadId
   // What's read back is this upload's whole index, and that index and its plan are what's filed.
   claim before read_back(_, index) { last Books.index(id) returned some(held) and held == index }
   claim before flusher.save(write) {
-    if write is :filing(filed, plan, blob) {
+    if write is :filing(filed, promised, blob) {
       filed == id
-        and last Books.plan(id) returned some(begun)
-        and begun == plan
+        and promised == plan
         and last Books.index(id) returned some(index)
         and bytes.spells(blob.bytes, index)
     }
@@ -123,19 +140,24 @@ pub fn finish(edit connection: listener.Connection, reader: Reader, id: UploadId
         and found == lost)
   }
 
-  plan = Books.plan(id) else fail Refusal.unknown
-  if Books.filing(id) is none { connection.reserve_memory(memory_to_read(plan)) }
-  if Books.index(id) is some(index) {
-    match read_back(reader, index) {
-      :damaged(pieces) => save(:loss(id, pieces))
-      :intact(digest) => {
-        if digest != plan.digest { fail Refusal.mismatch }
-        save(:filing(id, plan, Blob(bytes.encode(index))))
-      }
-    }
+  // It's only remembered as a mismatch if it read back with another digest.
+  claim before Mismatches.add(_, _) {
+    last read_back returned :intact(found) and found != plan.digest
   }
 
-  status(id)
+  if Books.filing(id) is not none { return }
+  connection.reserve_memory(memory_to_read(plan))
+  index = Books.index(id) else return
+  encoded = Blob(bytes.encode(index))
+  if Mismatches.has(id, encoded.digest) { fail Refusal.mismatch }
+  match read_back(reader, index) {
+    :damaged(pieces) => save(:loss(id, pieces))
+    :intact(digest) if digest == plan.digest => save(:filing(id, plan, encoded))
+    :intact(_) => {
+      if has_room() { Mismatches.add(id, encoded.digest) }
+      fail Refusal.mismatch
+    }
+  }
 }
 
 // Reading a bundle holds one piece, and about three copies of its index, at 48 bytes a piece.
@@ -251,11 +273,15 @@ fn read(reader: Reader, extent: Extent) -> List<u8>? fails Refusal {
   }
 }
 
-// For a write that adds to what the books keep in memory. Only finishing an upload frees any, so it
-// leaves room for that, even if this write makes one of the books' tables grow.
+// Whether more may be kept in memory. Only finishing an upload frees any, so it leaves room for
+// that, even if one of the books' tables has to grow.
+fn has_room() -> Bool {
+  config.has_memory_for_growth(most_memory_to_read + (runtime.read(:memory_limit) else 0) / 10)
+}
+
+// For a write that adds to what the books keep in memory.
 fn save_if_room(take write: Write) fails Refusal {
-  room = most_memory_to_read + (runtime.read(:memory_limit) else 0) / 10
-  if not config.has_memory_for_growth(room) { fail Refusal.full }
+  if not has_room() { fail Refusal.full }
   save(write)
 }
 
