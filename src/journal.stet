@@ -88,6 +88,10 @@ fn rewrite(path: Path) -> GoodFile {
     last Books.id_at(position) returned none and position == Books.summary.calls.size
   }
 
+  // It only succeeds once the new file and its name have been flushed.
+  claim before io.save_with(_, durable, _) { durable }
+  claim if succeeds { io.save_with(path) returned _ }
+
   salt = Random.bytes(journal_file.salt_size)
   io.save_with(path, add => write_summary(salt, add))
   appender = io.open_appender(path)

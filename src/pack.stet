@@ -19,6 +19,9 @@ pub unique type Pack {
   good_size: Size? = none,  // After a failure, the size to cut the file to before it's added to.
 }
 
+// The part of the file that won't be cut off.
+spec fn Pack.kept_size(self) -> Size { @good_size else @file.size }
+
 fn path_in(folder: Path) -> Path { "{folder}/pieces" }
 
 pub fn Pack.exists(folder: Path) -> Bool { io.exists(path_in(folder)) }
@@ -39,6 +42,13 @@ pub fn Pack.add(edit self, blob: Blob) -> Extent {
   }
 
   claim if succeeds { result.at % block_size == 0 and @file.size % block_size == 0 }
+
+  // Whether or not it fails, it cuts off no earlier blob, and a later call won't cut off this one.
+  claim before io.Appender.cut_to(_, size) { size == (old self).kept_size() }
+  claim @kept_size() >= (old self).kept_size()
+  claim if succeeds {
+    (old self).kept_size() <= result.at <= @kept_size() - result.size
+  }
 
   if @good_size is some(size) { @file.cut_to(size) }
   @good_size = none
@@ -66,6 +76,9 @@ fn Pack.write(edit self, bytes: [u8]) {
 // If this fails, all the blobs that were added since the last flush are gone.
 pub fn Pack.flush(edit self) {
   claim if succeeds and old @has_unflushed_blobs { io.Appender.sync returned _ }
+
+  // It only gives up on bytes if it fails, and never on any that were flushed.
+  claim @kept_size() == if succeeds { (old self).kept_size() } else { @file.synced_size }
 
   if not @has_unflushed_blobs { return }
   @has_unflushed_blobs = false

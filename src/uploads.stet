@@ -230,6 +230,17 @@ pub fn fetch(edit connection: listener.Connection, reader: Reader, id: UploadId)
     read_filed.calls.size == 1 + index.pieces.size
   }
 
+  // Each piece that it reads is sent, once, before the next is read.
+  claim before send_piece(_, piece) {
+    last read_filed returned read
+      and read == piece
+      and send_piece.calls.size == read_filed.calls.size - 2
+  }
+
+  claim if succeeds and last read_index returned index {
+    send_piece.calls.size == index.pieces.size
+  }
+
   filing = Books.filing(id) else return status(id)
   connection.reserve_memory(memory_to_read(filing.plan))
   index = read_index(reader, filing)
@@ -242,6 +253,11 @@ pub fn fetch(edit connection: listener.Connection, reader: Reader, id: UploadId)
 }
 
 pub fn send_piece(edit connection: listener.Connection, piece: [u8]) {
+  claim if succeeds { listener.Connection.send.calls.size == 2 }
+  claim before listener.Connection.send(_, sent) {
+    if listener.Connection.send called { sent == piece } else { sent == "PIECE {piece.size}\n" }
+  }
+
   connection.send(protocol.piece_header(piece.size))
   connection.send(piece)
 }
