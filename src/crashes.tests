@@ -69,14 +69,15 @@ fn with_day(day: Day, scene: fn()) {
       expect sample.finish(who) == "RECEIPT {i + 1}"
     }
 
-    for upload in day.uploads {
-      for number in upload.pieces_to_send() {
-        expect sign_in(upload.connection(number)) == "WELCOME"
-      }
-    }
-
+    connect_senders(day)
     scene()
   })
+}
+
+fn connect_senders(day: Day) {
+  for upload in day.uploads {
+    for number in upload.pieces_to_send() { expect sign_in(upload.connection(number)) == "WELCOME" }
+  }
 }
 
 fn Upload.pieces_to_send(self) -> List<Int> {
@@ -278,6 +279,21 @@ test "the server carries on after any write fails, even if the next one does too
   (changes, failures) = (each(0..day.changes), each(1..=3))
   with_day(day, () => {
     expect_promises_kept(day, day_failing_after(day, changes, failures))
+  })
+}
+
+// After a restart the pack isn't empty, so a failure has earlier pieces that it could cut off.
+test "a restarted server carries on after any write fails, and then another a little later" {
+  day = each(Day.all)
+  (changes, gap) = (each(0..day.changes), each(1..=6))
+  with_day(day, () => {
+    power_loss()
+    restart()
+    connect_senders(day)
+    main_host().edit_disk(disk => { disk.failing_changes = [changes, gap] })
+    heard = filing_day(day)
+    main_host().edit_disk(disk => disk.failing_changes.clear())
+    expect_promises_kept(day, heard)
   })
 }
 
