@@ -8,11 +8,25 @@
 - **What makes two uploads "the same upload"?** Here it's the accountant and the name that they gave
   it. The same bytes under another name are another filing.
 - **May an unfinished upload ever be dropped?** SPEC.md says that a safe piece survives, so nothing
-  expires or can be canceled, and an abandoned upload keeps its disk space.
+  expires or can be canceled, and an abandoned upload keeps its disk space and its memory.
+- **May a wrong piece be replaced?** For the same reason, it can't be. So after `ERR mismatch` that
+  name can never be filed, and the whole bundle has to be sent again under another. The alternative
+  is a request that drops an unfinished upload.
+- **Should accountants have quotas?** They have none, so one can fill the disk, the memory or the
+  connections for everyone. A quota would need the size of the largest honest customer.
+- **Should the server start on a full disk, or with a piece that it can't read?** It exits with 1,
+  and loses nothing. But nobody gets a missing list or a receipt until the disk is mended. It could
+  instead keep some space in reserve for starting, and list an unreadable piece as missing.
+- **Should it start if the `pieces` file is gone?** It starts with an empty one. Every safe piece is
+  recorded as missing for good, and filings keep their receipts though their bytes are gone. It
+  could refuse, as it does without a journal, but then a real loss would need an operator's
+  override.
 - **Must receipts outlast a disk that loses flushed data?** SPEC.md only speaks of crashes. Damage
   to any one record can't break rules 3 and 4. But if the end of the journal is cut off or wiped,
-  from a filing's record onward, or an older copy is put back, the server can't tell. That filing is
-  forgotten and its number is given again. Ruling that out would take a copy on another disk.
+  from a filing's record onward, or an older copy is put back, the server doesn't notice. That
+  filing is forgotten and its number is given again. Keeping the count of receipts in a second file
+  would notice the loss of the journal alone, for another flush. For the whole folder, it would take
+  a copy on another disk.
 
 ## Rules that must always hold
 1. A piece that I was told is safe is still there after a crash at any later write, even a crash
@@ -26,13 +40,18 @@
 
 ## Other rules
 - Receipts count from 1, across all accountants, with no gaps.
-- Accountants share the disk and the memory, and have no quotas. A piece takes whole 4 KiB blocks.
+- A piece takes whole 4 KiB blocks.
+- BEGIN and PUT get `ERR full` once about 60% of the memory limit is in use, which leaves room to
+  finish and fetch uploads. A FINISH or a FETCH waits for memory if it has to. If none comes free,
+  it gets `ERR busy`, even between two pieces, and the connection closes.
+- A FINISH waits for any other FINISH of the same upload. After a mismatch, the upload isn't read
+  again until the server restarts.
 - The journal is compacted when an upload finishes, if it has grown by `--compact-bytes` and by the
   size of its last summary. If none finishes, it's compacted after 64 times that growth.
 - Starting needs room on the disk for a new copy of the journal's summary, and reads every piece of
-  every unfinished upload. If a read fails, the server exits, and doesn't call the piece missing.
-- A piece that the disk spoils after it was flushed goes back on the missing list at the next start
-  or FINISH. A filing that it spoils keeps its receipt, and only FETCH notices.
+  every unfinished upload. It needs little more memory than the books did.
+- A piece that the disk spoils after it was flushed goes back on the missing list at the next start,
+  or when a FINISH reads it. A filing that it spoils keeps its receipt, and only FETCH notices.
 - If the disk spoils the journal's very last record after it was flushed, that looks like a torn
   write. The record is dropped with a line in the log, and its BEGINs and pieces have to be sent
   again. It's never a filing whose receipt was given, since a blank record is flushed after each
