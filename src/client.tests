@@ -2,7 +2,8 @@
 import codec
 import sha256 { sha256 }
 import server/scenarios {
-  close, read_file_bytes, start, write_file, write_bytes, write_bytes_until,
+  close, read_file_bytes, remove_file, start, start_command, write_file, write_bytes,
+  write_bytes_until,
 }
 import ./main
 
@@ -22,6 +23,22 @@ pub fn with_server(flags: [Text] = [], scene: fn()) {
 pub fn restart() {
   start([])
   expect sign_in("ann") == "WELCOME"
+}
+
+// Starts the server, which has to exit for lack of its pack, and make none.
+pub fn expect_refusal_without_pack() {
+  server = start_command("--listen 127.0.0.1:8090 --data data")
+  expect server.wait_for_exit(5s) == 4
+  expect server.stdout() == ""
+  expect server.stderr().contains("the pieces file is missing")
+  expect read_file_bytes(pack_file) is none
+}
+
+// Removes the pack, and returns what it held.
+pub fn take_pack_away() -> List<u8> {
+  contents = read_file_bytes(pack_file) else panic("there's no pack")
+  remove_file(pack_file)
+  contents
 }
 
 // Opens the named connection afresh. A name such as "bo" or "bo-2" signs in as Bo.

@@ -1,0 +1,92 @@
+// What a start does when the pieces file isn't in the data folder.
+import server/scenarios { send_sigterm, write_bytes, write_file }
+import ./client {
+  Sample, expect_refusal_without_pack, pack_file, restart, take_pack_away, with_server,
+}
+
+with scenarios
+
+const acme = Sample { name: "acme", contents: "income-12", piece_size: 6 }
+const beta = Sample { ..acme, name: "beta" }
+
+fn file_acme() {
+  acme.upload("ann")
+  expect acme.finish("ann") == "RECEIPT 1"
+}
+
+fn send_half_of_beta() {
+  expect beta.begin("ann") == "MISSING 2 0-1"
+  expect beta.put("ann", 0) == "SAFE 0"
+}
+
+// Runs the scene with the server stopped, on a folder that has a filing and a safe piece.
+fn with_used_folder(scene: fn()) {
+  with_server(() => {
+    file_acme()
+    send_half_of_beta()
+    send_sigterm()
+    scene()
+  })
+}
+
+fn expect_nothing_lost() {
+  restart()
+  expect beta.status("ann") == "MISSING 1 1"
+  expect write_bytes("ann", "FETCH acme\n", 5s).bytes() == "PIECE 6\nincomePIECE 3\n-12RECEIPT 1\n"
+  expect beta.put("ann", 1) == "SAFE 1"
+  expect beta.finish("ann") == "RECEIPT 2"
+}
+
+test "the server won't start without its pack, and has lost nothing once it's back" {
+  with_used_folder(() => {
+    pack = take_pack_away()
+    for _ in 0..2 { expect_refusal_without_pack() }
+    write_file(pack_file, pack)
+    expect_nothing_lost()
+  })
+}
+
+test "one filing or one safe piece needs the pack, in a record or in a summary" {
+  with_server(() => {
+    if each(false, true) { file_acme() } else { send_half_of_beta() }
+    if each(false, true) { restart() }
+    send_sigterm()
+    _ = take_pack_away()
+    expect_refusal_without_pack()
+  })
+}
+
+test "an upload that has only begun doesn't need the pack" {
+  with_server(() => {
+    expect beta.begin("ann") == "MISSING 2 0-1"
+    send_sigterm()
+    _ = take_pack_away()
+    restart()
+    expect beta.status("ann") == "MISSING 2 0-1"
+  })
+}
+
+test "an operator can go on with an empty pack" {
+  with_used_folder(() => {
+    write_file(pack_file, [])
+    restart()
+    expect acme.finish("ann") == "RECEIPT 1"
+    expect acme.fetch("ann") == ("", "ERR damaged")
+    expect beta.status("ann") == "MISSING 2 0-1"
+    for number in 0..2 { expect beta.put("ann", number) == "SAFE {number}" }
+    expect beta.finish("ann") == "RECEIPT 2"
+  })
+}
+
+test "a piece that has been recorded as lost doesn't need the pack" {
+  with_server(() => {
+    send_half_of_beta()
+    send_sigterm()
+    write_file(pack_file, [])
+    restart()
+    send_sigterm()
+    _ = take_pack_away()
+    restart()
+    expect beta.status("ann") == "MISSING 2 0-1"
+  })
+}
