@@ -15,6 +15,7 @@ pub shared port Books = Ledger {
   missing,
   index,
   filing,
+  needs_pack,
   id_at,
   summary,
 }
@@ -197,6 +198,14 @@ pub fn Ledger.filing(self, id: UploadId) -> Filing? {
   claim if result is some(filing) { @filed_ids().get(filing.receipt - 1) == id }
 
   @filings.get(id)
+}
+
+// Whether the books list any bytes in the pack.
+pub fn Ledger.needs_pack(self) -> Bool {
+  claim result
+    == any id: UploadId, number: Size { @filing(id) is not none or @piece(id, number) is not none }
+
+  not @filings.is_empty() or @uploads.any((_, upload) => not upload.pieces.is_empty())
 }
 
 // ## Compaction

@@ -23,6 +23,14 @@ claim never uses Books.apply_all except [Journal.record, Journal.open]
 claim before recovery.check_pieces(_, _) { Journal.open returned _ }
 claim before serve(_, _, _) { recovery.check_pieces returned _ }
 
+// An empty pack never stands in for one that holds a safe piece or a filing. Unless its file is
+// there, it's only opened if the replayed books list nothing in it.
+claim before Pack.open(_) {
+  last Pack.has_file returned true or Ledger.needs_pack returned false
+}
+
+claim never uses Books.needs_pack except [Journal.open]
+
 // A longer wait could outlast the time that a shutdown gives to requests.
 type FlushWait = Duration where 0s <= it <= 2s
 type ByteCount = Int where it >= 1

@@ -1,5 +1,10 @@
 // What a start does when the pieces file isn't in the data folder.
-import server/scenarios { send_sigterm, write_bytes, write_file }
+import file_details
+import io
+import server/scenarios {
+  main_host, read_file_bytes, run_command, send_sigterm, set_disk_fault, start_command, wait,
+  write_bytes, write_file,
+}
 import ./client {
   Sample, expect_refusal_without_pack, pack_file, restart, take_pack_away, with_server,
 }
@@ -41,6 +46,57 @@ test "the server won't start without its pack, and has lost nothing once it's ba
   with_used_folder(() => {
     pack = take_pack_away()
     for _ in 0..2 { expect_refusal_without_pack() }
+    write_file(pack_file, pack)
+    expect_nothing_lost()
+  })
+}
+
+test "a refusal leaves the journal as it was, and needs no room on the disk" {
+  with_used_folder(() => {
+    journal = read_file_bytes("data/journal")
+    _ = take_pack_away()
+    set_disk_fault(each(:ok, :full), optional: true)
+    expect_refusal_without_pack()
+    expect read_file_bytes("data/journal") == journal
+  })
+}
+
+const linked_file = "data/new-disk/pieces"
+
+// Puts a link that leads nowhere in the pack's place, and returns what the pack held.
+fn leave_link_for_pack() -> List<u8> {
+  pack = take_pack_away()
+  main_host().run_function(() => {
+    io.make_folders("data/new-disk")
+    file_details.make_symlink("new-disk/pieces", pack_file)
+  })
+
+  pack
+}
+
+test "a link that leads nowhere is no pack" {
+  with_used_folder(() => {
+    pack = leave_link_for_pack()
+    expect_refusal_without_pack()
+    expect read_file_bytes(linked_file) is none
+    write_file(linked_file, pack)
+    expect_nothing_lost()
+  })
+}
+
+test "nothing is lost if the pack goes while the server is starting" {
+  with_used_folder(() => {
+    set_disk_fault(:slow(1s))
+    server = start_command("--listen 127.0.0.1:8090 --data data")
+
+    // It flushes the folder's name, looks for the pack, and flushes a new journal and its name.
+    (flushes_done, exit_code) = each((0, 4), (1, 1), (2, 1))
+    wait(1s * flushes_done + 500ms)
+    pack = take_pack_away()
+    expect server.wait_for_exit(10s) == exit_code
+    expect read_file_bytes(pack_file) is none
+
+    set_disk_fault(:ok)
     write_file(pack_file, pack)
     expect_nothing_lost()
   })

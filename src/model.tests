@@ -1,6 +1,8 @@
 // Compares the server with a plain model of README.md's protocol, over generated requests.
-import server/scenarios { kill, power_loss }
-import ./client { Sample, restart, sign_in, with_server }
+import server/scenarios { kill, power_loss, write_file }
+import ./client {
+  Sample, expect_refusal_without_pack, pack_file, restart, sign_in, take_pack_away, with_server,
+}
 
 with scenarios
 
@@ -10,7 +12,7 @@ type PieceNumber = Int where 0 <= it <= 1
 
 // Each accountant has one upload, and two versions of the bundle to mix up.
 type Request = begin(Version) | put(Version, PieceNumber) | send_all(Version) | finish | fetch
-type Action = ask(Accountant, Request) | kill | power_cut
+type Action = ask(Accountant, Request) | kill | power_cut | move_pack
 type Actions = List<Action> where it.size <= 24
 
 fn sample(version: Version) -> Sample {
@@ -56,6 +58,22 @@ fn Model.finish(edit self, edit filings: Int) -> Text {
   @status()
 }
 
+fn Model.has_bytes_saved(self) -> Bool {
+  @receipt is not none or @pieces.any(piece => piece is not none)
+}
+
+// Stops the server, and tries to start it while its pack is away. It starts if nobody needs that.
+fn start_without_pack(models: [Model]) {
+  kill()
+  pack = take_pack_away()
+  if models.any(model => model.has_bytes_saved()) {
+    expect_refusal_without_pack()
+    write_file(pack_file, pack)
+  }
+
+  restart()
+}
+
 fn compare(who: Str, request: Request, edit model: Model, edit filings: Int) {
   match request {
     :begin(version) => expect sample(version).begin(who) == model.begin(version)
@@ -82,6 +100,10 @@ test "the server agrees with a plain model" (actions: Actions) {
         :kill | :power_cut => {
           if action is :kill { kill() } else { power_loss() }
           restart()
+          expect sign_in("bo") == "WELCOME"
+        }
+        :move_pack => {
+          start_without_pack(models)
           expect sign_in("bo") == "WELCOME"
         }
       }

@@ -26,6 +26,16 @@ fn path_in(folder: Path) -> Path { "{folder}/pieces" }
 
 pub fn Pack.exists(folder: Path) -> Bool { io.exists(path_in(folder)) }
 
+// Unlike `exists`, this is false for a link that leads nowhere.
+pub fn Pack.has_file(folder: Path) -> Bool {
+  claim if succeeds {
+    last io.stat(path_in(folder)) returned found and result == (found is not none)
+  }
+
+  io.stat(path_in(folder)) is not none
+}
+
+// Makes an empty file if there's none.
 pub fn Pack.open(folder: Path) -> Pack { Pack { file: io.open_appender(path_in(folder)) } }
 
 // Writes the blob, which isn't safe until the next `flush`.
