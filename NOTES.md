@@ -17,10 +17,6 @@
 - **Should the server start on a full disk, or with a piece that it can't read?** It exits with 1,
   and loses nothing. But nobody gets a missing list or a receipt until the disk is mended. It could
   instead keep some space in reserve for starting, and list an unreadable piece as missing.
-- **Should it start if the `pieces` file is gone?** It starts with an empty one. Every safe piece is
-  recorded as missing for good, and filings keep their receipts though their bytes are gone. It
-  could refuse, as it does without a journal, but then a real loss would need an operator's
-  override.
 - **Must receipts outlast a disk that loses flushed data?** SPEC.md only speaks of crashes. Damage
   to any one record can't break rules 3 and 4. But if the end of the journal is cut off or wiped,
   from a filing's record onward, or an older copy is put back, the server doesn't notice. That
@@ -37,6 +33,8 @@
 5. A receipt means that the server has my whole bundle, byte for byte.
 6. No other accountant can see or change my uploads.
 7. My piece is flushed once it has waited the set time, or sooner if enough bytes are waiting.
+8. Starting the server while the pieces file is away costs me nothing: with the file back, my safe
+   pieces and my filings are all there.
 
 ## Other rules
 - Receipts count from 1, across all accountants, with no gaps.
@@ -58,5 +56,8 @@
   batch of filings first.
 - Damage to an earlier record stops the server from starting, as does a missing journal beside a
   `pieces` file.
+- A start that's refused for lack of `pieces` writes nothing, so it exits with 4 even on a full disk.
+  A link that leads nowhere counts as no `pieces` file. If the file goes once a start has opened it,
+  that start exits with 1.
 - A connection is closed after 60 s of silence, or if one request takes over 10 minutes to arrive.
 - SIGTERM gives running requests about 10 s. A FINISH that's cut off can be sent again.

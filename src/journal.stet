@@ -17,18 +17,29 @@ pub unique type Journal { path: Path, compact_bytes: Int, file: GoodFile? }
 
 // Applies the records that have survived to the books, and starts a new file from them. The old one
 // may have a torn end, or records that read back but were never flushed.
-pub fn Journal.open(folder: Path, compact_bytes: Int, must_exist: Bool) -> Journal {
+//
+// It fails, and leaves the folder as it was, if the books need a pack and there's none.
+pub fn Journal.open(folder: Path, compact_bytes: Int, must_exist: Bool, has_pack: Bool) -> Journal {
   // A journal that's there is replayed before it's replaced, and one that should be there isn't
   // made.
   claim before rewrite(replaced) {
     replay(replaced) returned _ or (io.exists returned false and not must_exist)
   }
 
+  // Without a pack, it writes nothing unless the books need none, once they've been replayed.
+  claim before rewrite(_) { has_pack or last Books.needs_pack returned false }
+  claim before Books.apply_all(_) { Books.needs_pack never called }
+  claim never uses files except [files.read, rewrite]
+
   path: Path = "{folder}/journal"
   if io.exists(path) {
     replay(path)
   } else if must_exist {
     fail config.exit_error(4, "there are pieces, but the journal is missing")
+  }
+
+  if not has_pack and Books.needs_pack() {
+    fail config.exit_error(4, "there are safe pieces or filings, but the pieces file is missing")
   }
 
   Journal { file: rewrite(path), path, compact_bytes }

@@ -62,8 +62,8 @@ fn lock_folder(folder: Path) -> io.Lock {
   }
 }
 
-// The exit code is 2 for a bad setting, 3 if the data is in use, 4 if the journal is damaged, and 1
-// for any other failure.
+// The exit code is 2 for a bad setting, 3 if the data is in use, 4 if the journal is damaged or a
+// file that's needed is missing, and 1 for any other failure.
 pub fn main() {
   system.private_file_modes()  // so that this machine's other users can't read what it saves
   options = cli.read<Options>("receipts")
@@ -72,9 +72,17 @@ pub fn main() {
   folder = options.data.path()
   _lock = lock_folder(folder)
   with Books = Ledger.new(), Mismatches = mismatches.Found.new(), Writes = mailbox.new() {
+    // A pack that's there is opened at once, so that no empty one is made if it goes meanwhile.
+    saved_pack = if Pack.has_file(folder) { Pack.open(folder) } else { none }
+
     // The journal is made first, so a pack without one means that the receipts have been lost.
-    var journal = Journal.open(folder, options.compact_bytes, must_exist: Pack.exists(folder))
-    var pack = Pack.open(folder)
+    var journal = Journal.open(
+      folder,
+      options.compact_bytes,
+      must_exist: Pack.exists(folder),
+      has_pack: saved_pack is not none,
+    )
+    var pack = saved_pack else Pack.open(folder)
     reader = Reader.open(folder)
     recovery.check_pieces(edit journal, reader)
     tasks.cancel_when(

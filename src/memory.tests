@@ -19,7 +19,7 @@ const compact_bytes = 1 << 20
 test "a start doesn't need memory for a journal of pieces that were sent one at a time" {
   id = UploadId { accountant: "ann", name: "acme" }
   with Books = Ledger.new() {
-    var journal = Journal.open(folder, compact_bytes, must_exist: false)
+    var journal = Journal.open(folder, compact_bytes, must_exist: false, has_pack: false)
     journal.record([:begun(id, Plan { size: 501, piece_size: 1, digest: [0; 32] })])
     for number in 0..500 {
       journal.record([:stored(id, number, Extent { at: 0, size: 1, digest: [0; 32] })])
@@ -28,7 +28,7 @@ test "a start doesn't need memory for a journal of pieces that were sent one at 
 
   with Books = Ledger.new() {
     tasks.isolated(limits: little_memory, () => {
-      _ = Journal.open(folder, compact_bytes, must_exist: true)
+      _ = Journal.open(folder, compact_bytes, must_exist: true, has_pack: true)
     })
 
     expect Books.missing(id) == [500]
@@ -53,7 +53,8 @@ fn changes_of(id: UploadId, progress: Progress, piece: Extent) -> List<Change> {
 
 fn save_many_uploads(progress: Progress, uploads_per_batch: Size) {
   with Books = Ledger.new() {
-    var journal = Journal.open(folder, compact_bytes, must_exist: false), pack = Pack.open(folder)
+    var journal = Journal.open(folder, compact_bytes, must_exist: false, has_pack: false)
+    var pack = Pack.open(folder)
     piece = pack.add(Blob(['x']))
     pack.flush()
     for ids in List.filled_by(upload_count, number => id_of(number)).chunks(uploads_per_batch) {
@@ -76,7 +77,7 @@ test "a start needs little memory besides the books, whatever has been saved" {
   for _ in 0..2 {
     with Books = Ledger.new() {
       tasks.isolated(limits: little_memory, () => {
-        var journal = Journal.open(folder, compact_bytes, must_exist: true)
+        var journal = Journal.open(folder, compact_bytes, must_exist: true, has_pack: true)
         recovery.check_pieces(edit journal, Reader.open(folder))
       })
 

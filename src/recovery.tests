@@ -43,7 +43,7 @@ test "records without any data hold nothing" {
   with_server(() => {
     acme.upload("ann")
     power_loss()
-    remove_file(pack_file)
+    write_file(pack_file, [])
     restart()
     expect acme.status("ann") == "MISSING 5 0-4"
   })
