@@ -1,8 +1,10 @@
 // Helpers that run the real main on a simulated network, disk and clock, and play its clients.
 import codec
+import file_details
+import io
 import sha256 { sha256 }
 import server/scenarios {
-  close, read_file_bytes, remove_file, start, start_command, write_file, write_bytes,
+  close, main_host, read_file_bytes, remove_file, start, start_command, write_file, write_bytes,
   write_bytes_until,
 }
 import ./main
@@ -12,12 +14,17 @@ const tokens = "TOKENS=ann:secret-token-of-ann,bo:secret-token-of-bo"
 
 // Starts the server, with Ann signed in on the connection "ann".
 pub fn with_server(flags: [Text] = [], scene: fn()) {
-  var settings: List<Str> = [tokens, "--listen", "127.0.0.1:8090", "--data", "data"]
-  for flag in flags { settings.push(flag) }
-  scenarios.run(main.main, settings: settings, () => {
+  with_machine(autostart: true, flags, () => {
     expect sign_in("ann") == "WELCOME"
     scene()
   })
+}
+
+// Runs the scene on a machine that has the server installed, and an empty disk.
+pub fn with_machine(autostart: Bool, flags: [Text] = [], scene: fn()) {
+  var settings: List<Str> = [tokens, "--listen", "127.0.0.1:8090", "--data", "data"]
+  for flag in flags { settings.push(flag) }
+  scenarios.run(main.main, autostart: autostart, settings: settings, scene)
 }
 
 pub fn restart() {
@@ -39,6 +46,19 @@ pub fn take_pack_away() -> List<u8> {
   contents = read_file_bytes(pack_file) else panic("there's no pack")
   remove_file(pack_file)
   contents
+}
+
+pub const linked_file = "data/new-disk/pieces"
+
+// Puts a link that leads nowhere in the pack's place, and returns what the pack held.
+pub fn leave_link_for_pack() -> List<u8> {
+  pack = take_pack_away()
+  main_host().run_function(() => {
+    io.make_folders("data/new-disk")
+    file_details.make_symlink("new-disk/pieces", pack_file)
+  })
+
+  pack
 }
 
 // Opens the named connection afresh. A name such as "bo" or "bo-2" signs in as Bo.

@@ -1,7 +1,11 @@
 // Cuts the power at every write, and checks that the server keeps its word.
+import io
 import tasks
 import server/scenarios { kill, main_host, power_loss, program_is_running, start_command, wait }
-import ./client { Sample, acme, damage, restart, sign_in, with_server }
+import ./client {
+  Sample, acme, damage, leave_link_for_pack, restart, sign_in, take_pack_away, with_machine,
+  with_server,
+}
 
 with scenarios
 
@@ -183,12 +187,15 @@ fn day_killed_after(day: Day, changes: Int) -> List<Heard> {
   cut_power_after(changes)  // This keeps it from acknowledging anything after the snapshot.
   heard = filing_day(day)
   kill()
+  rewind_to_kill()
+  heard
+}
+
+fn rewind_to_kill() {
   main_host().edit_disk(disk => {
     disk = disk.at_snapshot()
     disk.power_loss_after = -1
   })
-
-  heard
 }
 
 // That many writes and flushes work, and then the next `failures` of them fail.
@@ -271,6 +278,74 @@ test "a damaged piece is never held, whenever the recovery that finds it is cut 
     if changes == changes_in_recovery { expect has_recovered }
     restart()
     expect acme.status("ann") == "MISSING 1 2"
+  })
+}
+
+// The folders in which a start makes the pack.
+type Packless = empty | only_begun | only_a_link
+
+const first_bundle = Sample { name: "acme", contents: "income-12", piece_size: 6 }
+const changes_in_first_filing = 40
+
+fn prepare(folder: Packless) {
+  if folder is :empty { return }
+  restart()
+  expect first_bundle.begin("ann") == "MISSING 2 0-1"
+  kill()
+  _ = if folder is :only_a_link { leave_link_for_pack() } else { take_pack_away() }
+  main_host().run_function(() => io.sync("data"))
+}
+
+// Starts the server, tries to file one bundle, and kills it.
+fn first_filing() -> Heard {
+  server = start_command("--listen 127.0.0.1:8090 --data data")
+  var heard = Heard { puts: [], finish: "" }
+  if server.wait_for_exit(1s) is not none { return heard }
+  expect sign_in("ann") == "WELCOME"
+  _ = first_bundle.begin("ann")
+  for number in 0..2 { heard.puts.push(first_bundle.put("ann", number)) }
+  heard.finish = first_bundle.finish("ann")
+  server.signal(:kill)
+  _ = server.wait_for_exit(1s)
+  heard
+}
+
+test "no power cut leaves a folder that's refused for lack of a pack" {
+  set_time_limit(120s)
+  (changes, seed) = (each(0..=changes_in_first_filing), each(0..8))
+  with_machine(autostart: false, () => {
+    prepare(each(Packless.all))
+
+    ending = each(Ending.all)
+    main_host().edit_disk(disk => {
+      if ending is :bad_disk {
+        disk.failing_changes = [changes]
+      } else {
+        disk.power_loss_after = changes
+      }
+
+      if ending is :kill { disk.snapshot_at = changes }
+    })
+
+    heard = first_filing()
+    if changes == changes_in_first_filing { expect heard.finish == "RECEIPT 1" }
+    main_host().edit_disk(disk => disk.failing_changes.clear())
+    if ending is :kill { rewind_to_kill() } else { reboot(seed) }
+
+    restart()
+    status = first_bundle.begin("ann")
+    if heard.finish.starts_with("RECEIPT") { expect status == heard.finish }
+    for number in missing_pieces(status) {
+      expect not heard.puts.has("SAFE {number}")
+      expect first_bundle.put("ann", number) == "SAFE {number}"
+    }
+
+    expect first_bundle.finish("ann") == "RECEIPT 1"
+
+    // The pack's name has to last, even if the server that made it never flushed it.
+    reboot(seed)
+    restart()
+    expect first_bundle.fetch("ann") == (first_bundle.contents, "RECEIPT 1")
   })
 }
 

@@ -1,12 +1,11 @@
 // What a start does when the pieces file isn't in the data folder.
-import file_details
-import io
 import server/scenarios {
-  main_host, read_file_bytes, run_command, send_sigterm, set_disk_fault, start_command, wait,
-  write_bytes, write_file,
+  read_file_bytes, run_command, send_sigterm, set_disk_fault, start_command, wait, write_bytes,
+  write_file,
 }
 import ./client {
-  Sample, expect_refusal_without_pack, pack_file, restart, take_pack_away, with_server,
+  Sample, expect_refusal_without_pack, leave_link_for_pack, linked_file, pack_file, restart,
+  take_pack_away, with_server,
 }
 
 with scenarios
@@ -59,19 +58,6 @@ test "a refusal leaves the journal as it was, and needs no room on the disk" {
     expect_refusal_without_pack()
     expect read_file_bytes("data/journal") == journal
   })
-}
-
-const linked_file = "data/new-disk/pieces"
-
-// Puts a link that leads nowhere in the pack's place, and returns what the pack held.
-fn leave_link_for_pack() -> List<u8> {
-  pack = take_pack_away()
-  main_host().run_function(() => {
-    io.make_folders("data/new-disk")
-    file_details.make_symlink("new-disk/pieces", pack_file)
-  })
-
-  pack
 }
 
 test "a link that leads nowhere is no pack" {
