@@ -35,6 +35,7 @@
 7. My piece is flushed once it has waited the set time, or sooner if enough bytes are waiting.
 8. Starting the server while the pieces file is away costs me nothing: with the file back, my safe
    pieces and my filings are all there.
+9. No power cut, at any write, leaves a folder that the server refuses for lack of a pieces file.
 
 ## Other rules
 - Receipts count from 1, across all accountants, with no gaps.

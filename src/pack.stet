@@ -5,6 +5,7 @@
 // nothing builds on a block that a crash or a failed flush has left in doubt.
 import io
 import sha256 { sha256 }
+import system
 import ./bundle { Digest, Extent, block_size }
 
 // Bytes and their digest.
@@ -36,7 +37,15 @@ pub fn Pack.has_file(folder: Path) -> Bool {
 }
 
 // Makes an empty file if there's none.
-pub fn Pack.open(folder: Path) -> Pack { Pack { file: io.open_appender(path_in(folder)) } }
+pub fn Pack.open(folder: Path) -> Pack {
+  path = path_in(folder)
+  file = io.open_appender(path)
+
+  // A flush saves the file's name too, but not if that's at the far end of a link.
+  if io.stat_no_follow(path)?.kind == :link { io.sync_parent(system.any_path(io.real_path(path))) }
+
+  Pack { file }
+}
 
 // Writes the blob, which isn't safe until the next `flush`.
 pub fn Pack.add(edit self, blob: Blob) -> Extent {
