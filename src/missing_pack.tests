@@ -1,7 +1,7 @@
 // What a start does when the pieces file isn't in the data folder.
 import server/scenarios {
-  read_file_bytes, run_command, send_sigterm, set_disk_fault, start_command, wait, write_bytes,
-  write_file,
+  main_host, read_file_bytes, run_command, send_sigterm, set_disk_fault, start_command, wait,
+  write_bytes, write_file,
 }
 import ./client {
   Sample, expect_refusal_without_pack, leave_link_for_pack, linked_file, pack_file, restart,
@@ -84,6 +84,45 @@ test "nothing is lost if the pack goes while the server is starting" {
 
     set_disk_fault(:ok)
     write_file(pack_file, pack)
+    expect_nothing_lost()
+  })
+}
+
+const calls_in_start = 150
+
+test "a start loses nothing whichever call of the disk fails, with the pack or without it" {
+  (calls, is_away) = (each(0..=calls_in_start), each(false, true))
+  with_used_folder(() => {
+    pack = if is_away { take_pack_away() } else { none }
+    main_host().edit_disk(disk => { disk.failing_calls = [calls] })
+    server = start_command("--listen 127.0.0.1:8090 --data data")
+    if server.wait_for_exit(1s) is none { server.signal(:kill) }
+    _ = server.wait_for_exit(1s)
+    main_host().edit_disk(disk => {
+      if calls == calls_in_start { expect not disk.failing_calls.is_empty() }
+      disk.failing_calls.clear()
+    })
+
+    if pack is some(contents) {
+      expect server.stdout() == "" and read_file_bytes(pack_file) is none
+      write_file(pack_file, contents)
+    }
+
+    expect_nothing_lost()
+  })
+}
+
+test "a start without room for a new journal, or that can't read, exits with 1 and loses nothing" {
+  with_used_folder(() => {
+    if each(false, true) {
+      set_disk_fault(:full)
+    } else {
+      main_host().edit_disk(disk => disk.denied.push(each(pack_file, "data/journal")))
+    }
+
+    expect run_command("--listen 127.0.0.1:8090 --data data").exit_code == 1
+    set_disk_fault(:ok)
+    main_host().edit_disk(disk => disk.denied.clear())
     expect_nothing_lost()
   })
 }
