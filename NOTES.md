@@ -1,28 +1,7 @@
 # Notes
 
 ## Open questions
-- **Which disk is the simulated one?** SPEC.md has the server store its data "on a simulated disk".
-  The server is written against Stet's disk port. The tests run the whole server on Stet's simulated
-  disk, which loses, reorders and tears writes that weren't flushed, and they cut its power. The
-  built program uses a real folder, and has no switch that cuts the power.
-- **What makes two uploads "the same upload"?** Here it's the accountant and the name that they gave
-  it. The same bytes under another name are another filing.
-- **May an unfinished upload ever be dropped?** SPEC.md says that a safe piece survives, so nothing
-  expires or can be canceled, and an abandoned upload keeps its disk space and its memory.
-- **May a wrong piece be replaced?** For the same reason, it can't be. So after `ERR mismatch` that
-  name can never be filed, and the whole bundle has to be sent again under another. The alternative
-  is a request that drops an unfinished upload.
-- **Should accountants have quotas?** They have none, so one can fill the disk, the memory or the
-  connections for everyone. A quota would need the size of the largest honest customer.
-- **Should the server start on a full disk, or with a piece that it can't read?** It exits with 1,
-  and loses nothing. But nobody gets a missing list or a receipt until the disk is mended. It could
-  instead keep some space in reserve for starting, and list an unreadable piece as missing.
-- **Must receipts outlast a disk that loses flushed data?** SPEC.md only speaks of crashes. Damage
-  to any one record can't break rules 3 and 4. But if the end of the journal is cut off or wiped,
-  from a filing's record onward, or an older copy is put back, the server doesn't notice. That
-  filing is forgotten and its number is given again. Keeping the count of receipts in a second file
-  would notice the loss of the journal alone, for another flush. For the whole folder, it would take
-  a copy on another disk.
+None.
 
 ## Rules that must always hold
 1. A piece that I was told is safe is still there after a crash at any later write, even a crash
@@ -38,6 +17,10 @@
 9. No power cut, at any write, leaves a folder that the server refuses for lack of a pieces file.
 
 ## Other rules
+- The simulated disk of SPEC.md is the one that the tests use. The built server uses a real folder.
+- "The same upload" means the same accountant and the same name.
+- Nothing expires by itself. For now, an upload can't be dropped, a held piece can't be replaced,
+  and there are no quotas.
 - Receipts count from 1, across all accountants, with no gaps.
 - A piece takes whole 4 KiB blocks.
 - BEGIN and PUT get `ERR full` once about 60% of the memory limit is in use, which leaves room to
@@ -48,7 +31,8 @@
 - The journal is compacted when an upload finishes, if it has grown by `--compact-bytes` and by the
   size of its last summary. If none finishes, it's compacted after 64 times that growth.
 - Starting needs room on the disk for a new copy of the journal's summary, and reads every piece of
-  every unfinished upload. It needs little more memory than the books did.
+  every unfinished upload. Without that room, or if a read fails, it exits with 1 and loses nothing.
+  It needs little more memory than the books did.
 - A piece that the disk spoils after it was flushed goes back on the missing list at the next start,
   or when a FINISH reads it. A filing that it spoils keeps its receipt, and only FETCH notices.
 - If the disk spoils the journal's very last record after it was flushed, that looks like a torn
@@ -57,8 +41,11 @@
   batch of filings first.
 - Damage to an earlier record stops the server from starting, as does a missing journal beside a
   `pieces` file.
-- A start that's refused for lack of `pieces` writes nothing, so it exits with 4 even on a full disk.
-  A link that leads nowhere counts as no `pieces` file. If the file goes once a start has opened it,
-  that start exits with 1.
+- The server needn't notice a journal that was cut off, or put back from an older copy. Rules 1, 3
+  and 4 don't cover that.
+- A start that's refused for lack of `pieces` exits with 4 even on a full disk. If the file goes
+  once a start has opened it, that start exits with 1.
+- `pieces` may be a link within the data folder, and counts as missing if that leads nowhere. With a
+  link out of the folder, the server exits with 1.
 - A connection is closed after 60 s of silence, or if one request takes over 10 minutes to arrive.
 - SIGTERM gives running requests about 10 s. A FINISH that's cut off can be sent again.
