@@ -31,6 +31,18 @@ claim before Pack.open(_) {
 
 claim never uses Books.needs_pack except [Journal.open]
 
+// The journal is told whether the file is there, and no other step of a start could make it.
+claim before Journal.open(_, _, _, has_pack) { last Pack.has_file returned has_pack }
+
+claim never uses files except [
+  files.read,
+  lock_folder,
+  Pack.open,
+  Journal.open,
+  Journal.record,
+  flusher.run,
+]
+
 // A longer wait could outlast the time that a shutdown gives to requests.
 type FlushWait = Duration where 0s <= it <= 2s
 type ByteCount = Int where it >= 1
