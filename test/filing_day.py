@@ -15,14 +15,23 @@ PORT = int(os.environ["PORT"])
 TOKEN = "secret-token-of-ann"
 MAX_PIECES, MAX_PIECE_SIZE = 1 << 14, 1 << 20
 CALLERS = 64
+COMMAND = [os.environ["PROGRAM"], "--listen", f"127.0.0.1:{PORT}", "--data", "data"]
+ENV = {"TOKENS": f"ann:{TOKEN}"}
 
 
 def start_server(*flags, **settings):
-    command = [os.environ["PROGRAM"], "--listen", f"127.0.0.1:{PORT}", "--data", "data", *flags]
-    env = {"TOKENS": f"ann:{TOKEN}", **settings}
-    server = subprocess.Popen(command, env=env, stdout=subprocess.PIPE)
+    server = subprocess.Popen([*COMMAND, *flags], env={**ENV, **settings}, stdout=subprocess.PIPE)
     assert server.stdout.readline().startswith(b"listening"), "the server didn't start"
     return server
+
+
+def expect_refusal_without_pack():
+    os.rename("data/pieces", "away")
+    server = subprocess.run(COMMAND, env=ENV, capture_output=True, timeout=60)
+    assert (server.returncode, server.stdout) == (4, b"")
+    assert b"the pieces file is missing" in server.stderr
+    assert not os.path.exists("data/pieces")
+    os.rename("away", "data/pieces")
 
 
 class TurnedAway(Exception):
@@ -125,6 +134,7 @@ def main():
             receipt = f"RECEIPT {index + 1}"
             safe = timed("first half", lambda: bundle.send(bundle.begin(), kill_midway=server))
             server.wait()
+            timed("refusal", expect_refusal_without_pack)
             server = timed("recovery", start_server)
             missing = bundle.begin()
             assert missing and safe.isdisjoint(missing)
