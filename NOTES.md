@@ -5,7 +5,7 @@ None.
 
 ## Rules that must always hold
 1. A piece that I was told is safe is still there after a crash at any later write, even a crash
-   during recovery.
+   during recovery, until I take it back.
 2. A torn piece is never listed as held: my missing list is exactly what I still have to send.
 3. Finishing the same upload again gives me the same receipt number, and never a second filing.
 4. Nobody else's filing has my receipt number.
@@ -15,21 +15,36 @@ None.
 8. Starting the server while the pieces file is away costs me nothing: with the file back, my safe
    pieces and my filings are all there.
 9. No power cut, at any write, leaves a folder that the server refuses for lack of a pieces file.
+10. Taking back a piece or an upload never harms any other safe piece or any filing, mine or
+    anyone's, whatever races with it and wherever the power is cut.
+11. What I was told is taken back stays gone after any crash. If the crash came before the reply,
+    it's either all still there or all gone.
 
 ## Other rules
 - The simulated disk of SPEC.md is the one that the tests use. The built server uses a real folder.
-- "The same upload" means the same accountant and the same name.
-- Nothing expires by itself. For now, an upload can't be dropped, a held piece can't be replaced,
-  and there are no quotas.
+- "The same upload" means the same accountant and the same name, until it's dropped. Nothing of a
+  dropped upload counts for or against the next one of that name.
+- Nothing expires by itself, and there are no quotas.
+- Requests that race take effect one at a time. A PUT never leaves a piece in an upload that it
+  doesn't fit.
 - Receipts count from 1, across all accountants, with no gaps.
-- A piece takes whole 4 KiB blocks.
+- A piece takes whole 4 KiB blocks. It only makes `pieces` grow if no unbroken stretch of the room
+  that was taken back can hold it. The file never shrinks.
+- The room of a PUT that lost a race is used again too. That of a damaged piece isn't, and nor is
+  what a crash or a failure left at the end of the file. A filing's list of pieces always goes at
+  the end.
 - BEGIN and PUT get `ERR full` once about 60% of the memory limit is in use, which leaves room to
-  finish and fetch uploads. A FINISH or a FETCH waits for memory if it has to. If none comes free,
-  it gets `ERR busy`, even between two pieces, and the connection closes.
-- A FINISH waits for any other FINISH of the same upload. After a mismatch, the upload isn't read
-  again until the server restarts.
-- The journal is compacted when an upload finishes, if it has grown by `--compact-bytes` and by the
-  size of its last summary. If none finishes, it's compacted after 64 times that growth.
+  finish and fetch uploads. WITHDRAW and DROP never get it. A FINISH, FETCH, SHOW or WITHDRAW waits
+  for memory if it has to. If none comes free, it gets `ERR busy`, even between two pieces, and the
+  connection closes.
+- A FINISH waits for any other FINISH, WITHDRAW or DROP of the same upload, and they wait for it.
+  After a mismatch, the upload isn't read again until its pieces change or the server restarts.
+- A WITHDRAW or a DROP that got `ERR disk` may still take effect at the next start, whatever STATUS
+  or SHOW says meanwhile. It can't once any later write has succeeded, or a PUT to that upload has
+  got `SAFE`.
+- A WITHDRAW or a DROP that has nothing to take back writes nothing, unless the last flush failed.
+- The journal is compacted when an upload is filed or dropped, if it has grown by `--compact-bytes`
+  and by the size of its last summary. Otherwise it's compacted after 64 times that growth.
 - Starting needs room on the disk for a new copy of the journal's summary, and reads every piece of
   every unfinished upload. Without that room, or if a read fails, it exits with 1 and loses nothing.
   It needs little more memory than the books did.
@@ -37,12 +52,12 @@ None.
   or when a FINISH reads it. A filing that it spoils keeps its receipt, and only FETCH notices.
 - If the disk spoils the journal's very last record after it was flushed, that looks like a torn
   write. The record is dropped with a line in the log, and its BEGINs and pieces have to be sent
-  again. It's never a filing whose receipt was given, since a blank record is flushed after each
-  batch of filings first.
+  again. It's never a filing, a WITHDRAW or a DROP that was answered, since a blank record is
+  flushed after their batch first.
 - Damage to an earlier record stops the server from starting, as does a missing journal beside a
   `pieces` file.
-- The server needn't notice a journal that was cut off, or put back from an older copy. Rules 1, 3
-  and 4 don't cover that.
+- The server needn't notice a journal that was cut off, or put back from an older copy. Rules 1, 3, 4
+  and 11 don't cover that.
 - A start that's refused for lack of `pieces` exits with 4 even on a full disk. If the file goes
   once a start has opened it, that start exits with 1.
 - `pieces` may be a link within the data folder, and counts as missing if that leads nowhere. With a
