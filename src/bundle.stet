@@ -45,6 +45,9 @@ pub fn Plan.size_of_piece(self, number: Size) -> Int? {
   min(@piece_size, @size - number * @piece_size)
 }
 
+// What an accountant is shown of a piece.
+pub data HeldPiece { number: Size, digest: Digest }
+
 // Where some bytes are in the pack, and what they have to be.
 pub data Extent { at: Size, size: Size, digest: Digest }
 

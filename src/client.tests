@@ -107,6 +107,16 @@ pub fn Sample.status(self, connection: Str) -> Text { ask(connection, "STATUS {@
 
 pub fn Sample.finish(self, connection: Str) -> Text { ask(connection, "FINISH {@name}") }
 
+pub fn Sample.show(self, connection: Str) -> List<Text> {
+  write_bytes(connection, "SHOW {@name}\n", 5s).bytes().utf8_lossy().lines().map(line => copy line)
+}
+
+pub fn Sample.plan_line(self) -> Text {
+  "PLAN {@contents.size} {@piece_size} {hex_digest(@contents)}"
+}
+
+pub fn held_line(number: Int, bytes: Str) -> Text { "HELD {number} {hex_digest(bytes)}" }
+
 // Returns the bytes that FETCH sends, and its last line.
 pub fn Sample.fetch(self, connection: Str) -> (Text, Text) {
   reply = write_bytes(connection, "FETCH {@name}\n", 5s).bytes().utf8_lossy()

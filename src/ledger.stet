@@ -5,13 +5,14 @@ must not panic
 part ledger_rules
 
 import bytes { Bytes }
-import ./bundle { Extent, Index, Plan, UploadId }
+import ./bundle { Extent, HeldPiece, Index, Plan, UploadId }
 
 pub shared port Books = Ledger {
   apply_all,
   plan,
   piece,
   pieces,
+  held,
   missing,
   index,
   filing,
@@ -149,6 +150,28 @@ pub fn Ledger.pieces(self, id: UploadId) -> Pieces {
   claim every number: Size { result.get(number) == @piece(id, number) }
 
   @uploads.get(id)?.pieces else Map()
+}
+
+// Returns the pieces that an unfinished upload holds, in order.
+pub fn Ledger.held(self, id: UploadId) -> List<HeldPiece> {
+  claim every piece in result { @piece(id, piece.number)?.digest == piece.digest }
+  claim if @plan(id) is some(plan) {
+    every number in 0..plan.piece_count() {
+      @piece(id, number) is none or any piece in result { piece.number == number }
+    }
+  }
+
+  claim every i in 1..result.size { result[i - 1].number < result[i].number }
+
+  upload = @uploads.get(id) else return []
+  var held = List<HeldPiece>()
+  for number in 0..upload.plan.piece_count() {
+    if upload.pieces.get(number) is some(extent) {
+      held.push(HeldPiece { number, digest: extent.digest })
+    }
+  }
+
+  held
 }
 
 // Returns the numbers of the pieces that an unfinished upload still needs, in order.

@@ -1,6 +1,6 @@
 // What a client sees of each request.
 import server/scenarios { checkpoint, close, send_sigterm, write_bytes }
-import ./client { Sample, acme, ask, hex_digest, sign_in, with_server }
+import ./client { Sample, acme, ask, held_line, hex_digest, sign_in, with_server }
 
 with scenarios
 
@@ -29,6 +29,23 @@ test "pieces leave the missing list in any order, and can be sent twice" {
     expect acme.begin("ann") == "MISSING 3 0 2-3"
     for number in [0, 2, 3] { expect acme.put("ann", number) == "SAFE {number}" }
     expect acme.status("ann") == "MISSING 0"
+  })
+}
+
+test "SHOW gives the plan, the held pieces in rising order, and the status" {
+  with_server(() => {
+    expect acme.show("ann") == ["ERR unknown"]
+    expect ask("ann", "BEGIN acme 18 4 {hex_digest(acme.contents).upper_ascii()}")
+      == "MISSING 5 0-4"
+    expect acme.show("ann") == [acme.plan_line(), "MISSING 5 0-4"]
+
+    for number in [4, 1] { expect acme.put("ann", number) == "SAFE {number}" }
+    expect acme.show("ann")
+      == [acme.plan_line(), held_line(1, "me 1"), held_line(4, " 5"), "MISSING 3 0 2-3"]
+
+    acme.upload("ann")
+    expect acme.finish("ann") == "RECEIPT 1"
+    expect acme.show("ann") == [acme.plan_line(), "RECEIPT 1"]
   })
 }
 

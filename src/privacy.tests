@@ -1,6 +1,6 @@
 // What Ann has done makes no difference to what Bo is sent, apart from the count of receipts.
 import server/scenarios { power_loss }
-import ./client { Sample, acme, damage, restart, sign_in, with_server }
+import ./client { Sample, acme, damage, held_line, restart, sign_in, with_server }
 
 with scenarios
 
@@ -21,10 +21,12 @@ fn get_as_far_as(progress: Progress, sample: Sample) {
 fn expect_replies_of_an_empty_server(receipt: Str) {
   expect [acme.status("bo"), acme.put("bo", 1), acme.finish("bo")] == List.filled(3, "ERR unknown")
   expect acme.fetch("bo") == ("", "ERR unknown")
+  expect acme.show("bo") == ["ERR unknown"]
 
   expect [acme.begin("bo"), acme.status("bo"), acme.finish("bo")] == List.filled(3, "MISSING 5 0-4")
   expect acme.put("bo", 1) == "SAFE 1"
   expect acme.fetch("bo") == ("", "MISSING 4 0 2-4")
+  expect acme.show("bo") == [acme.plan_line(), held_line(1, acme.piece(1)), "MISSING 4 0 2-4"]
 
   acme.upload("bo")
   expect acme.status("bo") == "MISSING 0"

@@ -1,12 +1,13 @@
 // Turns a line into a request, and a reply into a line.
 import codec
-import ./bundle { BundleSize, Digest, Name, PieceSize, Plan }
+import ./bundle { BundleSize, Digest, HeldPiece, Name, PieceSize, Plan }
 
 pub type Request =
   | begin(Name, Plan)
   | status(Name)
   | finish(Name)
   | fetch(Name)
+  | show(Name)
   | put(Name, number: Size, size: PieceSize, Digest)  // The piece's bytes follow the line.
 
 // README.md says what each of these means.
@@ -36,6 +37,7 @@ pub fn parse_request(line: [u8]) -> Request? {
     ["STATUS", name] => :status(try Name.of(name))
     ["FINISH", name] => :finish(try Name.of(name))
     ["FETCH", name] => :fetch(try Name.of(name))
+    ["SHOW", name] => :show(try Name.of(name))
     ["PUT", name, number, size, digest] => :put(
       try Name.of(name),
       try Size.of(try number.parse_digits(10)),
@@ -80,6 +82,26 @@ pub fn Reply.line(self) -> Text {
 
 // The line before each piece that FETCH sends.
 pub fn piece_header(size: Size) -> Text { "PIECE {size}\n" }
+
+// The lines that SHOW sends before the status.
+pub fn listing(plan: Plan, held: [HeldPiece]) -> Text {
+  claim result == plan_line(plan).bytes + held.flat_map(piece => held_line(piece).bytes)
+
+  var text = plan_line(plan)
+  text.reserve(held.size * max_held_line_size)
+  for piece in held { text.add(held_line(piece)) }
+
+  text
+}
+
+fn plan_line(plan: Plan) -> Text {
+  "PLAN {plan.size} {plan.piece_size} {codec.hex(plan.digest)}\n"
+}
+
+fn held_line(piece: HeldPiece) -> Text { "HELD {piece.number} {codec.hex(piece.digest)}\n" }
+
+pub const max_held_line_size =
+  held_line(HeldPiece { number: bundle.max_piece_count - 1, digest: [0; 32] }).size
 
 // Writes rising numbers with a space before each run, as in " 0-2 5".
 fn format_ranges(numbers: [Size]) -> Text {

@@ -33,7 +33,11 @@ pub fn handle_connection(
   reader: Reader,
 ) {
   // A SAFE, a MISSING or a RECEIPT is only sent as the outcome of the latest request that was read.
-  claim never uses listener.Connection.send except [send_reply, uploads.send_piece]
+  claim never uses listener.Connection.send except [
+    send_reply,
+    uploads.send_piece,
+    uploads.send_listing,
+  ]
   claim before carry_out(_, _, _, request) {
     last protocol.parse_request returned some(parsed) and parsed == request
   }
@@ -44,9 +48,17 @@ pub fn handle_connection(
 
   // A connection only asks about its accountant's own uploads, and only writes to those.
   // ledger_rules.stet proves that the answers don't depend on anyone else's.
-  claim never uses Books except [Books.plan, Books.piece, Books.missing, Books.index, Books.filing]
+  claim never uses Books except [
+    Books.plan,
+    Books.piece,
+    Books.held,
+    Books.missing,
+    Books.index,
+    Books.filing,
+  ]
   claim before Books.plan(id) { is_own(id) }
   claim before Books.piece(id, _) { is_own(id) }
+  claim before Books.held(id) { is_own(id) }
   claim before Books.missing(id) { is_own(id) }
   claim before Books.index(id) { is_own(id) }
   claim before Books.filing(id) { is_own(id) }
@@ -97,7 +109,7 @@ fn carry_out(
   // The reply is about this accountant's upload of the name that they asked for.
   claim if succeeds {
     match request {
-      :begin(name, _) | :status(name) | :finish(name) | :fetch(name) =>
+      :begin(name, _) | :status(name) | :finish(name) | :fetch(name) | :show(name) =>
         uploads.is_status_of(UploadId { accountant, name }, result)
       :put(name, number, _, digest) => result == :safe(number)
         and last Books.piece(UploadId { accountant, name }, number) returned some(held)
@@ -117,6 +129,7 @@ fn carry_out(
     :status(name) => uploads.status(UploadId { accountant, name })
     :finish(name) => uploads.finish(edit connection, reader, UploadId { accountant, name })
     :fetch(name) => uploads.fetch(edit connection, reader, UploadId { accountant, name })
+    :show(name) => uploads.show(edit connection, UploadId { accountant, name })
     :put(name, number, size, digest) => {
       blob = Blob(connection.read_exact(size))
       uploads.put(UploadId { accountant, name }, number, digest, blob)

@@ -7,7 +7,7 @@ import tasks
 import server/config
 import server/listener
 import server/slots
-import ./bundle { Digest, Extent, Index, Plan, UploadId }
+import ./bundle { Digest, Extent, HeldPiece, Index, Plan, UploadId }
 import ./flusher { Write }
 import ./ledger { Books, Filing, Pieces }
 import ./mismatches { Mismatches }
@@ -47,6 +47,42 @@ pub fn status(id: UploadId) -> Reply fails Refusal {
 
   if Books.filing(id) is some(filing) { return :receipt(filing.receipt) }
   :missing(Books.missing(id) else fail Refusal.unknown)
+}
+
+// Sends an upload's plan and the pieces that it holds, and returns its status.
+pub fn show(edit connection: listener.Connection, id: UploadId) -> Reply {
+  claim if succeeds { is_status_of(id, result) and send_listing.calls.size == 1 }
+  claim before send_listing(_, plan, held) {
+    last Books.plan(id) returned some(begun)
+      and begun == plan
+      and last Books.held(id) returned listed
+      and listed == held
+  }
+
+  // While this waits for memory, the name may come to stand for a bundle with more pieces.
+  var reserved = 0
+  while Books.plan(id) is some(plan) and memory_to_show(plan) > reserved {
+    reserved = memory_to_show(plan)
+    connection.reserve_memory(reserved)
+  }
+
+  (plan, held, reply) = snapshot(id)
+  send_listing(edit connection, plan, held)
+  reply
+}
+
+// A listing takes a line for each piece, and the list that it's made from, at 40 bytes a piece.
+fn memory_to_show(plan: Plan) -> Int { (protocol.max_held_line_size + 2 * 40) * plan.piece_count() }
+
+// The books never wait, and this uses nothing else, so all three describe one moment.
+fn snapshot(id: UploadId) -> (Plan, List<HeldPiece>, Reply) fails Refusal uses Books {
+  (Books.plan(id) else fail Refusal.unknown, Books.held(id), status(id))
+}
+
+pub fn send_listing(edit connection: listener.Connection, plan: Plan, held: [HeldPiece]) {
+  claim before listener.Connection.send(_, sent) { sent == protocol.listing(plan, held) }
+
+  connection.send(protocol.listing(plan, held))
 }
 
 // Stores a piece, unless it's already held. `digest` is the one that the client sent with it.
