@@ -7,6 +7,7 @@ import ./flush_policy { FlushPolicy }
 import ./journal { Journal }
 import ./ledger { Change, Pieces }
 import ./pack { Blob, Pack }
+import ./protocol { Reply }
 
 pub shared port Writes = mailbox.Mailbox<Call, Outcome>
 
@@ -25,7 +26,7 @@ pub spec fn Write.id(self) -> UploadId {
 pub data Call { write: Write, sent_at: MonotonicTime }
 
 // A write that's unconfirmed may still turn out to have been saved, after a restart.
-pub type Outcome = saved | unconfirmed
+pub type Outcome = saved(answer: Reply?) | unconfirmed
 
 // Returns once the write is on the disk and in the books, or can't be.
 pub fn save(take write: Write) -> Outcome {
@@ -37,8 +38,15 @@ data Batch { changes: List<Change> = [], callers: List<Ticket> = [], bytes: Int 
 
 // Serves calls of `save` until it's canceled.
 pub fn run(edit pack: Pack, edit journal: Journal, policy: FlushPolicy) {
-  // Nobody hears that a write is saved unless the latest flush succeeded.
-  claim before Writes.reply(_, outcome) { outcome is :unconfirmed or last flush returned :saved }
+  // Nobody hears that a write is saved unless the latest flush succeeded, and each caller gets the
+  // answer to their own change.
+  claim before Writes.reply(caller, outcome) {
+    if outcome is :saved(answer) {
+      last gather returned some(batch)
+        and last flush returned some(answers)
+        and any i, each in batch.callers { each == caller and answers.get(i) == some(answer) }
+    }
+  }
 
   // Each flush is of the batch that was just gathered.
   claim before flush(_, _, changes) {
@@ -47,8 +55,10 @@ pub fn run(edit pack: Pack, edit journal: Journal, policy: FlushPolicy) {
 
   while gather(edit pack, policy) is some(batch) {
     if batch.changes.is_empty() { continue }
-    outcome = flush(edit pack, edit journal, batch.changes)
-    for caller in batch.callers { Writes.reply(caller, outcome) }
+    flushed = flush(edit pack, edit journal, batch.changes)
+    for i, caller in batch.callers {
+      Writes.reply(caller, if flushed is some(answers) { :saved(answers[i]) } else { :unconfirmed })
+    }
 
     has_filed = batch.changes.any(change => change is :filed(_, _, _))
     journal.compact_if_due(has_filed) catch e { Log.line("a compaction failed: {e}") }
@@ -136,19 +146,22 @@ fn stage(edit pack: Pack, write: Write) -> Change {
   }
 }
 
+// Returns the answer to each change, or none if the disk fails.
+//
 // The pack goes first, or the disk could reorder the writes and keep a record without its data.
-fn flush(edit pack: Pack, edit journal: Journal, changes: [Change]) -> Outcome {
+fn flush(edit pack: Pack, edit journal: Journal, changes: [Change]) -> List<Reply?>? {
   claim before Journal.record(_, _) { Pack.flush returned _ }
   claim before Journal.record(_, recorded) { identical(recorded, changes) }
-  claim (result is :saved) == (Journal.record returned _)
+  claim (result is not none) == (Journal.record returned _)
+  claim if result is some(answers) {
+    last Journal.record returned recorded and recorded == answers
+  }
 
   {
     pack.flush()
     journal.record(changes)
   } catch e {
     Log.line("a flush failed: {e}")
-    return :unconfirmed
+    return none
   }
-
-  :saved
 }

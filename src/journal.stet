@@ -8,6 +8,7 @@ import io
 import server/config
 import ./journal_file { Damaged }
 import ./ledger { Books, Change }
+import ./protocol { Reply }
 
 // A journal file whose contents are all flushed, and which rebuilds exactly the books.
 unique type GoodFile { appender: io.Appender, salt: List<u8>, summary_size: Size }
@@ -124,18 +125,21 @@ fn write_summary(salt: [u8], add: fn([u8]) fails io.Error) {
   add(journal_file.padded_frame(salt, [], size))
 }
 
-// Flushes the changes to the disk, and then applies them to the books.
-pub fn Journal.record(edit self, changes: [Change]) {
-  claim before Books.apply_all(_) { last io.Appender.sync returned _ }
+// Flushes the changes to the disk, and then applies them to the books. Returns each one's answer.
+pub fn Journal.record(edit self, changes: [Change]) -> ignorable List<Reply?> {
+  claim before Books.apply_batch(_) { last io.Appender.sync returned _ }
   claim before io.Appender.sync(_) { last io.Appender.add returned _ }
 
   // The books get the very changes that were flushed, once, or nothing if the call fails.
-  claim before Books.apply_all(applied) {
+  claim before Books.apply_batch(applied) {
     identical(applied, changes)
       and any GoodFile.append(_, flushed) returned _ { identical(flushed, changes) }
   }
 
-  claim Books.apply_all.calls.size == if succeeds { 1 } else { 0 }
+  claim Books.apply_batch.calls.size == if succeeds { 1 } else { 0 }
+  claim if succeeds {
+    last Books.apply_batch returned answers and answers == result
+  }
 
   // The file gets those changes once, and then only blank records.
   claim before GoodFile.append(_, flushed) {
@@ -143,7 +147,7 @@ pub fn Journal.record(edit self, changes: [Change]) {
   }
 
   // No receipt comes from the journal's last record.
-  claim before Books.apply_all(applied) {
+  claim before Books.apply_batch(applied) {
     if applied.any(change => change is :filed(_, _, _)) {
       last GoodFile.append(_, flushed) returned _ and flushed.is_empty()
     }
@@ -160,7 +164,7 @@ pub fn Journal.record(edit self, changes: [Change]) {
   if changes.any(change => change is :filed(_, _, _)) { file.append([]) }
 
   @file = file
-  Books.apply_all(changes)
+  Books.apply_batch(changes)
 }
 
 fn GoodFile.append(edit self, changes: [Change]) {

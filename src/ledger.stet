@@ -2,13 +2,16 @@
 // whatever is read here can be told to a client at once.
 must not panic
 
-part ledger_rules
+part ledger_answers, ledger_rules
 
 import bytes { Bytes }
-import ./bundle { Extent, HeldPiece, Index, Plan, UploadId }
+import ./bundle { Digest, Extent, HeldPiece, Index, Plan, UploadId }
+import ./protocol { Reply }
 
 pub shared port Books = Ledger {
   apply_all,
+  apply_batch,
+  answer_put,
   plan,
   piece,
   pieces,
@@ -59,6 +62,11 @@ pub type Ledger { uploads: Map<UploadId, Upload> = Map(), filings: Map<UploadId,
   // An upload that has been filed is never open again.
   claim every id, _ in @filings { not @uploads.has(id) }
 
+  // Each piece that's held is one that its upload's plan calls for.
+  claim every _, upload in @uploads {
+    every number, extent in upload.pieces { upload.plan.size_of_piece(number) == extent.size }
+  }
+
   // Whatever is applied, a filing stays as it is, with the same receipt.
   claim every method {
     every id, filing in old @filings { @filings.get(id) == filing }
@@ -74,10 +82,28 @@ pub fn Ledger.apply_all(edit self, changes: [Change]) {
 
   claim @filed_ids() == filed_after_all((old self).filed_ids(), changes)
 
+  for change in changes { @apply(change) }
+}
+
+// Applies the changes as `apply_all` does. Each one's answer is taken before the next is applied,
+// so requests that share a batch are answered as if they had come one at a time.
+pub fn Ledger.apply_batch(edit self, changes: [Change]) -> List<Reply?> {
+  claim every id: UploadId, number: Size {
+    @slot(id, number) == slot_after_all((old self).slot(id, number), id, number, changes)
+  }
+
+  claim @filed_ids() == filed_after_all((old self).filed_ids(), changes)
+
   // Recording a loss moves no upload, so the check at startup can't skip one.
   claim if changes is [:lost(_, _)] { @ids() == (old self).ids() }
 
-  for change in changes { @apply(change) }
+  var answers = List<Reply?>()
+  for change in changes {
+    @apply(change)
+    answers.push(@answer(change))
+  }
+
+  answers
 }
 
 fn Ledger.apply(edit self, change: Change) {
@@ -118,10 +144,12 @@ fn Ledger.apply(edit self, change: Change) {
   }
 
   match change {
-    :begun(id, plan) => if @plan(id) is none { @uploads[id] = Upload { plan } }
+    :begun(id, plan) => if @find_plan(id) is none { @uploads[id] = Upload { plan } }
     :stored(id, number, extent) => {
       edit upload = @uploads.get(id) else return
-      if not upload.pieces.has(number) { upload.pieces[number] = extent }
+      if not upload.pieces.has(number) and upload.plan.size_of_piece(number) == extent.size {
+        upload.pieces[number] = extent
+      }
     }
     :lost(id, damaged) => {
       edit upload = @uploads.get(id) else return
@@ -137,7 +165,11 @@ fn Ledger.apply(edit self, change: Change) {
   }
 }
 
-pub fn Ledger.plan(self, id: UploadId) -> Plan? {
+pub fn Ledger.plan(self, id: UploadId) -> Plan? { @find_plan(id) }
+
+// The ledger's own methods call this, since the callers of `Books.plan` have claims about its
+// calls.
+fn Ledger.find_plan(self, id: UploadId) -> Plan? {
   @uploads.get(id)?.plan else @filings.get(id)?.plan
 }
 

@@ -39,3 +39,26 @@ test "a late report of damage spares the piece that has been sent again" {
   ledger.apply_all(steps.map(step => change_of(step)))
   expect ledger.piece(id_of(0), 0) == extent_of(2)
 }
+
+test "a piece is only stored in an upload that it fits, and each is answered at its own turn" {
+  var ledger = Ledger.new()
+  id = id_of(0)
+  answers = ledger.apply_batch([
+    :stored(id, 0, extent_of(0)),
+    :begun(id, plan_of(0)),
+    :stored(id, 0, Extent { ..extent_of(0), size: 2 }),
+    :stored(id, 3, extent_of(0)),
+    :stored(id, 0, extent_of(0)),
+    :stored(id, 0, Extent { ..extent_of(1), digest: [1; 32] }),
+    :filed(id, plan_of(0), extent_of(2)),
+    :stored(id, 0, extent_of(0)),
+  ])
+  expect answers.filter_map(answer => answer) == [
+    :refused(:unknown),
+    :refused(:bad_piece),
+    :refused(:bad_piece),
+    :safe(0),
+    :refused(:conflict),
+    :refused(:filed),
+  ]
+}

@@ -14,8 +14,10 @@ spec fn slot_after(slot: Slot, id: UploadId, number: Size, change: Change) -> Sl
   if change.id() != id or slot is :filed(_, _) { return slot }
   match change {
     :begun(_, plan) if slot is :unknown => :open(plan, none)
-    :stored(_, stored, extent) if stored == number and slot is :open(plan, none) =>
-      :open(plan, extent)
+    :stored(_, stored, extent)
+      if stored == number
+        and slot is :open(plan, none)
+        and plan.size_of_piece(number) == extent.size => :open(plan, extent)
     :lost(_, damaged) if slot is :open(plan, held) and damaged.get(number) == held =>
       :open(plan, none)
     :filed(_, plan, index) => :filed(plan, index)
@@ -89,7 +91,7 @@ pub fn replay_rebuilds_the_books(
   for batch in batches {
     invariant agree(replayed, live)
 
-    live.apply_all(batch)
+    _ = live.apply_batch(batch)
     replayed.apply_all(batch)
   }
 

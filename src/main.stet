@@ -17,7 +17,8 @@ import ./recovery
 import ./talk
 
 // Nothing reaches the books but what the journal has flushed or replayed.
-claim never uses Books.apply_all except [Journal.record, Journal.open]
+claim never uses Books.apply_all except [Journal.open]
+claim never uses Books.apply_batch except [Journal.record]
 
 // No client is served until the journal has been replayed, and then the pieces have been checked.
 claim before recovery.check_pieces(_, _) { Journal.open returned _ }

@@ -50,14 +50,14 @@ pub fn handle_connection(
   // ledger_rules.stet proves that the answers don't depend on anyone else's.
   claim never uses Books except [
     Books.plan,
-    Books.piece,
+    Books.answer_put,
     Books.held,
     Books.missing,
     Books.index,
     Books.filing,
   ]
   claim before Books.plan(id) { is_own(id) }
-  claim before Books.piece(id, _) { is_own(id) }
+  claim before Books.answer_put(id, _, _, _) { is_own(id) }
   claim before Books.held(id) { is_own(id) }
   claim before Books.missing(id) { is_own(id) }
   claim before Books.index(id) { is_own(id) }
@@ -111,9 +111,8 @@ fn carry_out(
     match request {
       :begin(name, _) | :status(name) | :finish(name) | :fetch(name) | :show(name) =>
         uploads.is_status_of(UploadId { accountant, name }, result)
-      :put(name, number, _, digest) => result == :safe(number)
-        and last Books.piece(UploadId { accountant, name }, number) returned some(held)
-        and held.digest == digest
+      :put(name, number, _, digest) =>
+        uploads.is_answer_to_put(UploadId { accountant, name }, number, digest, result)
     }
   }
 

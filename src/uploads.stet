@@ -34,7 +34,11 @@ pub fn begin(id: UploadId, plan: Plan) -> Reply fails Refusal {
     write is :begin(begun, saved) and begun == id and saved == plan
   }
 
-  if Books.plan(id) is none { save_if_room(:begin(id, plan)) }
+  if Books.plan(id) is none {
+    refuse_if_full()
+    save(:begin(id, plan))
+  }
+
   if Books.plan(id) != plan { fail Refusal.conflict }
   status(id)
 }
@@ -85,14 +89,20 @@ pub fn send_listing(edit connection: listener.Connection, plan: Plan, held: [Hel
   connection.send(protocol.listing(plan, held))
 }
 
+pub spec fn is_answer_to_put(id: UploadId, number: Size, digest: Digest, reply: Reply) -> Bool {
+  (last Books.answer_put(id, number, _, digest) returned some(answer) and answer == reply)
+    or (last flusher.save(write) returned :saved(some(answer))
+      and answer == reply
+      and write is :piece(to, stored, blob)
+      and (to, stored, blob.digest) == (id, number, digest))
+}
+
 // Stores a piece, unless it's already held. `digest` is the one that the client sent with it.
 pub fn put(id: UploadId, number: Size, digest: Digest, take blob: Blob) -> Reply fails Refusal {
-  // A piece is only called safe if the books hold it, with the digest of the bytes that were sent.
+  // The reply is the books' answer about that piece, with the digest of the bytes that were sent.
   claim if succeeds {
-    last Books.piece(id, number) returned some(held) and held.digest == old blob.digest
+    digest == old blob.digest and is_answer_to_put(id, number, digest, result)
   }
-
-  claim if succeeds { result == :safe(number) }
 
   // What's stored is the bytes that were sent, as that piece, and only if it has the planned size.
   claim before flusher.save(write) {
@@ -108,17 +118,9 @@ pub fn put(id: UploadId, number: Size, digest: Digest, take blob: Blob) -> Reply
   if plan.size_of_piece(number) != blob.bytes.size { fail Refusal.bad_piece }
   if blob.digest != digest { fail Refusal.bad_digest }
 
-  if held_piece(id, number) is none { save_if_room(:piece(id, number, blob)) }
-
-  // It can only be missing now if another caller has already found it damaged.
-  held = held_piece(id, number) else fail Refusal.disk
-  if held.digest != digest { fail Refusal.conflict }
-  :safe(number)
-}
-
-fn held_piece(id: UploadId, number: Size) -> Extent? fails Refusal {
-  if Books.filing(id) is not none { fail Refusal.filed }
-  Books.piece(id, number)
+  if Books.answer_put(id, number, blob.bytes.size, digest) is some(reply) { return reply }
+  refuse_if_full()
+  save_for_answer(:piece(id, number, blob))
 }
 
 // Files an upload if it's whole, and hasn't been filed yet.
@@ -332,11 +334,15 @@ fn has_room() -> Bool {
 }
 
 // For a write that adds to what the books keep in memory.
-fn save_if_room(take write: Write) fails Refusal {
+fn refuse_if_full() fails Refusal {
   if not has_room() { fail Refusal.full }
-  save(write)
 }
 
 fn save(take write: Write) fails Refusal {
   if flusher.save(write) is :unconfirmed { fail Refusal.disk }
+}
+
+fn save_for_answer(take write: Write) -> Reply fails Refusal {
+  :saved(answer) = flusher.save(write) else fail Refusal.disk
+  answer else panic("the books have an answer once the change has been applied")
 }
