@@ -147,6 +147,14 @@ pub fn Sample.put_bytes(self, connection: Str, number: Int, bytes: Str) -> Text 
   ask(connection, "PUT {@name} {number} {bytes.size} {hex_digest(bytes)}", bytes)
 }
 
+pub fn Sample.withdraw(self, connection: Str, number: Int) -> Text {
+  @withdraw_bytes(connection, number, @piece(number))
+}
+
+pub fn Sample.withdraw_bytes(self, connection: Str, number: Int, bytes: Str) -> Text {
+  ask(connection, "WITHDRAW {@name} {number} {hex_digest(bytes)}")
+}
+
 // Begins the upload, and sends every piece.
 pub fn Sample.upload(self, connection: Str) {
   expect @begin(connection).starts_with("MISSING")

@@ -2,7 +2,7 @@
 // batches, so that many callers share each flush.
 import tasks
 import server/mailbox { Ticket }
-import ./bundle { Plan, UploadId }
+import ./bundle { Digest, Plan, UploadId }
 import ./flush_policy { FlushPolicy }
 import ./journal { Journal }
 import ./ledger { Change, Pieces }
@@ -16,10 +16,12 @@ pub type Write =
   | piece(UploadId, number: Size, Blob)
   | loss(UploadId, damaged: Pieces)
   | filing(UploadId, Plan, index: Blob)
+  | withdrawal(UploadId, number: Size, Digest)
 
 pub spec fn Write.id(self) -> UploadId {
   match self {
-    :begin(id, _) | :piece(id, _, _) | :loss(id, _) | :filing(id, _, _) => id
+    :begin(id, _) | :piece(id, _, _) | :loss(id, _) | :filing(id, _, _) | :withdrawal(id, _, _) =>
+      id
   }
 }
 
@@ -119,7 +121,7 @@ fn Batch.add(edit self, edit pack: Pack, caller: Ticket, write: Write) {
 
 fn Write.size(self) -> Size {
   match self {
-    :begin(_, _) | :loss(_, _) => 0
+    :begin(_, _) | :loss(_, _) | :withdrawal(_, _, _) => 0
     :piece(_, _, blob) | :filing(_, _, blob) => blob.bytes.size
   }
 }
@@ -134,6 +136,7 @@ fn stage(edit pack: Pack, write: Write) -> Change {
       (:loss(id, damaged), :lost(to, recorded)) => to == id and recorded == damaged
       (:filing(id, plan, blob), :filed(to, recorded, extent)) =>
         to == id and recorded == plan and Pack.add(_, blob) returned extent
+      (:withdrawal(id, number, digest), _) => result == :withdrawn(id, number, digest)
       else => false
     }
   }
@@ -143,6 +146,7 @@ fn stage(edit pack: Pack, write: Write) -> Change {
     :piece(id, number, blob) => :stored(id, number, pack.add(blob))
     :loss(id, damaged) => :lost(id, damaged)
     :filing(id, plan, index) => :filed(id, plan, pack.add(index))
+    :withdrawal(id, number, digest) => :withdrawn(id, number, digest)
   }
 }
 

@@ -146,9 +146,10 @@ pub fn Journal.record(edit self, changes: [Change]) -> ignorable List<Reply?> {
     if GoodFile.append called { flushed.is_empty() } else { identical(flushed, changes) }
   }
 
-  // No receipt comes from the journal's last record.
+  // No receipt comes from the journal's last record, and nor does word that something is taken
+  // back.
   claim before Books.apply_batch(applied) {
-    if applied.any(change => change is :filed(_, _, _)) {
+    if applied.any(change => change is :filed(_, _, _) | :withdrawn(_, _, _)) {
       last GoodFile.append(_, flushed) returned _ and flushed.is_empty()
     }
   }
@@ -160,8 +161,8 @@ pub fn Journal.record(edit self, changes: [Change]) -> ignorable List<Reply?> {
   file.append(changes)
 
   // If the disk spoils the last record, that looks like a torn write and the record is dropped. A
-  // piece can be sent again, but a receipt can't be taken back. So a filing is never left last.
-  if changes.any(change => change is :filed(_, _, _)) { file.append([]) }
+  // piece can be sent again, but a change that's final is never left last.
+  if changes.any(change => change.is_final()) { file.append([]) }
 
   @file = file
   Books.apply_batch(changes)

@@ -12,6 +12,7 @@ pub shared port Books = Ledger {
   apply_all,
   apply_batch,
   answer_put,
+  answer_withdraw,
   plan,
   piece,
   pieces,
@@ -34,14 +35,18 @@ pub type Change =
   | stored(UploadId, number: Size, Extent)
   | lost(UploadId, damaged: Pieces)
   | filed(UploadId, Plan, index: Extent)
+  | withdrawn(UploadId, number: Size, Digest)
 
 pub Change is Bytes
 
 pub spec fn Change.id(self) -> UploadId {
   match self {
-    :begun(id, _) | :stored(id, _, _) | :lost(id, _) | :filed(id, _, _) => id
+    :begun(id, _) | :stored(id, _, _) | :lost(id, _) | :filed(id, _, _) | :withdrawn(id, _, _) => id
   }
 }
+
+// Whether its caller counts on it for good, and wouldn't know to ask again if it were undone.
+pub fn Change.is_final(self) -> Bool { self is :filed(_, _, _) | :withdrawn(_, _, _) }
 
 data Upload { plan: Plan, pieces: Pieces = Map() }
 
@@ -114,12 +119,14 @@ fn Ledger.apply(edit self, change: Change) {
   claim @filed_ids() == filed_after((old self).filed_ids(), change)
   claim if change is :lost(_, _) { @ids() == (old self).ids() }
 
-  // A piece that's held stays held, unless that very copy is found damaged or its upload is filed.
+  // A piece that's held stays held, unless that very copy is found damaged, its upload is filed, or
+  // it's taken back.
   claim every id: UploadId, number: Size {
     if (old self).piece(id, number) is some(extent) {
       @piece(id, number) == extent
         or (change is :lost(lost_id, damaged) and lost_id == id and damaged.get(number) == extent)
         or (change is :filed(filed_id, _, _) and filed_id == id)
+        or change == :withdrawn(id, number, extent.digest)
     }
   }
 
@@ -134,6 +141,9 @@ fn Ledger.apply(edit self, change: Change) {
   claim if change is :lost(id, damaged) {
     every number, extent in damaged { @piece(id, number) != extent }
   }
+
+  // What's taken back is no longer held.
+  claim if change is :withdrawn(id, number, digest) { @piece(id, number)?.digest != digest }
 
   // Filing an upload makes one filing the first time, and nothing else makes any.
   claim if change is :filed(id, _, _) {
@@ -161,6 +171,14 @@ fn Ledger.apply(edit self, change: Change) {
       if @filings.has(id) { return }
       @uploads.swap_remove(id)
       @filings[id] = Filing { receipt: @filings.size + 1, plan, index }
+    }
+    :withdrawn(id, number, digest) => {
+      edit upload = @uploads.get(id) else return
+      if upload.pieces.get(number)?.digest != digest { return }
+      upload.pieces.swap_remove(number)
+
+      // This gives the memory back, each time that half of the pieces have gone.
+      if upload.pieces.size.count_ones() <= 1 { upload.pieces.shrink_to_fit() }
     }
   }
 }
@@ -219,10 +237,13 @@ pub fn Ledger.missing(self, id: UploadId) -> List<Size>? {
     every i in 1..numbers.size { numbers[i - 1] < numbers[i] }
   }
 
-  upload = try @uploads.get(id)
+  (try @uploads.get(id)).missing()
+}
+
+fn Upload.missing(self) -> List<Size> {
   var numbers = List<Size>()
-  for number in 0..upload.plan.piece_count() {
-    if not upload.pieces.has(number) { numbers.push(number) }
+  for number in 0..@plan.piece_count() {
+    if not @pieces.has(number) { numbers.push(number) }
   }
 
   numbers

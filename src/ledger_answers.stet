@@ -15,10 +15,26 @@ pub fn Ledger.answer_put(self, id: UploadId, number: Size, size: Size, digest: D
   if held.digest == digest { :safe(number) } else { :refused(:conflict) }
 }
 
+pub fn Ledger.answer_withdraw(self, id: UploadId, number: Size, digest: Digest) -> Reply? {
+  claim (result is none) == (@piece(id, number)?.digest == digest)
+
+  // Unless it's refused, the piece is missing, and the reply is the whole missing list.
+  claim if result is some(reply) and reply is not :refused(_) {
+    reply is :missing(numbers) and numbers.has(number) and @missing(id) == numbers
+  }
+
+  plan = @find_plan(id) else return :refused(:unknown)
+  if number >= plan.piece_count() { return :refused(:bad_piece) }
+  upload = @uploads.get(id) else return :refused(:filed)
+  held = upload.pieces.get(number) else return :missing(upload.missing())
+  if held.digest == digest { none } else { :refused(:conflict) }
+}
+
 // The reply to the request that asked for the change, if it's one of those.
 fn Ledger.answer(self, change: Change) -> Reply? {
   match change {
     :stored(id, number, extent) => @answer_put(id, number, extent.size, extent.digest)
+    :withdrawn(id, number, digest) => @answer_withdraw(id, number, digest)
     :begun(_, _) | :lost(_, _) | :filed(_, _, _) => none
   }
 }

@@ -21,6 +21,9 @@ spec fn slot_after(slot: Slot, id: UploadId, number: Size, change: Change) -> Sl
     :lost(_, damaged) if slot is :open(plan, held) and damaged.get(number) == held =>
       :open(plan, none)
     :filed(_, plan, index) => :filed(plan, index)
+    :withdrawn(_, withdrawn, digest)
+      if withdrawn == number and slot is :open(plan, some(held)) and held.digest == digest =>
+        :open(plan, none)
     else => slot
   }
 }
@@ -138,7 +141,8 @@ pub fn others_make_no_difference(
 
 fn accountant_of(change: Change) -> Str {
   match change {
-    :begun(id, _) | :stored(id, _, _) | :lost(id, _) | :filed(id, _, _) => id.accountant
+    :begun(id, _) | :stored(id, _, _) | :lost(id, _) | :filed(id, _, _) | :withdrawn(id, _, _) =>
+      id.accountant
   }
 }
 

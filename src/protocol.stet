@@ -8,6 +8,7 @@ pub type Request =
   | finish(Name)
   | fetch(Name)
   | show(Name)
+  | withdraw(Name, number: Size, Digest)
   | put(Name, number: Size, size: PieceSize, Digest)  // The piece's bytes follow the line.
 
 // README.md says what each of these means.
@@ -38,15 +39,19 @@ pub fn parse_request(line: [u8]) -> Request? {
     ["FINISH", name] => :finish(try Name.of(name))
     ["FETCH", name] => :fetch(try Name.of(name))
     ["SHOW", name] => :show(try Name.of(name))
+    ["WITHDRAW", name, number, digest] =>
+      :withdraw(try Name.of(name), try parse_number(number), try parse_digest(digest))
     ["PUT", name, number, size, digest] => :put(
       try Name.of(name),
-      try Size.of(try number.parse_digits(10)),
+      try parse_number(number),
       try PieceSize.of(try size.parse_digits(10)),
       try parse_digest(digest),
     )
     else => none
   }
 }
+
+fn parse_number(word: Str) -> Size? { Size.of(try word.parse_digits(10)) }
 
 fn parse_plan(size_word: Str, piece_size_word: Str, digest_word: Str) -> Plan? {
   size = try BundleSize.of(try size_word.parse_digits(10))

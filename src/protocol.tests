@@ -26,3 +26,9 @@ test "a digest is 64 hex digits" {
   expect parse_request("BEGIN a 1 1 {digest.upper_ascii()}") is not none
   expect parse_request("BEGIN a 1 1 {each("ab", digest + "ab", "zz".repeat(32))}") is none
 }
+
+test "a request to take something back needs all of its words" {
+  expect parse_request("WITHDRAW a 7 {digest}") == :withdraw("a", 7, [0xab; 32])
+  line = each("SHOW", "SHOW a b", "WITHDRAW a 7", "WITHDRAW a -1 {digest}", "WITHDRAW a 7 ab")
+  expect parse_request(line) is none
+}

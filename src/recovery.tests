@@ -102,6 +102,17 @@ test "no receipt is lost or given again if the record after a filing is spoiled"
   })
 }
 
+test "what's taken back stays gone if the journal's last record is spoiled" {
+  with_server(() => {
+    acme.upload("ann")
+    expect acme.withdraw("ann", 4) == "MISSING 1 4"
+    send_sigterm()
+    spoil_journal(read_journal().size - block_size + each(places_in_a_record))
+    restart()
+    expect acme.status("ann") == "MISSING 1 4"
+  })
+}
+
 test "if the last record is a piece's and is spoiled, the log says so and the piece is missing" {
   with_server(() => {
     acme.upload("ann")

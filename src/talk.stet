@@ -51,6 +51,7 @@ pub fn handle_connection(
   claim never uses Books except [
     Books.plan,
     Books.answer_put,
+    Books.answer_withdraw,
     Books.held,
     Books.missing,
     Books.index,
@@ -58,12 +59,14 @@ pub fn handle_connection(
   ]
   claim before Books.plan(id) { is_own(id) }
   claim before Books.answer_put(id, _, _, _) { is_own(id) }
+  claim before Books.answer_withdraw(id, _, _) { is_own(id) }
   claim before Books.held(id) { is_own(id) }
   claim before Books.missing(id) { is_own(id) }
   claim before Books.index(id) { is_own(id) }
   claim before Books.filing(id) { is_own(id) }
   claim before Mismatches.add(id, _) { is_own(id) }
   claim before Mismatches.has(id, _) { is_own(id) }
+  claim before Mismatches.forget(id) { is_own(id) }
   claim never uses Writes except [flusher.save]
   claim before flusher.save(write) { is_own(write.id()) }
   claim never uses files except [Reader.read]
@@ -113,6 +116,8 @@ fn carry_out(
         uploads.is_status_of(UploadId { accountant, name }, result)
       :put(name, number, _, digest) =>
         uploads.is_answer_to_put(UploadId { accountant, name }, number, digest, result)
+      :withdraw(name, number, digest) =>
+        uploads.is_answer_to_withdraw(UploadId { accountant, name }, number, digest, result)
     }
   }
 
@@ -121,7 +126,12 @@ fn carry_out(
   }
 
   // Each of these has claims about what it saves.
-  claim never uses flusher.save except [uploads.begin, uploads.put, uploads.finish]
+  claim never uses flusher.save except [
+    uploads.begin,
+    uploads.put,
+    uploads.withdraw,
+    uploads.finish,
+  ]
 
   match request {
     :begin(name, plan) => uploads.begin(UploadId { accountant, name }, plan)
@@ -129,6 +139,8 @@ fn carry_out(
     :finish(name) => uploads.finish(edit connection, reader, UploadId { accountant, name })
     :fetch(name) => uploads.fetch(edit connection, reader, UploadId { accountant, name })
     :show(name) => uploads.show(edit connection, UploadId { accountant, name })
+    :withdraw(name, number, digest) =>
+      uploads.withdraw(edit connection, UploadId { accountant, name }, number, digest)
     :put(name, number, size, digest) => {
       blob = Blob(connection.read_exact(size))
       uploads.put(UploadId { accountant, name }, number, digest, blob)

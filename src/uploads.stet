@@ -123,6 +123,59 @@ pub fn put(id: UploadId, number: Size, digest: Digest, take blob: Blob) -> Reply
   save_for_answer(:piece(id, number, blob))
 }
 
+pub spec fn is_answer_to_withdraw(
+  id: UploadId,
+  number: Size,
+  digest: Digest,
+  reply: Reply,
+) -> Bool {
+  (last Books.answer_withdraw(id, number, digest) returned some(answer) and answer == reply)
+    or (last flusher.save(write) returned :saved(some(answer))
+      and answer == reply
+      and write is :withdrawal(of, withdrawn, held)
+      and (of, withdrawn, held) == (id, number, digest))
+}
+
+// Takes back a piece, if it's held with that digest.
+pub fn withdraw(
+  edit connection: listener.Connection,
+  id: UploadId,
+  number: Size,
+  digest: Digest,
+) -> Reply {
+  claim if succeeds { is_answer_to_withdraw(id, number, digest, result) }
+  claim before flusher.save(write) {
+    write is :withdrawal(of, withdrawn, held) and (of, withdrawn, held) == (id, number, digest)
+  }
+
+  claim never uses has_room
+
+  take_turn(id, :shared, () => {
+    connection.reserve_memory(memory_for_missing_list)
+    Books.answer_withdraw(id, number, digest) else take_back(id, :withdrawal(id, number, digest))
+  })
+}
+
+// The flusher makes the missing lists of a whole batch at once, and each is copied for its caller.
+const memory_for_missing_list = 2 * 8 * bundle.max_piece_count
+
+fn take_back(id: UploadId, take write: Write) -> Reply fails Refusal {
+  Mismatches.forget(id)
+  save_for_answer(write)
+}
+
+// A FINISH has its upload to itself. So nothing is taken back between its reading and its filing,
+// and the first caller's reading serves them all. Those who take something back share a turn, so
+// that they can share a flush.
+type Turn = alone | shared
+
+fn take_turn<R, E>(id: UploadId, turn: Turn, work: fn() -> R fails E) -> R fails E | Refusal {
+  whole = 1 << 32  // There can't be this many connections.
+  part = if turn is :alone { whole } else { 1 }
+  slots.run_when_free_by_size("{id.accountant}/{id.name}", part, whole, forever, work)
+    else fail Refusal.busy
+}
+
 // Files an upload if it's whole, and hasn't been filed yet.
 pub fn finish(edit connection: listener.Connection, reader: Reader, id: UploadId) -> Reply {
   claim if succeeds { is_status_of(id, result) }
@@ -141,10 +194,7 @@ pub fn finish(edit connection: listener.Connection, reader: Reader, id: UploadId
 
   plan = Books.plan(id) else fail Refusal.unknown
   if Books.filing(id) is none {
-    // Callers take turns at an upload, so that the first one's reading serves them all.
-    slots.run_when_free("{id.accountant}/{id.name}", () => 1, forever, () => {
-      file_if_whole(edit connection, reader, id, plan)
-    }) else fail Refusal.busy
+    take_turn(id, :alone, () => file_if_whole(edit connection, reader, id, plan))
   }
 
   status(id)
@@ -327,8 +377,8 @@ fn read(reader: Reader, extent: Extent) -> List<u8>? fails Refusal {
   }
 }
 
-// Whether more may be kept in memory. Only finishing an upload frees any, so it leaves room for
-// that, even if one of the books' tables has to grow.
+// Whether more may be kept in memory. It leaves room to finish an upload, which frees some,
+// even if one of the books' tables has to grow.
 fn has_room() -> Bool {
   config.has_memory_for_growth(most_memory_to_read + (runtime.read(:memory_limit) else 0) / 10)
 }

@@ -1,0 +1,65 @@
+// Requests that race take effect one at a time, in some order.
+import tasks
+import server/scenarios { power_loss, set_disk_fault, wait }
+import ./client { Sample, acme, restart, sign_in_many, with_server }
+
+with scenarios
+
+// Whatever is sent within a second shares a batch.
+const slow_flushes: List<Text> = ["--flush-after", "1s"]
+
+fn after(delay: Duration, request: fn() -> Text) -> Text {
+  wait(delay)
+  request()
+}
+
+test "withdrawals share their flushes, and each is told the status at its own turn" {
+  with_server(flags: slow_flushes, () => {
+    acme.upload("ann")
+    connections = sign_in_many(3)
+    set_disk_fault(:error_after(2))  // Their record takes one flush, and the blank one another.
+    replies = tasks.map_index(3, i => after(100ms * i, () => acme.withdraw(connections[i], i)))
+    expect replies == ["MISSING 1 0", "MISSING 2 0-1", "MISSING 3 0-2"]
+    expect acme.withdraw("ann", 3) == "ERR disk"
+  })
+}
+
+test "a piece that's stored and then withdrawn in one batch was safe in between" {
+  with_server(flags: slow_flushes, () => {
+    expect acme.begin("ann") == "MISSING 5 0-4"
+    expect acme.put("ann", 4) == "SAFE 4"
+    connections = sign_in_many(3)
+
+    // The first PUT is flushed from 1 s to 1.4 s, and the second one's batch stays open until 2.1
+    // s.
+    set_disk_fault(:slow(200ms))
+    replies = tasks.all(
+      () => acme.put(connections[0], 0),
+      () => after(1100ms, () => acme.put(connections[1], 0)),
+      () => after(1800ms, () => acme.withdraw(connections[2], 0)),
+    )
+    expect replies == ("SAFE 0", "SAFE 0", "MISSING 4 0-3")
+  })
+}
+
+test "a FINISH that races a WITHDRAW files the whole bundle or nothing" {
+  delay = each(0ms, 100ms, 200ms)
+  with_server(flags: slow_flushes, () => {
+    acme.upload("ann")
+    [other] = sign_in_many(1) else panic("it makes one")
+    replies = simulate(only: [], () => {
+      tasks.all(
+        () => after(100ms, () => acme.finish("ann")),
+        () => after(delay, () => acme.withdraw(other, 2)),
+      )
+    })
+
+    power_loss()
+    restart()
+    if replies.0 == "RECEIPT 1" {
+      expect replies.1 == "ERR filed" and acme.fetch("ann") == (acme.contents, "RECEIPT 1")
+    } else {
+      expect replies == ("MISSING 1 2", "MISSING 1 2") and acme.status("ann") == "MISSING 1 2"
+    }
+  })
+}
