@@ -155,6 +155,10 @@ pub fn Sample.withdraw_bytes(self, connection: Str, number: Int, bytes: Str) -> 
   ask(connection, "WITHDRAW {@name} {number} {hex_digest(bytes)}")
 }
 
+pub fn Sample.drop(self, connection: Str) -> Text {
+  ask(connection, "DROP {@name} {hex_digest(@contents)}")
+}
+
 // Begins the upload, and sends every piece.
 pub fn Sample.upload(self, connection: Str) {
   expect @begin(connection).starts_with("MISSING")

@@ -20,6 +20,14 @@ test "the journal shrinks when an upload finishes" {
   })
 }
 
+test "the journal shrinks when an upload is dropped" {
+  with_server(flags: eager, () => {
+    many_pieces.upload("ann")
+    expect many_pieces.drop("ann") == "DROPPED"
+    expect journal_size() == block_size
+  })
+}
+
 test "compaction keeps every receipt, and the pieces of unfinished uploads" {
   with_server(flags: eager, () => {
     expect acme.begin("ann") == "MISSING 5 0-4"

@@ -17,11 +17,16 @@ pub type Write =
   | loss(UploadId, damaged: Pieces)
   | filing(UploadId, Plan, index: Blob)
   | withdrawal(UploadId, number: Size, Digest)
+  | drop(UploadId, Digest)
 
 pub spec fn Write.id(self) -> UploadId {
   match self {
-    :begin(id, _) | :piece(id, _, _) | :loss(id, _) | :filing(id, _, _) | :withdrawal(id, _, _) =>
-      id
+    :begin(id, _)
+      | :piece(id, _, _)
+      | :loss(id, _)
+      | :filing(id, _, _)
+      | :withdrawal(id, _, _)
+      | :drop(id, _) => id
   }
 }
 
@@ -62,8 +67,8 @@ pub fn run(edit pack: Pack, edit journal: Journal, policy: FlushPolicy) {
       Writes.reply(caller, if flushed is some(answers) { :saved(answers[i]) } else { :unconfirmed })
     }
 
-    has_filed = batch.changes.any(change => change is :filed(_, _, _))
-    journal.compact_if_due(has_filed) catch e { Log.line("a compaction failed: {e}") }
+    has_upload_ended = batch.changes.any(change => change is :filed(_, _, _) | :dropped(_, _))
+    journal.compact_if_due(has_upload_ended) catch e { Log.line("a compaction failed: {e}") }
   }
 }
 
@@ -121,7 +126,7 @@ fn Batch.add(edit self, edit pack: Pack, caller: Ticket, write: Write) {
 
 fn Write.size(self) -> Size {
   match self {
-    :begin(_, _) | :loss(_, _) | :withdrawal(_, _, _) => 0
+    :begin(_, _) | :loss(_, _) | :withdrawal(_, _, _) | :drop(_, _) => 0
     :piece(_, _, blob) | :filing(_, _, blob) => blob.bytes.size
   }
 }
@@ -137,6 +142,7 @@ fn stage(edit pack: Pack, write: Write) -> Change {
       (:filing(id, plan, blob), :filed(to, recorded, extent)) =>
         to == id and recorded == plan and Pack.add(_, blob) returned extent
       (:withdrawal(id, number, digest), _) => result == :withdrawn(id, number, digest)
+      (:drop(id, digest), _) => result == :dropped(id, digest)
       else => false
     }
   }
@@ -147,6 +153,7 @@ fn stage(edit pack: Pack, write: Write) -> Change {
     :loss(id, damaged) => :lost(id, damaged)
     :filing(id, plan, index) => :filed(id, plan, pack.add(index))
     :withdrawal(id, number, digest) => :withdrawn(id, number, digest)
+    :drop(id, digest) => :dropped(id, digest)
   }
 }
 

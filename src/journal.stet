@@ -149,7 +149,7 @@ pub fn Journal.record(edit self, changes: [Change]) -> ignorable List<Reply?> {
   // No receipt comes from the journal's last record, and nor does word that something is taken
   // back.
   claim before Books.apply_batch(applied) {
-    if applied.any(change => change is :filed(_, _, _) | :withdrawn(_, _, _)) {
+    if applied.any(change => change is :filed(_, _, _) | :withdrawn(_, _, _) | :dropped(_, _)) {
       last GoodFile.append(_, flushed) returned _ and flushed.is_empty()
     }
   }
@@ -182,10 +182,10 @@ fn GoodFile.append(edit self, changes: [Change]) {
   @appender.sync()
 }
 
-pub fn Journal.compact_if_due(edit self, has_just_filed: Bool) {
+pub fn Journal.compact_if_due(edit self, has_upload_ended: Bool) {
   file = @file else return
   growth = file.appender.size - file.summary_size
-  if not is_compaction_due(growth, max(@compact_bytes, file.summary_size), has_just_filed) {
+  if not is_compaction_due(growth, max(@compact_bytes, file.summary_size), has_upload_ended) {
     return
   }
 
@@ -194,9 +194,9 @@ pub fn Journal.compact_if_due(edit self, has_just_filed: Bool) {
 }
 
 // `least_growth` keeps the work of compacting in proportion to what's been recorded. Until an
-// upload finishes there's only padding to drop, so that waits far longer.
-fn is_compaction_due(growth: Int, least_growth: Int, has_just_filed: Bool) -> Bool {
-  if has_just_filed { growth >= least_growth } else { growth / 64 >= least_growth }
+// upload is filed or dropped there's little but padding to leave out, so that waits far longer.
+fn is_compaction_due(growth: Int, least_growth: Int, has_upload_ended: Bool) -> Bool {
+  if has_upload_ended { growth >= least_growth } else { growth / 64 >= least_growth }
 }
 
 test is_compaction_due {

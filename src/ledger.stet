@@ -13,6 +13,7 @@ pub shared port Books = Ledger {
   apply_batch,
   answer_put,
   answer_withdraw,
+  answer_drop,
   plan,
   piece,
   pieces,
@@ -36,17 +37,25 @@ pub type Change =
   | lost(UploadId, damaged: Pieces)
   | filed(UploadId, Plan, index: Extent)
   | withdrawn(UploadId, number: Size, Digest)
+  | dropped(UploadId, Digest)
 
 pub Change is Bytes
 
 pub spec fn Change.id(self) -> UploadId {
   match self {
-    :begun(id, _) | :stored(id, _, _) | :lost(id, _) | :filed(id, _, _) | :withdrawn(id, _, _) => id
+    :begun(id, _)
+      | :stored(id, _, _)
+      | :lost(id, _)
+      | :filed(id, _, _)
+      | :withdrawn(id, _, _)
+      | :dropped(id, _) => id
   }
 }
 
 // Whether its caller counts on it for good, and wouldn't know to ask again if it were undone.
-pub fn Change.is_final(self) -> Bool { self is :filed(_, _, _) | :withdrawn(_, _, _) }
+pub fn Change.is_final(self) -> Bool {
+  self is :filed(_, _, _) | :withdrawn(_, _, _) | :dropped(_, _)
+}
 
 data Upload { plan: Plan, pieces: Pieces = Map() }
 
@@ -127,6 +136,9 @@ fn Ledger.apply(edit self, change: Change) {
         or (change is :lost(lost_id, damaged) and lost_id == id and damaged.get(number) == extent)
         or (change is :filed(filed_id, _, _) and filed_id == id)
         or change == :withdrawn(id, number, extent.digest)
+        or (change is :dropped(dropped_id, digest)
+          and dropped_id == id
+          and (old self).plan(id)?.digest == digest)
     }
   }
 
@@ -144,6 +156,7 @@ fn Ledger.apply(edit self, change: Change) {
 
   // What's taken back is no longer held.
   claim if change is :withdrawn(id, number, digest) { @piece(id, number)?.digest != digest }
+  claim if change is :dropped(id, digest) { @filings.has(id) or @plan(id)?.digest != digest }
 
   // Filing an upload makes one filing the first time, and nothing else makes any.
   claim if change is :filed(id, _, _) {
@@ -180,6 +193,7 @@ fn Ledger.apply(edit self, change: Change) {
       // This gives the memory back, each time that half of the pieces have gone.
       if upload.pieces.size.count_ones() <= 1 { upload.pieces.shrink_to_fit() }
     }
+    :dropped(id, digest) => if @uploads.get(id)?.plan.digest == digest { @uploads.swap_remove(id) }
   }
 }
 

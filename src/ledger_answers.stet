@@ -30,11 +30,21 @@ pub fn Ledger.answer_withdraw(self, id: UploadId, number: Size, digest: Digest) 
   if held.digest == digest { none } else { :refused(:conflict) }
 }
 
+pub fn Ledger.answer_drop(self, id: UploadId, digest: Digest) -> Reply? {
+  claim (result == :dropped) == (@plan(id) is none)
+  claim result is none | some(:dropped | :refused(_))
+
+  if @filings.has(id) { return :refused(:filed) }
+  upload = @uploads.get(id) else return :dropped
+  if upload.plan.digest == digest { none } else { :refused(:conflict) }
+}
+
 // The reply to the request that asked for the change, if it's one of those.
 fn Ledger.answer(self, change: Change) -> Reply? {
   match change {
     :stored(id, number, extent) => @answer_put(id, number, extent.size, extent.digest)
     :withdrawn(id, number, digest) => @answer_withdraw(id, number, digest)
+    :dropped(id, digest) => @answer_drop(id, digest)
     :begun(_, _) | :lost(_, _) | :filed(_, _, _) => none
   }
 }

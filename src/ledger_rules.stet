@@ -24,6 +24,7 @@ spec fn slot_after(slot: Slot, id: UploadId, number: Size, change: Change) -> Sl
     :withdrawn(_, withdrawn, digest)
       if withdrawn == number and slot is :open(plan, some(held)) and held.digest == digest =>
         :open(plan, none)
+    :dropped(_, digest) if slot is :open(plan, _) and plan.digest == digest => :unknown
     else => slot
   }
 }
@@ -141,8 +142,12 @@ pub fn others_make_no_difference(
 
 fn accountant_of(change: Change) -> Str {
   match change {
-    :begun(id, _) | :stored(id, _, _) | :lost(id, _) | :filed(id, _, _) | :withdrawn(id, _, _) =>
-      id.accountant
+    :begun(id, _)
+      | :stored(id, _, _)
+      | :lost(id, _)
+      | :filed(id, _, _)
+      | :withdrawn(id, _, _)
+      | :dropped(id, _) => id.accountant
   }
 }
 

@@ -22,6 +22,10 @@ fn expect_replies_of_an_empty_server(receipt: Str) {
   expect [acme.status("bo"), acme.put("bo", 1), acme.finish("bo")] == List.filled(3, "ERR unknown")
   expect acme.fetch("bo") == ("", "ERR unknown")
   expect acme.show("bo") == ["ERR unknown"]
+  expect [acme.withdraw("bo", 1), acme.drop("bo")] == ["ERR unknown", "DROPPED"]
+
+  acme.upload("bo")
+  expect [acme.withdraw("bo", 1), acme.drop("bo")] == ["MISSING 1 1", "DROPPED"]
 
   expect [acme.begin("bo"), acme.status("bo"), acme.finish("bo")] == List.filled(3, "MISSING 5 0-4")
   expect acme.put("bo", 1) == "SAFE 1"
@@ -31,7 +35,7 @@ fn expect_replies_of_an_empty_server(receipt: Str) {
   acme.upload("bo")
   expect acme.status("bo") == "MISSING 0"
   expect [acme.finish("bo"), acme.begin("bo"), acme.status("bo")].all(reply => reply == receipt)
-  expect acme.put("bo", 1) == "ERR filed"
+  expect [acme.put("bo", 1), acme.withdraw("bo", 1), acme.drop("bo")] == List.filled(3, "ERR filed")
   expect acme.fetch("bo") == (acme.contents, receipt)
 }
 

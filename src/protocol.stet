@@ -9,6 +9,7 @@ pub type Request =
   | fetch(Name)
   | show(Name)
   | withdraw(Name, number: Size, Digest)
+  | drop(Name, Digest)
   | put(Name, number: Size, size: PieceSize, Digest)  // The piece's bytes follow the line.
 
 // README.md says what each of these means.
@@ -26,7 +27,13 @@ pub type Refusal =
   | full
   | disk
 
-pub type Reply = welcome | missing(List<Size>) | safe(Size) | receipt(Int) | refused(Refusal)
+pub type Reply =
+  | welcome
+  | missing(List<Size>)
+  | safe(Size)
+  | receipt(Int)
+  | dropped
+  | refused(Refusal)
 
 // Returns the token in a connection's first line.
 pub fn parse_hello(line: [u8]) -> Str? { (try line.utf8()).strip_prefix("HELLO ") }
@@ -41,6 +48,7 @@ pub fn parse_request(line: [u8]) -> Request? {
     ["SHOW", name] => :show(try Name.of(name))
     ["WITHDRAW", name, number, digest] =>
       :withdraw(try Name.of(name), try parse_number(number), try parse_digest(digest))
+    ["DROP", name, digest] => :drop(try Name.of(name), try parse_digest(digest))
     ["PUT", name, number, size, digest] => :put(
       try Name.of(name),
       try parse_number(number),
@@ -81,6 +89,7 @@ pub fn Reply.line(self) -> Text {
     :missing(numbers) => "MISSING {numbers.size}{format_ranges(numbers)}\n"
     :safe(number) => "SAFE {number}\n"
     :receipt(number) => "RECEIPT {number}\n"
+    :dropped => "DROPPED\n"
     :refused(refusal) => "ERR {refusal.name}\n"
   }
 }

@@ -29,6 +29,15 @@ test "a digest is 64 hex digits" {
 
 test "a request to take something back needs all of its words" {
   expect parse_request("WITHDRAW a 7 {digest}") == :withdraw("a", 7, [0xab; 32])
-  line = each("SHOW", "SHOW a b", "WITHDRAW a 7", "WITHDRAW a -1 {digest}", "WITHDRAW a 7 ab")
+  expect parse_request("DROP a {digest}") == :drop("a", [0xab; 32])
+  line = each(
+    "DROP a",
+    "DROP a ab",
+    "SHOW",
+    "SHOW a b",
+    "WITHDRAW a 7",
+    "WITHDRAW a -1 {digest}",
+    "WITHDRAW a 7 ab",
+  )
   expect parse_request(line) is none
 }

@@ -1,7 +1,7 @@
 // Requests that race take effect one at a time, in some order.
 import tasks
 import server/scenarios { power_loss, set_disk_fault, wait }
-import ./client { Sample, acme, restart, sign_in_many, with_server }
+import ./client { Sample, acme, globex, restart, sign_in_many, with_server }
 
 with scenarios
 
@@ -61,5 +61,74 @@ test "a FINISH that races a WITHDRAW files the whole bundle or nothing" {
     } else {
       expect replies == ("MISSING 1 2", "MISSING 1 2") and acme.status("ann") == "MISSING 1 2"
     }
+  })
+}
+
+test "a FINISH that races a DROP files the whole bundle or nothing" {
+  delay = each(0ms, 100ms, 200ms)
+  with_server(flags: slow_flushes, () => {
+    acme.upload("ann")
+    [other] = sign_in_many(1) else panic("it makes one")
+    replies = simulate(only: [], () => {
+      tasks.all(
+        () => after(100ms, () => acme.finish("ann")),
+        () => after(delay, () => acme.drop(other)),
+      )
+    })
+
+    // This would take the room of acme's pieces, if they had given it up.
+    globex.upload("ann")
+    power_loss()
+    restart()
+    if replies.0 == "RECEIPT 1" {
+      expect replies.1 == "ERR filed" and acme.fetch("ann") == (acme.contents, "RECEIPT 1")
+      expect globex.finish("ann") == "RECEIPT 2"
+    } else {
+      expect replies == ("ERR unknown", "DROPPED") and acme.status("ann") == "ERR unknown"
+      expect globex.finish("ann") == "RECEIPT 1"
+    }
+  })
+}
+
+test "a PUT that races a DROP leaves nothing in the next upload of that name" {
+  is_put_first = each(false, true)
+  with_server(flags: slow_flushes, () => {
+    expect acme.begin("ann") == "MISSING 5 0-4"
+    [other] = sign_in_many(1) else panic("it makes one")
+    replies = tasks.all(
+      () => after(100ms, () => acme.drop("ann")),
+      () => after(if is_put_first { 0ms } else { 200ms }, () => acme.put(other, 0)),
+    )
+    expect replies == ("DROPPED", if is_put_first { "SAFE 0" } else { "ERR unknown" })
+
+    next = Sample { ..globex, name: "acme" }
+    expect next.begin("ann") == "MISSING 2 0-1"
+    power_loss()
+    restart()
+    expect next.show("ann") == [next.plan_line(), "MISSING 2 0-1"]
+  })
+}
+
+test "a BEGIN that shares a batch with a DROP begins the upload afresh" {
+  with_server(flags: slow_flushes, () => {
+    connections = sign_in_many(3)
+    set_disk_fault(:slow(200ms))
+    replies = tasks.all(
+      () => acme.begin(connections[0]),
+      () => after(1100ms, () => acme.begin(connections[1])),
+      () => after(1800ms, () => acme.drop(connections[2])),
+    )
+    expect replies == ("MISSING 5 0-4", "MISSING 5 0-4", "DROPPED")
+    expect acme.status("ann") == "MISSING 5 0-4"
+  })
+}
+
+test "drops share their flushes" {
+  with_server(flags: slow_flushes, () => {
+    samples = [acme, globex, acme]
+    for sample in samples { expect sample.begin("ann").starts_with("MISSING") }
+    connections = sign_in_many(3)
+    set_disk_fault(:error_after(2), optional: true)
+    expect tasks.map_index(3, i => samples[i].drop(connections[i])) == List.filled(3, "DROPPED")
   })
 }

@@ -105,11 +105,17 @@ test "no receipt is lost or given again if the record after a filing is spoiled"
 test "what's taken back stays gone if the journal's last record is spoiled" {
   with_server(() => {
     acme.upload("ann")
-    expect acme.withdraw("ann", 4) == "MISSING 1 4"
+    is_dropped = each(false, true)
+    if is_dropped {
+      expect acme.drop("ann") == "DROPPED"
+    } else {
+      expect acme.withdraw("ann", 4) == "MISSING 1 4"
+    }
+
     send_sigterm()
     spoil_journal(read_journal().size - block_size + each(places_in_a_record))
     restart()
-    expect acme.status("ann") == "MISSING 1 4"
+    expect acme.status("ann") == if is_dropped { "ERR unknown" } else { "MISSING 1 4" }
   })
 }
 

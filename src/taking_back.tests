@@ -24,10 +24,27 @@ fn put_a_wrong_piece_right() {
 }
 
 fn try_to_take_back_a_filing() {
+  expect acme.drop("ann") == "ERR filed"
+  expect Sample { ..acme, contents: "x" }.drop("ann") == "ERR filed"
   expect acme.withdraw("ann", 1) == "ERR filed"
   expect acme.withdraw_bytes("ann", 2, "-12") == "ERR bad_piece"
   expect acme.show("ann") == [acme.plan_line(), "RECEIPT 1"]
   expect acme.fetch("ann") == ("income-12", "RECEIPT 1")
+}
+
+fn put_a_wrong_digest_right() {
+  beta = Sample { ..acme, name: "beta" }
+  mistaken = Sample { ..beta, contents: "income-13" }
+  expect mistaken.begin("ann") == "MISSING 2 0-1"
+  for number in 0..2 { expect beta.put("ann", number) == "SAFE {number}" }
+  expect beta.finish("ann") == "ERR mismatch"
+  expect beta.drop("ann") == "ERR conflict"
+  for _ in 0..2 { expect mistaken.drop("ann") == "DROPPED" }
+  expect beta.status("ann") == "ERR unknown"
+
+  expect beta.begin("ann") == "MISSING 2 0-1"
+  for number in 0..2 { expect beta.put("ann", number) == "SAFE {number}" }
+  expect beta.finish("ann") == "RECEIPT 2"
 }
 
 fn try_to_take_back_what_is_anns() {
@@ -37,6 +54,7 @@ fn try_to_take_back_what_is_anns() {
   expect sign_in("bo") == "WELCOME"
   expect gamma.show("bo") == ["ERR unknown"]
   expect gamma.withdraw("bo", 0) == "ERR unknown"
+  expect gamma.drop("bo") == "DROPPED"
   expect gamma.status("ann") == "MISSING 1 1"
 }
 
@@ -44,6 +62,7 @@ test "an accountant can put right what's unfinished and their own, and nothing e
   with_server(() => {
     put_a_wrong_piece_right()
     try_to_take_back_a_filing()
+    put_a_wrong_digest_right()
     try_to_take_back_what_is_anns()
   })
 }
@@ -60,5 +79,25 @@ test "a piece that's withdrawn stays gone, and the others stay" {
       restart()
       expect acme.show("ann") == [acme.plan_line(), held_line(0, "income"), "MISSING 1 1"]
     }
+  })
+}
+
+test "an upload that's dropped stays gone, and leaves nothing to the next of that name" {
+  with_server(() => {
+    acme.upload("ann")
+    expect acme.drop("ann") == "DROPPED"
+    if each(false, true) {
+      power_loss()
+      restart()
+    }
+
+    expect acme.show("ann") == ["ERR unknown"]
+    next = each(acme, Sample { ..acme, contents: "nil" })
+    expect next.begin("ann").starts_with("MISSING {next.piece_count()} 0")
+    power_loss()
+    restart()
+    expect next.show("ann") == [next.plan_line(), next.status("ann")]
+    next.upload("ann")
+    expect next.finish("ann") == "RECEIPT 1"
   })
 }

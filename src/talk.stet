@@ -32,7 +32,7 @@ pub fn handle_connection(
   tokens: config.Tokens,
   reader: Reader,
 ) {
-  // A SAFE, a MISSING or a RECEIPT is only sent as the outcome of the latest request that was read.
+  // A SAFE, a DROPPED or a status is only sent as the outcome of the latest request that was read.
   claim never uses listener.Connection.send except [
     send_reply,
     uploads.send_piece,
@@ -52,6 +52,7 @@ pub fn handle_connection(
     Books.plan,
     Books.answer_put,
     Books.answer_withdraw,
+    Books.answer_drop,
     Books.held,
     Books.missing,
     Books.index,
@@ -60,6 +61,7 @@ pub fn handle_connection(
   claim before Books.plan(id) { is_own(id) }
   claim before Books.answer_put(id, _, _, _) { is_own(id) }
   claim before Books.answer_withdraw(id, _, _) { is_own(id) }
+  claim before Books.answer_drop(id, _) { is_own(id) }
   claim before Books.held(id) { is_own(id) }
   claim before Books.missing(id) { is_own(id) }
   claim before Books.index(id) { is_own(id) }
@@ -116,6 +118,8 @@ fn carry_out(
         uploads.is_status_of(UploadId { accountant, name }, result)
       :put(name, number, _, digest) =>
         uploads.is_answer_to_put(UploadId { accountant, name }, number, digest, result)
+      :drop(name, digest) =>
+        uploads.is_answer_to_drop(UploadId { accountant, name }, digest, result)
       :withdraw(name, number, digest) =>
         uploads.is_answer_to_withdraw(UploadId { accountant, name }, number, digest, result)
     }
@@ -130,6 +134,7 @@ fn carry_out(
     uploads.begin,
     uploads.put,
     uploads.withdraw,
+    uploads.drop,
     uploads.finish,
   ]
 
@@ -141,6 +146,7 @@ fn carry_out(
     :show(name) => uploads.show(edit connection, UploadId { accountant, name })
     :withdraw(name, number, digest) =>
       uploads.withdraw(edit connection, UploadId { accountant, name }, number, digest)
+    :drop(name, digest) => uploads.drop(UploadId { accountant, name }, digest)
     :put(name, number, size, digest) => {
       blob = Blob(connection.read_exact(size))
       uploads.put(UploadId { accountant, name }, number, digest, blob)

@@ -34,7 +34,8 @@ pub fn begin(id: UploadId, plan: Plan) -> Reply fails Refusal {
     write is :begin(begun, saved) and begun == id and saved == plan
   }
 
-  if Books.plan(id) is none {
+  // A DROP in the same batch may undo it, and then this one counts as the later of the two.
+  while Books.plan(id) is none {
     refuse_if_full()
     save(:begin(id, plan))
   }
@@ -159,6 +160,26 @@ pub fn withdraw(
 // The flusher makes the missing lists of a whole batch at once, and each is copied for its caller.
 const memory_for_missing_list = 2 * 8 * bundle.max_piece_count
 
+pub spec fn is_answer_to_drop(id: UploadId, digest: Digest, reply: Reply) -> Bool {
+  (last Books.answer_drop(id, digest) returned some(answer) and answer == reply)
+    or (last flusher.save(write) returned :saved(some(answer))
+      and answer == reply
+      and write is :drop(of, promised)
+      and (of, promised) == (id, digest))
+}
+
+// Gives up an unfinished upload, if it began with that digest.
+pub fn drop(id: UploadId, digest: Digest) -> Reply fails Refusal {
+  claim if succeeds { is_answer_to_drop(id, digest, result) }
+  claim before flusher.save(write) {
+    write is :drop(of, promised) and (of, promised) == (id, digest)
+  }
+
+  claim never uses has_room
+
+  take_turn(id, :shared, () => Books.answer_drop(id, digest) else take_back(id, :drop(id, digest)))
+}
+
 fn take_back(id: UploadId, take write: Write) -> Reply fails Refusal {
   Mismatches.forget(id)
   save_for_answer(write)
@@ -182,9 +203,7 @@ pub fn finish(edit connection: listener.Connection, reader: Reader, id: UploadId
 
   // Finishing a filing again writes nothing, and isn't refused.
   claim before flusher.save(_) { Books.filing(id) returned none }
-  claim if fails {
-    Books.plan(id) returned none or Books.filing(id) returned none
-  }
+  claim if fails { Books.filing(id) returned none }
 
   // Only this upload can be filed, and only with the plan that it began with.
   claim never uses flusher.save except [file_if_whole]
@@ -192,9 +211,11 @@ pub fn finish(edit connection: listener.Connection, reader: Reader, id: UploadId
     filed == id and last Books.plan(id) returned some(begun) and begun == plan
   }
 
-  plan = Books.plan(id) else fail Refusal.unknown
   if Books.filing(id) is none {
-    take_turn(id, :alone, () => file_if_whole(edit connection, reader, id, plan))
+    take_turn(id, :alone, () => {
+      plan = Books.plan(id) else fail Refusal.unknown
+      file_if_whole(edit connection, reader, id, plan)
+    })
   }
 
   status(id)
