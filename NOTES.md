@@ -39,8 +39,8 @@ None.
   connection closes.
 - A FINISH waits for any other FINISH, WITHDRAW or DROP of the same upload, and they wait for it.
   After a mismatch, the upload isn't read again until its pieces change or the server restarts.
-- A WITHDRAW or a DROP that got `ERR disk` may still take effect at the next start, whatever STATUS
-  or SHOW says meanwhile. It can't once any later write has succeeded, or a PUT to that upload has
+- A WITHDRAW or a DROP that got `ERR disk` may still take effect at the next start, whatever a
+  status says meanwhile. It can't once any later write has succeeded, or a PUT to that upload has
   got `SAFE`.
 - A WITHDRAW or a DROP that has nothing to take back writes nothing, unless the last flush failed.
 - The journal is compacted when an upload is filed or dropped, if it has grown by `--compact-bytes`

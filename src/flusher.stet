@@ -3,9 +3,10 @@
 import tasks
 import server/mailbox { Ticket }
 import ./bundle { Digest, Plan, UploadId }
+import ./doubts { Doubts }
 import ./flush_policy { FlushPolicy }
 import ./journal { Journal }
-import ./ledger { Change, Pieces }
+import ./ledger { Books, Change, Pieces }
 import ./pack { Blob, Pack }
 import ./protocol { Reply }
 
@@ -63,6 +64,7 @@ pub fn run(edit pack: Pack, edit journal: Journal, policy: FlushPolicy) {
   while gather(edit pack, policy) is some(batch) {
     if batch.changes.is_empty() { continue }
     flushed = flush(edit pack, edit journal, batch.changes)
+    Doubts.note_flush(has_succeeded: flushed is not none)
     for i, caller in batch.callers {
       Writes.reply(caller, if flushed is some(answers) { :saved(answers[i]) } else { :unconfirmed })
     }
@@ -117,6 +119,11 @@ fn Batch.add(edit self, edit pack: Pack, caller: Ticket, write: Write) {
   change = stage(edit pack, write) catch e {
     Log.line("a write failed: {e}")
     return Writes.reply(caller, :unconfirmed)
+  }
+
+  // An unknown name has nothing to lose, and a client could send any number of those.
+  if change is :withdrawn(id, _, _) | :dropped(id, _) and Books.plan(id) is not none {
+    Doubts.note_take_back(id)
   }
 
   @changes.push(change)

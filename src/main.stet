@@ -7,6 +7,7 @@ import tasks
 import server/config
 import server/listener
 import server/mailbox
+import ./doubts { Doubts }
 import ./flush_policy { FlushPolicy }
 import ./flusher { Writes }
 import ./journal { Journal }
@@ -84,7 +85,10 @@ pub fn main() {
   policy = FlushPolicy { max_wait: options.flush_after, max_bytes: options.flush_bytes }
   folder = options.data.path()
   _lock = lock_folder(folder)
-  with Books = Ledger.new(), Mismatches = mismatches.Found.new(), Writes = mailbox.new() {
+  with Books = Ledger.new(),
+      Doubts = doubts.Unsettled.new(),
+      Mismatches = mismatches.Found.new(),
+      Writes = mailbox.new() {
     // A pack that's there is opened at once, so that no empty one is made if it goes meanwhile.
     saved_pack = if Pack.has_file(folder) { Pack.open(folder) } else { none }
 

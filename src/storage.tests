@@ -1,5 +1,5 @@
 // What happens when the server stops, or its disk fails.
-import server/scenarios { kill, power_loss, run_command, send_sigterm, set_disk_fault }
+import server/scenarios { kill, main_host, power_loss, run_command, send_sigterm, set_disk_fault }
 import ./client { Sample, acme, restart, with_server }
 
 with scenarios
@@ -51,6 +51,71 @@ test "a piece isn't safe on a bad disk, and can be sent again once it's mended" 
     power_loss()
     restart()
     expect acme.status("ann") == "MISSING 4 1-4"
+  })
+}
+
+// Runs the request while that many calls that change the disk work, and the next few fail. Then the
+// journal may keep a record that the books never got.
+fn with_failures(request: fn() -> Text) -> Text {
+  failing = [each(0..8)] + List.filled(each(0..3), 0)
+  main_host().edit_disk(disk => { disk.failing_changes = failing })
+  reply = request()
+  main_host().edit_disk(disk => disk.failing_changes.clear())
+  reply
+}
+
+test "a piece that's safe again isn't lost to an earlier WITHDRAW or DROP that failed" {
+  with_server(() => {
+    acme.upload("ann")
+    _ = with_failures(() => if each(false, true) {
+      acme.drop("ann")
+    } else {
+      acme.withdraw("ann", 2)
+    })
+
+    acme.upload("ann")
+    is_filed = each(false, true)
+    if is_filed { expect acme.finish("ann") == "RECEIPT 1" }
+    stop(each(Stop.all))
+    restart()
+    expect acme.status("ann") == if is_filed { "RECEIPT 1" } else { "MISSING 0" }
+  })
+}
+
+test "a piece that's withdrawn stays gone, even if its PUT had failed" {
+  with_server(() => {
+    expect acme.begin("ann") == "MISSING 5 0-4"
+    _ = with_failures(() => acme.put("ann", 2))
+    expect acme.withdraw("ann", 2) == "MISSING 5 0-4"
+    stop(each(Stop.all))
+    restart()
+    expect acme.status("ann") == "MISSING 5 0-4"
+  })
+}
+
+test "an upload that's dropped stays gone, even if its BEGIN had failed" {
+  with_server(() => {
+    _ = with_failures(() => acme.begin("ann"))
+    expect acme.drop("ann") == "DROPPED"
+    stop(each(Stop.all))
+    restart()
+    expect acme.status("ann") == "ERR unknown"
+  })
+}
+
+test "nothing is taken back on a bad disk, and it can be once that's mended" {
+  with_server(() => {
+    acme.upload("ann")
+    expect acme.withdraw("ann", 0) == "MISSING 1 0"
+    set_disk_fault(each(:full, :error))
+    expect acme.withdraw("ann", 0) == "MISSING 1 0"  // This has nothing to write.
+    expect [acme.withdraw("ann", 1), acme.drop("ann")] == ["ERR disk", "ERR disk"]
+    expect acme.withdraw_bytes("ann", 1, "nil") == "ERR conflict"
+    expect acme.status("ann") == "MISSING 1 0"
+
+    set_disk_fault(:ok)
+    expect acme.finish("ann") == "MISSING 1 0"
+    expect [acme.withdraw("ann", 1), acme.drop("ann")] == ["MISSING 2 0-1", "DROPPED"]
   })
 }
 

@@ -4,6 +4,7 @@ import server/auth_throttle
 import server/config
 import server/listener
 import ./bundle { UploadId }
+import ./doubts { Doubts }
 import ./flusher { Writes }
 import ./ledger { Books }
 import ./mismatches { Mismatches }
@@ -66,6 +67,7 @@ pub fn handle_connection(
   claim before Books.missing(id) { is_own(id) }
   claim before Books.index(id) { is_own(id) }
   claim before Books.filing(id) { is_own(id) }
+  claim before Doubts.may_take_back(id) { is_own(id) }
   claim before Mismatches.add(id, _) { is_own(id) }
   claim before Mismatches.has(id, _) { is_own(id) }
   claim before Mismatches.forget(id) { is_own(id) }

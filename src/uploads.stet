@@ -8,6 +8,7 @@ import server/config
 import server/listener
 import server/slots
 import ./bundle { Digest, Extent, HeldPiece, Index, Plan, UploadId }
+import ./doubts { Doubts }
 import ./flusher { Write }
 import ./ledger { Books, Filing, Pieces }
 import ./mismatches { Mismatches }
@@ -119,7 +120,11 @@ pub fn put(id: UploadId, number: Size, digest: Digest, take blob: Blob) -> Reply
   if plan.size_of_piece(number) != blob.bytes.size { fail Refusal.bad_piece }
   if blob.digest != digest { fail Refusal.bad_digest }
 
-  if Books.answer_put(id, number, blob.bytes.size, digest) is some(reply) { return reply }
+  // A piece that may be about to go is saved again, which settles that.
+  if Books.answer_put(id, number, blob.bytes.size, digest) is some(reply) {
+    if reply is :refused(_) or not Doubts.may_take_back(id) { return reply }
+  }
+
   refuse_if_full()
   save_for_answer(:piece(id, number, blob))
 }
@@ -153,7 +158,7 @@ pub fn withdraw(
 
   take_turn(id, :shared, () => {
     connection.reserve_memory(memory_for_missing_list)
-    Books.answer_withdraw(id, number, digest) else take_back(id, :withdrawal(id, number, digest))
+    take_back(id, Books.answer_withdraw(id, number, digest), :withdrawal(id, number, digest))
   })
 }
 
@@ -177,10 +182,16 @@ pub fn drop(id: UploadId, digest: Digest) -> Reply fails Refusal {
 
   claim never uses has_room
 
-  take_turn(id, :shared, () => Books.answer_drop(id, digest) else take_back(id, :drop(id, digest)))
+  take_turn(id, :shared, () => take_back(id, Books.answer_drop(id, digest), :drop(id, digest)))
 }
 
-fn take_back(id: UploadId, take write: Write) -> Reply fails Refusal {
+// `answer` is the one that the books give now. After a failed flush, the journal may have a piece
+// or an upload that they don't, so nobody is told that it's gone until another flush succeeds.
+fn take_back(id: UploadId, take answer: Reply?, take write: Write) -> Reply fails Refusal {
+  if take answer is some(reply) and (reply is :refused(_) or not Doubts.has_flush_failed()) {
+    return reply
+  }
+
   Mismatches.forget(id)
   save_for_answer(write)
 }
@@ -206,19 +217,31 @@ pub fn finish(edit connection: listener.Connection, reader: Reader, id: UploadId
   claim if fails { Books.filing(id) returned none }
 
   // Only this upload can be filed, and only with the plan that it began with.
-  claim never uses flusher.save except [file_if_whole]
+  claim never uses flusher.save except [wait_for_take_backs, file_if_whole]
   claim before file_if_whole(_, _, filed, plan) {
     filed == id and last Books.plan(id) returned some(begun) and begun == plan
   }
 
   if Books.filing(id) is none {
     take_turn(id, :alone, () => {
+      wait_for_take_backs(id)
       plan = Books.plan(id) else fail Refusal.unknown
       file_if_whole(edit connection, reader, id, plan)
     })
   }
 
   status(id)
+}
+
+// A caller who is cut off gives up their turn, though their write may still be in a batch. Saving
+// the loss of no pieces changes nothing, and comes after that.
+fn wait_for_take_backs(id: UploadId) fails Refusal {
+  claim before flusher.save(write) { write is :loss(of, lost) and of == id and lost.is_empty() }
+  claim if succeeds {
+    Doubts.may_take_back(id) returned false or flusher.save returned :saved(_)
+  }
+
+  if Doubts.may_take_back(id) { save(:loss(id, Map())) }
 }
 
 fn file_if_whole(edit connection: listener.Connection, reader: Reader, id: UploadId, plan: Plan) {
