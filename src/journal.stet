@@ -116,13 +116,24 @@ fn write_summary(salt: [u8], add: fn([u8]) fails io.Error) {
   while Books.id_at(position) is some(id) {
     invariant position == Books.summary.calls.size
 
-    frame = journal_file.frame(salt, bytes.encode(Books.summary(id)))
-    add(frame)
-    size += frame.size
+    size += write_record(salt, Books.summary(id), add)
     position += 1
   }
 
+  var block: Size = 0
+  while Books.room_from(block) is some(stretch) {
+    size += write_record(salt, [:freed(stretch)], add)
+    block = stretch.end
+  }
+
   add(journal_file.padded_frame(salt, [], size))
+}
+
+// Returns how many bytes it added.
+fn write_record(salt: [u8], changes: [Change], add: fn([u8]) fails io.Error) -> Size {
+  frame = journal_file.frame(salt, bytes.encode(changes))
+  add(frame)
+  frame.size
 }
 
 // Flushes the changes to the disk, and then applies them to the books. Returns each one's answer.

@@ -1,12 +1,13 @@
 // What the server knows about each upload. A change is only applied once it's on the disk, so
 // whatever is read here can be told to a client at once.
-must not panic
+must only panic explicitly
 
 part ledger_answers, ledger_rules
 
 import bytes { Bytes }
 import ./bundle { Digest, Extent, HeldPiece, Index, Plan, UploadId }
 import ./protocol { Reply }
+import ./room { Room, Stretch, blocks_of }
 
 pub shared port Books = Ledger {
   apply_all,
@@ -24,6 +25,7 @@ pub shared port Books = Ledger {
   needs_pack,
   id_at,
   summary,
+  room_from,
 }
 
 // Where each of some pieces is, by its number.
@@ -38,10 +40,12 @@ pub type Change =
   | filed(UploadId, Plan, index: Extent)
   | withdrawn(UploadId, number: Size, Digest)
   | dropped(UploadId, Digest)
+  | freed(Stretch)             // Only a summary has these.
+  | cut_off(from_block: Size)  // A start found that the pack ends there.
 
 pub Change is Bytes
 
-pub spec fn Change.id(self) -> UploadId {
+pub spec fn Change.id(self) -> UploadId? {
   match self {
     :begun(id, _)
       | :stored(id, _, _)
@@ -49,6 +53,7 @@ pub spec fn Change.id(self) -> UploadId {
       | :filed(id, _, _)
       | :withdrawn(id, _, _)
       | :dropped(id, _) => id
+    :freed(_) | :cut_off(_) => none
   }
 }
 
@@ -62,8 +67,13 @@ data Upload { plan: Plan, pieces: Pieces = Map() }
 // A finished upload. Its list of pieces is at `index` in the pack, so it takes little room here.
 pub data Filing { receipt: Int, plan: Plan, index: Extent }
 
-// Receipts count from 1, in the order that the journal has the filings.
-pub type Ledger { uploads: Map<UploadId, Upload> = Map(), filings: Map<UploadId, Filing> = Map() }
+// Receipts count from 1, in the order that the journal has the filings. `room` is the blocks of the
+// pack that were given up, and haven't been used again.
+pub type Ledger {
+  uploads: Map<UploadId, Upload> = Map(),
+  filings: Map<UploadId, Filing> = Map(),
+  room: Room = Room.new(),
+}
   // No two filings have the same receipt.
   claim every id, filing in @filings {
     every other_id, other in @filings { id == other_id or filing.receipt != other.receipt }
@@ -169,9 +179,10 @@ fn Ledger.apply(edit self, change: Change) {
   match change {
     :begun(id, plan) => if @find_plan(id) is none { @uploads[id] = Upload { plan } }
     :stored(id, number, extent) => {
-      edit upload = @uploads.get(id) else return
-      if not upload.pieces.has(number) and upload.plan.size_of_piece(number) == extent.size {
-        upload.pieces[number] = extent
+      if edit @uploads.get(id) is some(upload) and upload.store(number, extent) {
+        @room.remove(blocks_of(extent))
+      } else {
+        @room.add(blocks_of(extent))  // It lost a race, so nobody will read those bytes.
       }
     }
     :lost(id, damaged) => {
@@ -187,14 +198,36 @@ fn Ledger.apply(edit self, change: Change) {
     }
     :withdrawn(id, number, digest) => {
       edit upload = @uploads.get(id) else return
-      if upload.pieces.get(number)?.digest != digest { return }
-      upload.pieces.swap_remove(number)
-
-      // This gives the memory back, each time that half of the pieces have gone.
-      if upload.pieces.size.count_ones() <= 1 { upload.pieces.shrink_to_fit() }
+      if upload.withdraw(number, digest) is some(extent) { @room.add(blocks_of(extent)) }
     }
-    :dropped(id, digest) => if @uploads.get(id)?.plan.digest == digest { @uploads.swap_remove(id) }
+    :dropped(id, digest) => {
+      upload = @uploads.get(id) else return
+      if upload.plan.digest != digest { return }
+      for _, extent in upload.pieces { @room.add(blocks_of(extent)) }
+      @uploads.swap_remove(id)
+    }
+    :freed(stretch) => @room.add(stretch)
+    :cut_off(block) => @room.remove(Stretch { start: block, end: Size.largest() })
   }
+}
+
+// Returns whether it then holds that copy of the piece.
+fn Upload.store(edit self, number: Size, extent: Extent) -> Bool {
+  if not @pieces.has(number) and @plan.size_of_piece(number) == extent.size {
+    @pieces[number] = extent
+  }
+
+  @pieces.get(number) == extent
+}
+
+// Returns where the piece was, if it was held with that digest.
+fn Upload.withdraw(edit self, number: Size, digest: Digest) -> Extent? {
+  if @pieces.get(number)?.digest != digest { return none }
+  extent = @pieces.swap_remove(number)
+
+  // This gives the memory back, each time that half of the pieces have gone.
+  if @pieces.size.count_ones() <= 1 { @pieces.shrink_to_fit() }
+  extent
 }
 
 pub fn Ledger.plan(self, id: UploadId) -> Plan? { @find_plan(id) }
@@ -299,8 +332,8 @@ pub fn Ledger.needs_pack(self) -> Bool {
 }
 
 // ## Compaction
-// Applying the summary of each upload, in the order of `id_at`, rebuilds the ledger, as
-// ledger_rules.stet proves.
+// Applying the summary of each upload, in the order of `id_at`, and then freeing each stretch of
+// room, rebuilds the ledger, as ledger_rules.stet proves.
 
 // The filings come first, in the order that they were made, so they get the same receipts again.
 // It gives one at a time, since a list of them all might not fit in memory beside the books.
@@ -333,3 +366,6 @@ pub fn Ledger.summary(self, id: UploadId) -> List<Change> {
 
   changes
 }
+
+// Returns the first stretch of room that has `block` or a later one.
+pub fn Ledger.room_from(self, block: Size) -> Stretch? { @room.first_from(block + 1) }

@@ -1,10 +1,20 @@
+import ./bundle { block_size }
+
 // With so few values, generated changes often clash.
 type Few = Int where 0 <= it <= 2
-type Step = begin(Few, Few) | store(Few, Few, Few) | lose(Few, Few, Few) | file(Few, Few)
+
+type Step =
+  | begin(Few, Few)
+  | store(Few, Few, Few)
+  | lose(Few, Few, Few)
+  | file(Few, Few)
+  | withdraw(Few, Few)
+  | drop(Few, Few)
+  | cut(Few)
 
 fn id_of(n: Few) -> UploadId { UploadId { accountant: "ann", name: "upload-{n}" } }
 fn plan_of(n: Few) -> Plan { Plan { size: 3, piece_size: 1, digest: [u8(n); 32] } }
-fn extent_of(n: Few) -> Extent { Extent { at: n, size: 1, digest: [0; 32] } }
+fn extent_of(n: Few) -> Extent { Extent { at: n * block_size, size: 1, digest: [0; 32] } }
 
 fn change_of(step: Step) -> Change {
   match step {
@@ -12,6 +22,9 @@ fn change_of(step: Step) -> Change {
     :store(id, number, extent) => :stored(id_of(id), number, extent_of(extent))
     :lose(id, number, extent) => :lost(id_of(id), Map.of_pairs([(Size(number), extent_of(extent))]))
     :file(id, index) => :filed(id_of(id), plan_of(0), extent_of(index))
+    :withdraw(id, number) => :withdrawn(id_of(id), number, extent_of(0).digest)
+    :drop(id, plan) => :dropped(id_of(id), plan_of(plan).digest)
+    :cut(block) => :cut_off(block)
   }
 }
 
@@ -24,7 +37,40 @@ test "a summary rebuilds the same ledger" (steps: List<Step>) {
     position += 1
   }
 
-  expect rebuilt == ledger
+  for stretch in ledger.stretches() { rebuilt.apply_all([:freed(stretch)]) }
+
+  expect (rebuilt.uploads, rebuilt.filings) == (ledger.uploads, ledger.filings)
+  expect rebuilt.stretches() == ledger.stretches()
+}
+
+fn Ledger.stretches(self) -> List<Stretch> {
+  var stretches = List<Stretch>()
+  while @room_from(stretches.last()?.end else 0) is some(next) { stretches.push(next) }
+
+  stretches
+}
+
+fn room_after(steps: [Step]) -> List<(Int, Int)> {
+  var ledger = Ledger.new()
+  ledger.apply_all(
+    [Step.begin(0, 0), :store(0, 0, 0), :store(0, 1, 1)].map(step => change_of(step))
+  )
+  ledger.apply_all(steps.map(step => change_of(step)))
+  ledger.stretches().map(stretch => (Int(stretch.start), Int(stretch.end)))
+}
+
+// The upload starts with two pieces, in blocks 0 and 1.
+test room_after {
+  [:withdraw(0, 1)]                            => [(1, 2)]
+  [:withdraw(0, 1), :withdraw(0, 0)]           => [(0, 2)]
+  [:drop(0, 0)]                                => [(0, 2)]
+  [:drop(0, 1)]                                => []
+  [:drop(0, 0), :begin(1, 0), :store(1, 0, 0)] => [(1, 2)]
+  [:drop(0, 0), :cut(1)]                       => [(0, 1)]
+  [:store(0, 0, 2)]                            => [(2, 3)]
+  [:store(0, 0, 0)]                            => []
+  [:lose(0, 0, 0), :drop(0, 0)]                => [(1, 2)]
+  [:file(0, 2), :withdraw(0, 0), :drop(0, 0)]  => []
 }
 
 test "a late report of damage spares the piece that has been sent again" {

@@ -78,6 +78,12 @@ fn from_summary(ledger: Ledger) -> Ledger {
     done += 1
   }
 
+  var block: Size = 0
+  while ledger.room_from(block) is some(stretch) {
+    rebuilt.apply_all([:freed(stretch)])
+    block = stretch.end
+  }
+
   rebuilt
 }
 
@@ -140,7 +146,7 @@ pub fn others_make_no_difference(
     and crowded.filing(id)?.index == alone.filing(id)?.index
 }
 
-fn accountant_of(change: Change) -> Str {
+fn accountant_of(change: Change) -> Str? {
   match change {
     :begun(id, _)
       | :stored(id, _, _)
@@ -148,6 +154,7 @@ fn accountant_of(change: Change) -> Str {
       | :filed(id, _, _)
       | :withdrawn(id, _, _)
       | :dropped(id, _) => id.accountant
+    :freed(_) | :cut_off(_) => none
   }
 }
 

@@ -40,14 +40,21 @@ const upload_count = 8000
 
 fn id_of(number: Int) -> UploadId { UploadId { accountant: "ann", name: number.zero_pad(128) } }
 
-type Progress = begun | sent | filed
+type Progress = begun | sent | filed | dropped
 
-fn changes_of(id: UploadId, progress: Progress, piece: Extent) -> List<Change> {
+fn changes_of(upload: Int, progress: Progress, piece: Extent) -> List<Change> {
+  id = id_of(upload)
   plan = Plan { size: 1, piece_size: 1, digest: piece.digest }
   match progress {
     :begun => [:begun(id, plan)]
     :sent => [:begun(id, plan), :stored(id, 0, piece)]
     :filed => [:begun(id, plan), :stored(id, 0, piece), :filed(id, plan, piece)]
+    :dropped => [
+      :begun(id, plan),
+      // Each leaves its own stretch.
+      :stored(id, 0, Extent { ..piece, at: 2 * upload * block_size }),
+      :dropped(id, plan.digest),
+    ]
   }
 }
 
@@ -57,8 +64,8 @@ fn save_many_uploads(progress: Progress, uploads_per_batch: Size) {
     var pack = Pack.open(folder)
     piece = pack.add(Blob(['x']))
     pack.flush()
-    for ids in List.filled_by(upload_count, number => id_of(number)).chunks(uploads_per_batch) {
-      journal.record(ids.flat_map(id => changes_of(id, progress, piece)))
+    for uploads in List.filled_by(upload_count, number => number).chunks(uploads_per_batch) {
+      journal.record(uploads.flat_map(upload => changes_of(upload, progress, piece)))
     }
   }
 }
@@ -87,6 +94,7 @@ test "a start needs little memory besides the books, whatever has been saved" {
           :begun => expect Books.missing(id) == [0]
           :sent => expect Books.missing(id) == []
           :filed => expect Books.filing(id)?.receipt == number + 1
+          :dropped => expect Books.room_from(2 * number)?.start == 2 * number
         }
       }
     }
