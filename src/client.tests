@@ -41,6 +41,10 @@ pub fn expect_refusal_without_pack() {
   expect read_file_bytes(pack_file) is none
 }
 
+pub fn pack_size() -> Int {
+  read_file_bytes(pack_file)?.size else panic("there's no pack")
+}
+
 // Removes the pack, and returns what it held.
 pub fn take_pack_away() -> List<u8> {
   contents = read_file_bytes(pack_file) else panic("there's no pack")

@@ -1,15 +1,11 @@
 import tasks
-import server/scenarios { power_loss, read_file_bytes, set_disk_fault }
+import server/scenarios { power_loss, set_disk_fault }
 import ./bundle { block_size }
 import ./client {
-  Sample, acme, damage, globex, pack_file, restart, sign_in, sign_in_many, with_server,
+  Sample, acme, damage, globex, pack_size, restart, sign_in, sign_in_many, with_server,
 }
 
 with scenarios
-
-fn pack_size() -> Int {
-  read_file_bytes(pack_file)?.size else panic("there's no pack")
-}
 
 test "an upload gets a receipt only when it's whole" {
   with_server(() => {

@@ -2,7 +2,7 @@
 // batches, so that many callers share each flush.
 import tasks
 import server/mailbox { Ticket }
-import ./bundle { Digest, Plan, UploadId }
+import ./bundle { Digest, Extent, Plan, UploadId }
 import ./doubts { Doubts }
 import ./flush_policy { FlushPolicy }
 import ./journal { Journal }
@@ -61,7 +61,7 @@ pub fn run(edit pack: Pack, edit journal: Journal, policy: FlushPolicy) {
     last gather returned some(batch) and identical(changes, batch.changes)
   }
 
-  while gather(edit pack, policy) is some(batch) {
+  while gather(edit pack, edit journal, policy) is some(batch) {
     if batch.changes.is_empty() { continue }
     flushed = flush(edit pack, edit journal, batch.changes)
     Doubts.note_flush(has_succeeded: flushed is not none)
@@ -76,14 +76,15 @@ pub fn run(edit pack: Pack, edit journal: Journal, policy: FlushPolicy) {
 
 // Waits for a write, and then for more until the policy says to flush. Returns none if it's
 // canceled before the first.
-fn gather(edit pack: Pack, policy: FlushPolicy) -> Batch? {
+fn gather(edit pack: Pack, edit journal: Journal, policy: FlushPolicy) -> Batch? {
   (first_caller, first) = try mailbox.receive(Writes)
   var batch = Batch {}
-  batch.add(edit pack, first_caller, first.write)
+  batch.add(edit pack, edit journal, first_caller, first.write)
   while next_call(policy, Clock.monotonic() - first.sent_at, batch.bytes) is some((caller, call)) {
-    batch.add(edit pack, caller, call.write)
+    batch.add(edit pack, edit journal, caller, call.write)
   }
 
+  Books.release_room()
   batch
 }
 
@@ -104,7 +105,7 @@ fn receive_within(limit: Duration) -> (Ticket, Call)? {
 }
 
 // A write that the pack can't take is answered at once, and the rest of the batch goes on.
-fn Batch.add(edit self, edit pack: Pack, caller: Ticket, write: Write) {
+fn Batch.add(edit self, edit pack: Pack, edit journal: Journal, caller: Ticket, write: Write) {
   // The write's change, its caller and its size join the batch together, or none of them does.
   claim if last stage returned change {
     @changes == old @changes + [change]
@@ -114,9 +115,9 @@ fn Batch.add(edit self, edit pack: Pack, caller: Ticket, write: Write) {
     identical(self, old self)
   }
 
-  claim before stage(_, staged) { identical(staged, write) }
+  claim before stage(_, _, staged) { identical(staged, write) }
 
-  change = stage(edit pack, write) catch e {
+  change = stage(edit pack, edit journal, write) catch e {
     Log.line("a write failed: {e}")
     return Writes.reply(caller, :unconfirmed)
   }
@@ -139,12 +140,12 @@ fn Write.size(self) -> Size {
 }
 
 // Puts a write's bytes in the pack, and returns the change that will record it.
-fn stage(edit pack: Pack, write: Write) -> Change {
+fn stage(edit pack: Pack, edit journal: Journal, write: Write) -> Change {
   claim if succeeds {
     match (write, result) {
       (:begin(id, plan), :begun(to, recorded)) => to == id and recorded == plan
       (:piece(id, number, blob), :stored(to, stored, extent)) =>
-        to == id and stored == number and Pack.add(_, blob) returned extent
+        to == id and stored == number and place(_, _, blob) returned extent
       (:loss(id, damaged), :lost(to, recorded)) => to == id and recorded == damaged
       (:filing(id, plan, blob), :filed(to, recorded, extent)) =>
         to == id and recorded == plan and Pack.add(_, blob) returned extent
@@ -156,12 +157,31 @@ fn stage(edit pack: Pack, write: Write) -> Change {
 
   match write {
     :begin(id, plan) => :begun(id, plan)
-    :piece(id, number, blob) => :stored(id, number, pack.add(blob))
+    :piece(id, number, blob) => :stored(id, number, place(edit pack, edit journal, blob))
     :loss(id, damaged) => :lost(id, damaged)
     :filing(id, plan, index) => :filed(id, plan, pack.add(index))
     :withdrawal(id, number, digest) => :withdrawn(id, number, digest)
     :drop(id, digest) => :dropped(id, digest)
   }
+}
+
+// Writes a piece in room that was taken back, or else at the end of the pack.
+fn place(edit pack: Pack, edit journal: Journal, blob: Blob) -> Extent {
+  claim if succeeds {
+    Pack.add(_, blob) returned result or Pack.overwrite(_, blob, _) returned result
+  }
+
+  // The pack only grows if the books have no stretch that's large enough.
+  claim before Pack.add(_, _) {
+    last Books.find_room(count) returned none and count == blob.block_count()
+  }
+
+  stretch = Books.find_room(blob.block_count()) else return pack.add(blob)
+
+  // A record that failed may still say that another piece is there.
+  journal.mend()
+  Books.reserve_room(stretch)
+  pack.overwrite(blob, stretch)
 }
 
 // Returns the answer to each change, or none if the disk fails.

@@ -193,6 +193,13 @@ fn GoodFile.append(edit self, changes: [Change]) {
   @appender.sync()
 }
 
+// After a failure, the file may have records that the books don't. This replaces it.
+pub fn Journal.mend(edit self) {
+  claim if succeeds { @file is not none }
+
+  if @file is none { @file = rewrite(@path) }
+}
+
 pub fn Journal.compact_if_due(edit self, has_upload_ended: Bool) {
   file = @file else return
   growth = file.appender.size - file.summary_size

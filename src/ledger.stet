@@ -26,6 +26,9 @@ pub shared port Books = Ledger {
   id_at,
   summary,
   room_from,
+  find_room,
+  reserve_room,
+  release_room,
 }
 
 // Where each of some pieces is, by its number.
@@ -73,6 +76,7 @@ pub type Ledger {
   uploads: Map<UploadId, Upload> = Map(),
   filings: Map<UploadId, Filing> = Map(),
   room: Room = Room.new(),
+  reserved: List<Stretch> = [],
 }
   // No two filings have the same receipt.
   claim every id, filing in @filings {
@@ -329,6 +333,22 @@ pub fn Ledger.needs_pack(self) -> Bool {
     == any id: UploadId, number: Size { @filing(id) is not none or @piece(id, number) is not none }
 
   not @filings.is_empty() or @uploads.any((_, upload) => not upload.pieces.is_empty())
+}
+
+// ## Using room again
+// While the flusher gathers a batch, it reserves the room of each piece, so that the next doesn't
+// get the same. It releases all that before the batch is recorded, since only a change may use room
+// up.
+
+pub fn Ledger.find_room(self, block_count: Size) -> Stretch? { @room.find(block_count) }
+
+pub fn Ledger.reserve_room(edit self, stretch: Stretch) {
+  @room.remove(stretch)
+  @reserved.push(stretch)
+}
+
+pub fn Ledger.release_room(edit self) {
+  while @reserved.pop() is some(stretch) { @room.add(stretch) }
 }
 
 // ## Compaction

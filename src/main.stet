@@ -21,9 +21,13 @@ import ./talk
 claim never uses Books.apply_all except [Journal.open]
 claim never uses Books.apply_batch except [Journal.record]
 
-// No client is served until the journal has been replayed, and then the pieces have been checked.
+// No client is served until the journal has been replayed, and then the pack has been checked.
 claim before recovery.check_pieces(_, _) { Journal.open returned _ }
-claim before serve(_, _, _) { recovery.check_pieces returned _ }
+claim before recovery.check_room(_, _) { Journal.open returned _ }
+
+claim before serve(_, _, _) {
+  recovery.check_pieces returned _ and recovery.check_room returned _
+}
 
 // An empty pack never stands in for one that holds a safe piece or a filing. Unless its file is
 // there, it's only opened if the replayed books list nothing in it.
@@ -102,6 +106,7 @@ pub fn main() {
     var pack = saved_pack else Pack.open(folder)
     reader = Reader.open(folder)
     recovery.check_pieces(edit journal, reader)
+    recovery.check_room(edit journal, reader)
     tasks.cancel_when(
       () => flusher.run(edit pack, edit journal, policy),
       () => serve(options.listen, tokens, reader),

@@ -1,5 +1,5 @@
-// The one file that holds everyone's pieces, so that one flush covers them all. It's only ever
-// added to, and the journal says what is where.
+// The one file that holds everyone's pieces, so that one flush covers them all. A blob goes at its
+// end, or in room that was taken back, and the journal says what is where.
 //
 // Each blob has whole blocks to itself. So a torn write can't harm a blob that's already safe, and
 // nothing builds on a block that a crash or a failed flush has left in doubt.
@@ -7,6 +7,7 @@ import io
 import sha256 { sha256 }
 import system
 import ./bundle { Digest, Extent, block_size }
+import ./room { Stretch }
 
 // Bytes and their digest.
 pub type Blob { pub readonly bytes: List<u8>, pub readonly digest: Digest }
@@ -14,8 +15,12 @@ pub type Blob { pub readonly bytes: List<u8>, pub readonly digest: Digest }
 
 pub fn Blob.new(take bytes: List<u8>) -> Blob { Blob { digest: sha256(bytes), bytes } }
 
+pub fn Blob.block_count(self) -> Size { @bytes.size.ceil_div(block_size) }
+
 pub unique type Pack {
   file: io.Appender,
+  // The same file, for writing over its blocks. The appender's flushes cover that.
+  in_place: io.File,
   has_unflushed_blobs: Bool = false,
   good_size: Size? = none,  // After a failure, the size to cut the file to before it's added to.
 }
@@ -44,7 +49,7 @@ pub fn Pack.open(folder: Path) -> Pack {
   // A flush saves the file's name too, but not if that's at the far end of a link.
   if io.stat_no_follow(path)?.kind == :link { io.sync_parent(system.any_path(io.real_path(path))) }
 
-  Pack { file }
+  Pack { file, in_place: io.open_to_write(path, create: false) }
 }
 
 // Writes the blob, which isn't safe until the next `flush`.
@@ -69,15 +74,60 @@ pub fn Pack.add(edit self, blob: Blob) -> Extent {
     (old self).kept_size() <= result.at <= @kept_size() - result.size
   }
 
-  if @good_size is some(size) { @file.cut_to(size) }
-  @good_size = none
-
-  @pad_last_block()
+  @tidy_end()
   at = @file.size
   @write(blob.bytes)
   @pad_last_block()
   @has_unflushed_blobs = true
   Extent { at, size: blob.bytes.size, digest: blob.digest }
+}
+
+// Writes the blob over the stretch, which has to be in the file and free. It isn't safe until the
+// next `flush`.
+pub fn Pack.overwrite(edit self, blob: Blob, stretch: Stretch) -> Extent {
+  require stretch.end - stretch.start == blob.block_count()
+  claim if succeeds or old @has_unflushed_blobs { @has_unflushed_blobs }
+
+  // It writes those very bytes where the extent says, and nothing outside the stretch.
+  claim before io.File.write_at(_, at, written) {
+    at == stretch.start * block_size and at + written.size == stretch.end * block_size
+  }
+
+  claim if succeeds {
+    result.digest == blob.digest
+      and result.size == blob.bytes.size
+      and room.blocks_of(result) == stretch
+      and any io.File.write_at(_, at, written) returned _ {
+        at == result.at and written.starts_with(blob.bytes)
+      }
+  }
+
+  claim before io.Appender.cut_to(_, size) { size == (old self).kept_size() }
+  claim @kept_size() >= (old self).kept_size()
+
+  @tidy_end()
+
+  // This fails if the file has been moved or cut. It also has to come first, since an appender that
+  // has yet to add anything takes any other write for another program's.
+  @write([])
+
+  at = stretch.start * block_size
+  gap = blob.block_count() * block_size - blob.bytes.size
+  if gap == 0 {
+    @in_place.write_at(at, blob.bytes)
+  } else {
+    @in_place.write_at(at, blob.bytes + List.filled(gap, u8(0)))
+  }
+
+  @has_unflushed_blobs = true
+  Extent { at, size: blob.bytes.size, digest: blob.digest }
+}
+
+// Cuts off what a failure has left, and fills the last block.
+fn Pack.tidy_end(edit self) {
+  if @good_size is some(size) { @file.cut_to(size) }
+  @good_size = none
+  @pad_last_block()
 }
 
 fn Pack.pad_last_block(edit self) {
@@ -111,6 +161,8 @@ pub fn Pack.flush(edit self) {
 pub type Reader { file: io.File }
 
 pub fn Reader.open(folder: Path) -> Reader { Reader { file: io.open(path_in(folder)) } }
+
+pub fn Reader.size(self) -> Size { @file.size() }
 
 // Returns none if the bytes are torn, damaged or not there.
 pub fn Reader.read(self, extent: Extent) -> List<u8>? {

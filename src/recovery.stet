@@ -1,5 +1,5 @@
 // Checks the journal's surviving records against the data, before any client is served.
-import ./bundle { UploadId }
+import ./bundle { UploadId, block_size }
 import ./journal { Journal }
 import ./ledger { Books, Pieces }
 import ./pack
@@ -64,4 +64,19 @@ fn check_upload(edit journal: Journal, reader: pack.Reader, id: UploadId) -> (Si
 
   if not damaged.is_empty() { journal.record([:lost(id, damaged)]) }
   (pieces.size, damaged.size)
+}
+
+// If the pack has been replaced by a shorter one, the room beyond its end is gone. What's added to
+// the file will go there, so it mustn't be given out as well.
+pub fn check_room(edit journal: Journal, reader: pack.Reader) {
+  claim if succeeds {
+    last pack.Reader.size returned size
+      and (Books.room_from(size / block_size) returned none
+        or (last Journal.record(_, changes) returned _
+          and changes is [:cut_off(block)]
+          and block == size / block_size))
+  }
+
+  block = reader.size() / block_size
+  if Books.room_from(block) is not none { journal.record([:cut_off(block)]) }
 }
