@@ -1,7 +1,9 @@
 // The room of what's taken back is used again.
 import io
 import tasks
-import server/scenarios { kill, main_host, power_loss, read_file_bytes, set_disk_fault, write_file }
+import server/scenarios {
+  checkpoint, kill, main_host, power_loss, read_file_bytes, set_disk_fault, write_file,
+}
 import ./bundle { block_size }
 import ./client {
   Sample, pack_file, pack_size, restart, sign_in, sign_in_many, take_pack_away, with_server,
@@ -96,6 +98,27 @@ test "a write that fails uses up no room" {
     power_loss()
     restart()
     expect_filed(next, "ann", 1)
+  })
+}
+
+test "a record that failed never comes to point at another piece's bytes" {
+  with_server(() => {
+    upload_and_drop(sample("a", 1))
+    (first, second) = (sample("x", 1), sample("y", 1))
+    for bundle in [first, second] { expect bundle.begin("ann") == "MISSING 1 0" }
+    main_host().edit_disk(disk => { disk.failing_changes = [each(0..6), 0] })
+    _ = first.put("ann", 0)
+    main_host().edit_disk(disk => {
+      disk.failing_changes.clear()
+      disk.power_loss_after = each(0..12)
+    })
+
+    _ = second.put("ann", 0)
+    kill()
+    main_host().edit_disk(disk => disk.restart(each(0..4)))
+    since = checkpoint()
+    restart()
+    expect since.was_logged(" 0 damaged")
   })
 }
 
