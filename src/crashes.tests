@@ -531,7 +531,7 @@ test "room that's gone stays gone, whenever the recovery that finds so is cut sh
     if changes == changes_in_recovery { expect has_recovered }
     restart()
 
-    samples = [upload("ann", "large", "l", 9000, 9000).sample, anns]
+    samples = [anns, upload("ann", "large", "l", 9000, 9000).sample]
     for sample in samples { sample.upload("ann") }
     expect samples.map(sample => sample.finish("ann")) == ["RECEIPT 1", "RECEIPT 2"]
   })

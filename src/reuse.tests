@@ -133,8 +133,9 @@ test "room that's beyond the end of a new or shorter pack isn't given out" {
 
     for _ in 0..each(1, 2) { restart() }
 
-    // Only the second has pieces that are small enough for that room.
-    bundles = [sample("x", 5), sample("tuvw", 1)]
+    // Only the first has pieces that are small enough for that room.
+    var bundles: List<Sample> = [sample("tuvw", 1), sample("x", 5)]
+    if each(false, true) { bundles.reverse() }
     for bundle in bundles { bundle.upload("ann") }
     for i, bundle in bundles { expect_filed(bundle, "ann", i + 1) }
     restart()
