@@ -1,9 +1,11 @@
 #!/bin/sh
-# Uploads, recovers, files and fetches the largest bundle, which needs 17 GiB of free disk.
+# Uploads, recovers, files, fetches and takes back the largest bundle, which needs 17 GiB of free disk.
 # Set PROGRAM to the built server's absolute path, and PORT to a free port.
 set -e
-script=$(realpath "$(dirname "$0")/../test/filing_day.py")
+scripts=$(realpath "$(dirname "$0")/../test")
 folder=$(mktemp -d)
 trap 'rm -rf "$folder"' EXIT
 cd "$folder"
-"$script" largest
+"$scripts/filing_day.py" largest
+rm -r data
+"$scripts/taking_back.py" largest

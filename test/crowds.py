@@ -5,6 +5,7 @@ PROGRAM and PORT have to be set.
 """
 import hashlib
 import itertools
+import shutil
 import time
 from concurrent.futures import ThreadPoolExecutor
 from contextlib import contextmanager
@@ -87,19 +88,54 @@ def nobody_is_cut_off(bundle, receipt):
     expect_answered(fetcher(bundle, receipt), receipt)
 
 
-def full_books_can_be_filed(bundle, receipt):
+def nobody_who_takes_back_is_cut_off(bundle):
+    listing = bundle.listing() + ["MISSING 0"]
+
+    def show(client):
+        lines = bundle.show(client)
+        return "all" if lines == listing else "\n".join(lines)
+
+    with small_server():
+        bundle.send(bundle.begin(), callers=32)
+    expect_answered(show, "all")
+    expect_answered(bundle.drop, "DROPPED")
+
+    # Each of these replies comes from a list of every piece.
+    with small_server():
+        bundle.begin()
+        bundle.put(Client(), 0)
+    expect_answered(lambda client: bundle.withdraw(client, 0), f"MISSING {bundle.count} 0-{bundle.count - 1}")
+
+
+def fill_the_books():
     def begin_until_refused(caller):
         client = Client()
         for number in itertools.count():
-            reply = client.ask(f"BEGIN {caller}-{number:0120} 1 1 {bundle.digest}")
+            reply = client.ask(f"BEGIN {caller}-{number:0120} 1 1 {'00' * 32}")
             if reply != "MISSING 1 0":
                 return reply
 
+    assert set(at_once(begin_until_refused, range(24))) == {"ERR full"}
+
+
+def full_books_can_be_filed(bundle, receipt):
     with small_server():
         bundle.send(bundle.begin(), callers=24)
-        assert set(at_once(begin_until_refused, range(24))) == {"ERR full"}
+        fill_the_books()
         assert Client().ask(f"FINISH {bundle.name}") == receipt
         bundle.expect_fetched(receipt)
+
+
+def full_books_can_be_given_up(bundle):
+    shutil.rmtree("data")
+    with small_server():
+        bundle.send(bundle.begin(), callers=24)
+        fill_the_books()
+        client = Client()
+        assert bundle.show(client) == bundle.listing() + ["MISSING 0"]
+        assert bundle.withdraw(client, 7) == "MISSING 1 7"
+        assert bundle.drop(client) == "DROPPED"
+        assert Bundle("next", 1, 1).begin() == [0]
 
 
 everyone_fetches()
@@ -109,4 +145,6 @@ shapes = [(100, 64 << 10), (50, 128 << 10), (8, MAX_PIECE_SIZE), (MAX_PIECES // 
 for index, (count, piece_size) in enumerate(shapes):
     nobody_is_cut_off(Bundle(f"shape-{index}", count, piece_size), f"RECEIPT {index + 2}")
 
+nobody_who_takes_back_is_cut_off(Bundle("mistake", MAX_PIECES, 100))
 full_books_can_be_filed(Bundle("last", MAX_PIECES, 100), f"RECEIPT {len(shapes) + 2}")
+full_books_can_be_given_up(Bundle("unwanted", MAX_PIECES, 100))

@@ -12,11 +12,10 @@ import time
 from concurrent.futures import ThreadPoolExecutor
 
 PORT = int(os.environ["PORT"])
-TOKEN = "secret-token-of-ann"
 MAX_PIECES, MAX_PIECE_SIZE = 1 << 14, 1 << 20
 CALLERS = 64
 COMMAND = [os.environ["PROGRAM"], "--listen", f"127.0.0.1:{PORT}", "--data", "data"]
-ENV = {"TOKENS": f"ann:{TOKEN}"}
+ENV = {"TOKENS": "ann:secret-token-of-ann,bo:secret-token-of-bo"}
 
 
 def start_server(*flags, **settings):
@@ -39,10 +38,10 @@ class TurnedAway(Exception):
 
 
 class Client:
-    def __init__(self):
+    def __init__(self, who="ann"):
         self.socket = socket.create_connection(("127.0.0.1", PORT), timeout=300)
         self.input = self.socket.makefile("rb")
-        greeting = self.ask(f"HELLO {TOKEN}")
+        greeting = self.ask(f"HELLO secret-token-of-{who}")
         if greeting == "ERR busy":
             raise TurnedAway()
         assert greeting == "WELCOME"
@@ -59,8 +58,8 @@ class Client:
 
 
 class Bundle:
-    def __init__(self, name, count, piece_size):
-        self.name, self.count, self.piece_size = name, count, piece_size
+    def __init__(self, name, count, piece_size, who="ann"):
+        self.name, self.count, self.piece_size, self.who = name, count, piece_size, who
         self.noise = os.urandom(piece_size + count)
         whole = hashlib.sha256()
         for number in range(count):
@@ -73,7 +72,8 @@ class Bundle:
     def begin(self):
         """Begins or resumes the upload, and returns the missing pieces."""
         size = self.count * self.piece_size
-        word, count, *runs = Client().ask(f"BEGIN {self.name} {size} {self.piece_size} {self.digest}").split()
+        line = f"BEGIN {self.name} {size} {self.piece_size} {self.digest}"
+        word, count, *runs = Client(self.who).ask(line).split()
         missing = []
         for run in runs:
             ends = run.split("-")
@@ -81,14 +81,33 @@ class Bundle:
         assert (word, int(count)) == ("MISSING", len(missing))
         return missing
 
+    def piece_digest(self, number):
+        return hashlib.sha256(self.piece(number)).hexdigest()
+
     def put(self, client, number):
-        piece = self.piece(number)
-        line = f"PUT {self.name} {number} {len(piece)} {hashlib.sha256(piece).hexdigest()}"
-        assert client.ask(line, piece) == f"SAFE {number}"
+        line = f"PUT {self.name} {number} {self.piece_size} {self.piece_digest(number)}"
+        assert client.ask(line, self.piece(number)) == f"SAFE {number}"
+
+    def withdraw(self, client, number):
+        return client.ask(f"WITHDRAW {self.name} {number} {self.piece_digest(number)}")
+
+    def drop(self, client):
+        return client.ask(f"DROP {self.name} {self.digest}")
+
+    def listing(self):
+        """What SHOW sends before the status, if every piece is held."""
+        plan = f"PLAN {self.count * self.piece_size} {self.piece_size} {self.digest}"
+        return [plan] + [f"HELD {number} {self.piece_digest(number)}" for number in range(self.count)]
+
+    def show(self, client):
+        lines = [client.ask(f"SHOW {self.name}")]
+        while lines[-1].startswith(("PLAN", "HELD")):
+            lines.append(client.read_line())
+        return lines
 
     def send(self, numbers, kill_midway=None, callers=CALLERS):
         """Sends pieces on many connections, and returns those that were acknowledged."""
-        safe, clients = set(), [Client() for _ in range(callers)]
+        safe, clients = set(), [Client(self.who) for _ in range(callers)]
 
         def send_share(caller):
             for number in numbers[caller::callers]:
@@ -106,7 +125,7 @@ class Bundle:
         return safe
 
     def expect_fetched(self, receipt):
-        client = Client()
+        client = Client(self.who)
         line = client.ask(f"FETCH {self.name}")
         for number in range(self.count):
             assert line == f"PIECE {self.piece_size}"
