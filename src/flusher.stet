@@ -77,6 +77,8 @@ pub fn run(edit pack: Pack, edit journal: Journal, policy: FlushPolicy) {
 // Waits for a write, and then for more until the policy says to flush. Returns none if it's
 // canceled before the first.
 fn gather(edit pack: Pack, edit journal: Journal, policy: FlushPolicy) -> Batch? {
+  claim after Books.reserve_room(_) returned _ { Books.release_room called }
+
   (first_caller, first) = try mailbox.receive(Writes)
   var batch = Batch {}
   batch.add(edit pack, edit journal, first_caller, first.write)
@@ -174,6 +176,15 @@ fn place(edit pack: Pack, edit journal: Journal, blob: Blob) -> Extent {
   // The pack only grows if the books have no stretch that's large enough.
   claim before Pack.add(_, _) {
     last Books.find_room(count) returned none and count == blob.block_count()
+  }
+
+  // It only writes over room that's free, that nothing in the journal points to, and that the next
+  // piece won't be given too.
+  claim before Pack.overwrite(_, _, used) {
+    last Books.find_room returned some(found)
+      and found == used
+      and Journal.mend returned _
+      and Books.reserve_room(used) called
   }
 
   stretch = Books.find_room(blob.block_count()) else return pack.add(blob)

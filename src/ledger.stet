@@ -5,6 +5,7 @@ must only panic explicitly
 part ledger_answers, ledger_rules
 
 import bytes { Bytes }
+import sorted
 import ./bundle { Digest, Extent, HeldPiece, Index, Plan, UploadId }
 import ./protocol { Reply }
 import ./room { Room, Stretch, blocks_of }
@@ -125,8 +126,24 @@ pub fn Ledger.apply_batch(edit self, changes: [Change]) -> List<Reply?> {
   // Recording a loss moves no upload, so the check at startup can't skip one.
   claim if changes is [:lost(_, _)] { @ids() == (old self).ids() }
 
+  claim result.size == changes.size
+  claim every i, answer in result {
+    is_right_answer(old self, changes[..i + 1], changes[i], answer)
+  }
+
+  claim never panics except [sorted.SortedMap.count_one_more]
+
   var answers = List<Reply?>()
-  for change in changes {
+  for done, change in changes {
+    invariant every id: UploadId, number: Size {
+      @slot(id, number) == slot_after_all((old self).slot(id, number), id, number, changes[..done])
+    }
+
+    invariant answers.size == done
+    invariant every i, answer in answers {
+      is_right_answer(old self, changes[..i + 1], changes[i], answer)
+    }
+
     @apply(change)
     answers.push(@answer(change))
   }
@@ -180,6 +197,41 @@ fn Ledger.apply(edit self, change: Change) {
     @filings.size == old @filings.size
   }
 
+  // A block only comes free if it had a piece that's taken back, or bytes that lost a race.
+  claim every block: Int {
+    if @room.has(block) and not (old self).room.has(block) {
+      match change {
+        :withdrawn(id, _, _) | :dropped(id, _) => any number: Size {
+          (old self).is_in_piece(block, id, number) and @piece(id, number) is none
+        }
+        :stored(id, number, extent) => blocks_of(extent).has(block) and @piece(id, number) != extent
+        :freed(stretch) => stretch.has(block)
+        else => false
+      }
+    }
+  }
+
+  // All the blocks of what's taken back come free.
+  claim if change is :withdrawn(id, _, _) | :dropped(id, _) {
+    every block: Int, number: Size {
+      if (old self).is_in_piece(block, id, number) and @piece(id, number) is none {
+        @room.has(block)
+      }
+    }
+  }
+
+  // A block stays free just until a piece is stored in it, or the pack is found to end before it.
+  claim every block: Int {
+    if (old self).room.has(block) {
+      @room.has(block) == match change {
+        :stored(id, number, extent) =>
+          not (blocks_of(extent).has(block) and @piece(id, number) == extent)
+        :cut_off(end) => block < end
+        else => true
+      }
+    }
+  }
+
   match change {
     :begun(id, plan) => if @find_plan(id) is none { @uploads[id] = Upload { plan } }
     :stored(id, number, extent) => {
@@ -207,11 +259,28 @@ fn Ledger.apply(edit self, change: Change) {
     :dropped(id, digest) => {
       upload = @uploads.get(id) else return
       if upload.plan.digest != digest { return }
-      for _, extent in upload.pieces { @room.add(blocks_of(extent)) }
+      free_all(edit @room, upload.pieces)
       @uploads.swap_remove(id)
     }
     :freed(stretch) => @room.add(stretch)
     :cut_off(block) => @room.remove(Stretch { start: block, end: Size.largest() })
+  }
+}
+
+fn free_all(edit room: Room, pieces: Pieces) {
+  claim every block: Int {
+    room.has(block)
+      == ((old room).has(block) or any _, extent in pieces { blocks_of(extent).has(block) })
+  }
+
+  for _, extent in pieces {
+    invariant every block: Int {
+      room.has(block)
+        == ((old room).has(block)
+          or any number, freed in pieces { not _rest.has(number) and blocks_of(freed).has(block) })
+    }
+
+    room.add(blocks_of(extent))
   }
 }
 
@@ -292,6 +361,12 @@ pub fn Ledger.missing(self, id: UploadId) -> List<Size>? {
 }
 
 fn Upload.missing(self) -> List<Size> {
+  claim every number: Size {
+    result.has(number) == (number < @plan.piece_count() and not @pieces.has(number))
+  }
+
+  claim every i in 1..result.size { result[i - 1] < result[i] }
+
   var numbers = List<Size>()
   for number in 0..@plan.piece_count() {
     if not @pieces.has(number) { numbers.push(number) }
@@ -340,9 +415,25 @@ pub fn Ledger.needs_pack(self) -> Bool {
 // get the same. It releases all that before the batch is recorded, since only a change may use room
 // up.
 
-pub fn Ledger.find_room(self, block_count: Size) -> Stretch? { @room.find(block_count) }
+pub fn Ledger.find_room(self, block_count: Size) -> Stretch? {
+  claim if result is some(found) {
+    every block in found.start..found.end { @room.has(block) }
+  }
+
+  claim if result is none and block_count > 0 {
+    every start: Int {
+      any block in start..start + block_count { not @room.has(block) }
+    }
+  }
+
+  @room.find(block_count)
+}
 
 pub fn Ledger.reserve_room(edit self, stretch: Stretch) {
+  claim every block: Int {
+    @room.has(block) == ((old self).room.has(block) and not stretch.has(block))
+  }
+
   @room.remove(stretch)
   @reserved.push(stretch)
 }

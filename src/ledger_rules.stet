@@ -53,6 +53,76 @@ spec fn filed_after_all(filed: [UploadId], changes: [Change]) -> [UploadId] {
   filed_after(filed_after_all(filed, changes[..changes.size - 1]), last)
 }
 
+// Whether the answer to a change is true of the books, once `changes` have been applied to them.
+spec fn is_right_answer(before: Ledger, changes: [Change], change: Change, answer: Reply?) -> Bool {
+  match (change, answer) {
+    (:stored(_, _, _) | :withdrawn(_, _, _) | :dropped(_, _), none) => false
+    (_, none | some(:refused(_))) => true
+    (:stored(id, number, extent), some(:safe(safe))) => safe == number
+      and slot_after_all(before.slot(id, number), id, number, changes) is :open(_, some(held))
+      and held.digest == extent.digest
+    (:withdrawn(id, withdrawn, _), some(:missing(numbers))) => numbers.has(withdrawn)
+      and every number: Size {
+        numbers.has(number)
+          == (slot_after_all(before.slot(id, number), id, number, changes) is :open(plan, none)
+            and number < plan.piece_count())
+      }
+    (:dropped(id, _), some(:dropped)) => every number: Size {
+      slot_after_all(before.slot(id, number), id, number, changes) is :unknown
+    }
+    else => false
+  }
+}
+
+// ## Room
+
+spec fn Ledger.is_in_piece(self, block: Int, id: UploadId, number: Size) -> Bool {
+  @piece(id, number) is some(extent) and blocks_of(extent).has(block)
+}
+
+// Each block is in at most one piece of an unfinished upload, and then it isn't free.
+spec fn Ledger.has_no_overlap(self) -> Bool {
+  every block: Int, id: UploadId, number: Size {
+    if @is_in_piece(block, id, number) {
+      not @room.has(block) and every other_id: UploadId, other: Size {
+        not @is_in_piece(block, other_id, other) or (other_id == id and other == number)
+      }
+    }
+  }
+}
+
+// The block is neither free nor an unfinished upload's. A filing's blocks are like that.
+spec fn Ledger.is_retired(self, block: Int) -> Bool {
+  not @room.has(block) and every id: UploadId, number: Size { not @is_in_piece(block, id, number) }
+}
+
+// So long as no new piece is written over a held one, no change frees a block of a piece that's
+// still held. The blocks of an upload that's filed are retired, and nothing that's taken back ever
+// frees a retired one.
+pub fn no_change_frees_what_is_needed(edit ledger: Ledger, change: Change) {
+  proved require ledger.has_no_overlap() and change is not :freed(_)
+  proved require if change is :stored(_, _, extent) {
+    every block: Int, id: UploadId, number: Size {
+      not (blocks_of(extent).has(block) and ledger.is_in_piece(block, id, number))
+    }
+  }
+
+  claim ledger.has_no_overlap()
+  claim if change is :filed(id, _, _) {
+    every block: Int, number: Size {
+      if (old ledger).is_in_piece(block, id, number) { ledger.is_retired(block) }
+    }
+  }
+
+  claim every block: Int {
+    if (old ledger).is_retired(block) {
+      ledger.is_retired(block) or (change is :stored(_, _, extent) and blocks_of(extent).has(block))
+    }
+  }
+
+  ledger.apply(change)
+}
+
 // ## Compaction and restarts
 
 spec fn agree(a: Ledger, b: Ledger) -> Bool {
@@ -121,6 +191,8 @@ pub fn others_make_no_difference(
   changes: [Change],
   id: UploadId,
   number: Size,
+  size: Size,
+  digest: Digest,
 ) -> Bool {
   proved require every piece: Size { crowded.slot(id, piece) == alone.slot(id, piece) }
   claim result
@@ -138,9 +210,19 @@ pub fn others_make_no_difference(
     same_members_sorted(a, b, (x, y) => x < y)
   }
 
+  held = crowded.held(id)
+  held_alone = alone.held(id)
+  prove every piece in held { held_alone.has(piece) }
+  prove every piece in held_alone { held.has(piece) }
+  proof same_members_sorted(held, held_alone, (x, y) => x.number < y.number)
+
   crowded.plan(id) == alone.plan(id)
     and crowded.piece(id, number) == alone.piece(id, number)
     and missing == missing_alone
+    and held == held_alone
+    and crowded.answer_put(id, number, size, digest) == alone.answer_put(id, number, size, digest)
+    and crowded.answer_withdraw(id, number, digest) == alone.answer_withdraw(id, number, digest)
+    and crowded.answer_drop(id, digest) == alone.answer_drop(id, digest)
     and crowded.index(id) == alone.index(id)
     and crowded.filing(id)?.plan == alone.filing(id)?.plan
     and crowded.filing(id)?.index == alone.filing(id)?.index

@@ -21,6 +21,10 @@ import ./talk
 claim never uses Books.apply_all except [Journal.open]
 claim never uses Books.apply_batch except [Journal.record]
 
+// Bytes are only written over in room that the books gave out, and it's only reserved for that.
+claim never uses Books.reserve_room except [flusher.place]
+claim never uses Pack.overwrite except [flusher.place]
+
 // No client is served until the journal has been replayed, and then the pack has been checked.
 claim before recovery.check_pieces(_, _) { Journal.open returned _ }
 claim before recovery.check_room(_, _) { Journal.open returned _ }
