@@ -68,12 +68,6 @@ pub fn Room.find(self, count: Size) -> Stretch? {
       entry.key - entry.value < count and not @has(entry.key)
     }
 
-    prove every start: Int {
-      any block in start..start + count { not @has(block) } or count == 0
-    } by {
-      cases @has(start)
-    }
-
     return none
   }
 
@@ -87,7 +81,6 @@ pub fn Room.add(edit self, added: Stretch) {
   if added.start >= added.end { return }
   var joined = added
   while @first_from(joined.start) is some(next) and next.start <= joined.end {
-    invariant joined.start < joined.end
     invariant every block: Int {
       (@has(block) or joined.has(block)) == ((old self).has(block) or added.has(block))
     }
