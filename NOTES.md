@@ -56,8 +56,8 @@ None.
   flushed after their batch first.
 - Damage to an earlier record stops the server from starting, as does a missing journal beside a
   `pieces` file.
-- The server needn't notice a journal that was cut off, or put back from an older copy. Rules 1, 3, 4
-  and 11 don't cover that.
+- The server needn't notice a journal that was cut off, or put back from an older copy. Rules 1, 3,
+  4 and 11 don't cover that.
 - A start that's refused for lack of `pieces` exits with 4 even on a full disk. If the file goes
   once a start has opened it, that start exits with 1.
 - `pieces` may be a link within the data folder, and counts as missing if that leads nowhere. With a

@@ -1,7 +1,7 @@
 // Requests that race take effect one at a time, in some order.
 import tasks
-import server/scenarios { power_loss, set_disk_fault, wait }
-import ./client { Sample, acme, globex, restart, sign_in_many, with_server }
+import server/scenarios { close, power_loss, set_disk_fault, wait, write_bytes }
+import ./client { Sample, acme, globex, hex_digest, restart, sign_in_many, with_server }
 
 with scenarios
 
@@ -87,6 +87,20 @@ test "a FINISH that races a DROP files the whole bundle or nothing" {
       expect replies == ("ERR unknown", "DROPPED") and acme.status("ann") == "ERR unknown"
       expect globex.finish("ann") == "RECEIPT 1"
     }
+  })
+}
+
+test "a FINISH files nothing that a caller who has hung up was taking back" {
+  with_server(flags: slow_flushes, () => {
+    acme.upload("ann")
+    [other] = sign_in_many(1) else panic("it makes one")
+    (line, status) = each(
+      ("DROP acme {hex_digest(acme.contents)}\n", "ERR unknown"),
+      ("WITHDRAW acme 2 {hex_digest(acme.piece(2))}\n", "MISSING 1 2"),
+    )
+    expect write_bytes(other, line, 100ms).bytes().is_empty()
+    close(other)
+    expect acme.finish("ann") == status
   })
 }
 
