@@ -1,7 +1,10 @@
 # Notes
 
 ## Open questions
-None.
+- What should FILL do if the disk has spoiled a piece that it would fill in? The ticket allows
+  `damaged`, but doesn't say when. Rule 2 means that the piece can't be listed as held, so FILL reads
+  each one first, and gets `ERR damaged` and fills in nothing if any is spoiled. It could instead
+  fill in the rest, which would save sending them but not tell the accountant of the damage.
 
 ## Rules that must always hold
 1. A piece that I was told is safe is still there after a crash at any later write, even a crash
@@ -19,6 +22,8 @@ None.
     anyone's, whatever races with it and wherever the power is cut.
 11. What I was told is taken back stays gone after any crash. If the crash came before the reply,
     it's either all still there or all gone.
+12. Once FILL has answered, the pieces that it filled in survive any crash.
+13. FILL never replaces a piece that the upload holds, so it's safe to repeat.
 
 ## Other rules
 - The simulated disk of SPEC.md is the one that the tests use. The built server uses a real folder.
@@ -33,15 +38,21 @@ None.
 - The room of a PUT that lost a race is used again too. That of a damaged piece isn't, and nor is
   what a crash or a failure left at the end of the file. A filing's list of pieces always goes at
   the end.
-- BEGIN and PUT get `ERR full` once about 60% of the memory limit is in use, which leaves room to
-  finish and fetch uploads. WITHDRAW and DROP never get it. A FINISH, FETCH, SHOW or WITHDRAW waits
-  for memory if it has to. If none comes free, it gets `ERR busy`, even between two pieces, and the
-  connection closes.
-- A FINISH waits for any other FINISH, WITHDRAW or DROP of the same upload, and they wait for it.
-  After a mismatch, the upload isn't read again until its pieces change or the server restarts.
+- A piece that was filled in shares the filing's bytes, so taking it back frees no room. If the disk
+  spoils them, every bundle that shares them is spoiled.
+- A FILL fills in all of its pieces or none. One that has none to fill in never gets `ERR full`, and
+  only writes if a WITHDRAW or a DROP of that upload is in doubt.
+- Each piece that a FILL fills in counts as 48 bytes toward `--flush-bytes`.
+- BEGIN, PUT and FILL get `ERR full` once about 60% of the memory limit is in use, which leaves room
+  to finish and fetch uploads. WITHDRAW and DROP never get it. A FINISH, FETCH, SHOW, WITHDRAW or
+  FILL waits for memory if it has to. If none comes free, it gets `ERR busy`, even between two
+  pieces, and the connection closes.
+- A FINISH or a FILL waits for any other FINISH, FILL, WITHDRAW or DROP of the same upload, and they
+  wait for it. After a mismatch, the upload isn't read again until its pieces change or the server
+  restarts.
 - A WITHDRAW or a DROP that got `ERR disk` may still take effect at the next start, whatever a
   status says meanwhile. It can't once any later write has succeeded, or a PUT to that upload has
-  got `SAFE`.
+  got `SAFE`, or a FILL of it has got a status.
 - A WITHDRAW or a DROP that has nothing to take back writes nothing, unless the last flush failed.
 - The journal is compacted when an upload is filed or dropped, if it has grown by `--compact-bytes`
   and by the size of its last summary. Otherwise it's compacted after 64 times that growth.
@@ -49,10 +60,11 @@ None.
   every unfinished upload. Without that room, or if a read fails, it exits with 1 and loses nothing.
   It needs little more memory than the books did.
 - A piece that the disk spoils after it was flushed goes back on the missing list at the next start,
-  or when a FINISH reads it. A filing that it spoils keeps its receipt, and only FETCH notices.
+  or when a FINISH reads it. A filing that it spoils keeps its receipt, and only FETCH and FILL
+  notice.
 - If the disk spoils the journal's very last record after it was flushed, that looks like a torn
-  write. The record is dropped with a line in the log, and its BEGINs and pieces have to be sent
-  again. It's never a filing, a WITHDRAW or a DROP that was answered, since a blank record is
+  write. The record is dropped with a line in the log, and its BEGINs, pieces and FILLs have to be
+  sent again. It's never a filing, a WITHDRAW or a DROP that was answered, since a blank record is
   flushed after their batch first.
 - Damage to an earlier record stops the server from starting, as does a missing journal beside a
   `pieces` file.
