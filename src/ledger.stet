@@ -1,5 +1,9 @@
 // What the server knows about each upload. A change is only applied once it's on the disk, so
 // whatever is read here can be told to a client at once.
+//
+// A panic here could end the server, so each pub function claims that it has none, and a new one
+// has to as well. The one exception is the library's, for a table of 2^48 entries, and
+// `must not panic` has no way to leave that out.
 must only panic explicitly
 
 part ledger_answers, ledger_rules
@@ -63,6 +67,8 @@ pub spec fn Change.id(self) -> UploadId? {
 
 // Whether its caller counts on it for good, and wouldn't know to ask again if it were undone.
 pub fn Change.is_final(self) -> Bool {
+  claim never panics
+
   self is :filed(_, _, _) | :withdrawn(_, _, _) | :dropped(_, _)
 }
 
@@ -101,9 +107,15 @@ pub type Ledger {
     every id, filing in old @filings { @filings.get(id) == filing }
   }
 
-pub fn Ledger.new() -> Ledger { Ledger {} }
+pub fn Ledger.new() -> Ledger {
+  claim never panics
+
+  Ledger {}
+}
 
 pub fn Ledger.apply_all(edit self, changes: [Change]) {
+  claim never panics except [sorted.SortedMap.count_one_more]
+
   // It follows the model in ledger_rules.stet, for every piece and for the order of the filings.
   claim every id: UploadId, number: Size {
     @slot(id, number) == slot_after_all((old self).slot(id, number), id, number, changes)
@@ -303,7 +315,11 @@ fn Upload.withdraw(edit self, number: Size, digest: Digest) -> Extent? {
   extent
 }
 
-pub fn Ledger.plan(self, id: UploadId) -> Plan? { @find_plan(id) }
+pub fn Ledger.plan(self, id: UploadId) -> Plan? {
+  claim never panics
+
+  @find_plan(id)
+}
 
 // The ledger's own methods call this, since the callers of `Books.plan` have claims about its
 // calls.
@@ -313,10 +329,13 @@ fn Ledger.find_plan(self, id: UploadId) -> Plan? {
 
 // Returns where a piece of an unfinished upload is, if it's held.
 pub fn Ledger.piece(self, id: UploadId, number: Size) -> Extent? {
+  claim never panics
+
   (try @uploads.get(id)).pieces.get(number)
 }
 
 pub fn Ledger.pieces(self, id: UploadId) -> Pieces {
+  claim never panics
   claim every number: Size { result.get(number) == @piece(id, number) }
 
   @uploads.get(id)?.pieces else Map()
@@ -324,6 +343,7 @@ pub fn Ledger.pieces(self, id: UploadId) -> Pieces {
 
 // Returns the pieces that an unfinished upload holds, in order.
 pub fn Ledger.held(self, id: UploadId) -> List<HeldPiece> {
+  claim never panics
   claim every piece in result { @piece(id, piece.number)?.digest == piece.digest }
   claim if @plan(id) is some(plan) {
     every number in 0..plan.piece_count() {
@@ -346,6 +366,7 @@ pub fn Ledger.held(self, id: UploadId) -> List<HeldPiece> {
 
 // Returns the numbers of the pieces that an unfinished upload still needs, in order.
 pub fn Ledger.missing(self, id: UploadId) -> List<Size>? {
+  claim never panics
   claim (result is not none) == @uploads.has(id)
   claim if result is some(numbers) and @plan(id) is some(plan) {
     every number: Size {
@@ -377,6 +398,7 @@ fn Upload.missing(self) -> List<Size> {
 
 // Returns where all of an unfinished upload's pieces are, or none if any is missing.
 pub fn Ledger.index(self, id: UploadId) -> Index? {
+  claim never panics
   claim (result is not none)
     == (@uploads.get(id) is some(upload)
       and every number in 0..upload.plan.piece_count() { upload.pieces.has(number) })
@@ -395,6 +417,8 @@ pub fn Ledger.index(self, id: UploadId) -> Index? {
 }
 
 pub fn Ledger.filing(self, id: UploadId) -> Filing? {
+  claim never panics
+
   // The receipt is the upload's place among the filings, so nobody else is told the same one.
   claim (result is not none) == @filed_ids().has(id)
   claim if result is some(filing) { @filed_ids().get(filing.receipt - 1) == id }
@@ -404,6 +428,7 @@ pub fn Ledger.filing(self, id: UploadId) -> Filing? {
 
 // Whether the books list any bytes in the pack.
 pub fn Ledger.needs_pack(self) -> Bool {
+  claim never panics
   claim result
     == any id: UploadId, number: Size { @filing(id) is not none or @piece(id, number) is not none }
 
@@ -416,6 +441,7 @@ pub fn Ledger.needs_pack(self) -> Bool {
 // up.
 
 pub fn Ledger.find_room(self, block_count: Size) -> Stretch? {
+  claim never panics
   claim if result is some(found) {
     every block in found.start..found.end { @room.has(block) }
   }
@@ -430,6 +456,7 @@ pub fn Ledger.find_room(self, block_count: Size) -> Stretch? {
 }
 
 pub fn Ledger.reserve_room(edit self, stretch: Stretch) {
+  claim never panics except [sorted.SortedMap.count_one_more]
   claim every block: Int {
     @room.has(block) == ((old self).room.has(block) and not stretch.has(block))
   }
@@ -439,6 +466,8 @@ pub fn Ledger.reserve_room(edit self, stretch: Stretch) {
 }
 
 pub fn Ledger.release_room(edit self) {
+  claim never panics except [sorted.SortedMap.count_one_more]
+
   while @reserved.pop() is some(stretch) { @room.add(stretch) }
 }
 
@@ -449,6 +478,7 @@ pub fn Ledger.release_room(edit self) {
 // The filings come first, in the order that they were made, so they get the same receipts again.
 // It gives one at a time, since a list of them all might not fit in memory beside the books.
 pub fn Ledger.id_at(self, position: Size) -> UploadId? {
+  claim never panics
   claim result == @ids().get(position)
 
   if position < @filings.size { return @filings.key_at(position) }
@@ -458,6 +488,7 @@ pub fn Ledger.id_at(self, position: Size) -> UploadId? {
 
 // Returns the fewest changes that bring an upload to where it is now.
 pub fn Ledger.summary(self, id: UploadId) -> List<Change> {
+  claim never panics
   claim every change in result { change.id() == id }
 
   // In books that don't know the upload, they restore each piece, and give a filing the next place.
@@ -479,4 +510,8 @@ pub fn Ledger.summary(self, id: UploadId) -> List<Change> {
 }
 
 // Returns the first stretch of room that has `block` or a later one.
-pub fn Ledger.room_from(self, block: Size) -> Stretch? { @room.first_from(block + 1) }
+pub fn Ledger.room_from(self, block: Size) -> Stretch? {
+  claim never panics
+
+  @room.first_from(block + 1)
+}

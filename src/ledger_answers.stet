@@ -3,6 +3,8 @@
 part of ledger
 
 pub fn Ledger.answer_put(self, id: UploadId, number: Size, size: Size, digest: Digest) -> Reply? {
+  claim never panics
+
   // A piece is only called safe if it's held, with the digest of the bytes that were sent.
   claim (result == :safe(number))
     == (@piece(id, number) is some(held) and held.digest == digest and held.size == size)
@@ -16,6 +18,7 @@ pub fn Ledger.answer_put(self, id: UploadId, number: Size, size: Size, digest: D
 }
 
 pub fn Ledger.answer_withdraw(self, id: UploadId, number: Size, digest: Digest) -> Reply? {
+  claim never panics
   claim (result is none) == (@piece(id, number)?.digest == digest)
 
   // Unless it's refused, the piece is missing, and the reply is the whole missing list.
@@ -31,6 +34,7 @@ pub fn Ledger.answer_withdraw(self, id: UploadId, number: Size, digest: Digest) 
 }
 
 pub fn Ledger.answer_drop(self, id: UploadId, digest: Digest) -> Reply? {
+  claim never panics
   claim (result == :dropped) == (@plan(id) is none)
   claim result is none | some(:dropped | :refused(_))
 

@@ -107,6 +107,7 @@ pub fn no_change_frees_what_is_needed(edit ledger: Ledger, change: Change) {
     }
   }
 
+  claim never panics except [sorted.SortedMap.count_one_more]
   claim ledger.has_no_overlap()
   claim if change is :filed(id, _, _) {
     every block: Int, number: Size {
@@ -165,6 +166,7 @@ pub fn replay_rebuilds_the_books(
   id: UploadId,
   number: Size,
 ) -> Bool {
+  claim never panics except [sorted.SortedMap.count_one_more]
   claim result
 
   var replayed = from_summary(live)
@@ -195,6 +197,7 @@ pub fn others_make_no_difference(
   digest: Digest,
 ) -> Bool {
   proved require every piece: Size { crowded.slot(id, piece) == alone.slot(id, piece) }
+  claim never panics except [sorted.SortedMap.count_one_more]
   claim result
 
   for change in changes {
