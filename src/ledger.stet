@@ -44,6 +44,7 @@ pub type Pieces = Map<Size, Extent>
 pub type Change =
   | begun(UploadId, Plan)
   | stored(UploadId, number: Size, Extent)
+  | filled(UploadId, from_filing: Pieces)
   | lost(UploadId, damaged: Pieces)
   | filed(UploadId, Plan, index: Extent)
   | withdrawn(UploadId, number: Size, Digest)
@@ -57,6 +58,7 @@ pub spec fn Change.id(self) -> UploadId? {
   match self {
     :begun(id, _)
       | :stored(id, _, _)
+      | :filled(id, _)
       | :lost(id, _)
       | :filed(id, _, _)
       | :withdrawn(id, _, _)
@@ -72,7 +74,9 @@ pub fn Change.is_final(self) -> Bool {
   self is :filed(_, _, _) | :withdrawn(_, _, _) | :dropped(_, _)
 }
 
-data Upload { plan: Plan, pieces: Pieces = Map() }
+// `borrowed` has the numbers of the pieces that were filled in. Their blocks are a filing's, so
+// they never come free.
+data Upload { plan: Plan, pieces: Pieces = Map(), borrowed: Set<Size> = Set() }
 
 // A finished upload. Its list of pieces is at `index` in the pack, so it takes little room here.
 pub data Filing { receipt: Int, plan: Plan, index: Extent }
@@ -253,11 +257,13 @@ fn Ledger.apply(edit self, change: Change) {
         @room.add(blocks_of(extent))  // It lost a race, so nobody will read those bytes.
       }
     }
+    :filled(id, pieces) => if edit @uploads.get(id) is some(upload) { upload.fill(pieces) }
     :lost(id, damaged) => {
       edit upload = @uploads.get(id) else return
 
       // A piece that has been sent again since the damage was found is somewhere else, and stays.
       upload.pieces.retain((number, extent) => damaged.get(number) != extent)
+      upload.borrowed.retain(number => upload.pieces.has(number))
     }
     :filed(id, plan, index) => {
       if @filings.has(id) { return }
@@ -271,7 +277,7 @@ fn Ledger.apply(edit self, change: Change) {
     :dropped(id, digest) => {
       upload = @uploads.get(id) else return
       if upload.plan.digest != digest { return }
-      free_all(edit @room, upload.pieces)
+      free_own(edit @room, upload)
       @uploads.swap_remove(id)
     }
     :freed(stretch) => @room.add(stretch)
@@ -279,40 +285,55 @@ fn Ledger.apply(edit self, change: Change) {
   }
 }
 
-fn free_all(edit room: Room, pieces: Pieces) {
+fn free_own(edit room: Room, upload: Upload) {
   claim every block: Int {
     room.has(block)
-      == ((old room).has(block) or any _, extent in pieces { blocks_of(extent).has(block) })
+      == ((old room).has(block) or any number, extent in upload.pieces {
+        not upload.borrowed.has(number) and blocks_of(extent).has(block)
+      })
   }
 
-  for _, extent in pieces {
+  for next, extent in upload.pieces {
     invariant every block: Int {
       room.has(block)
-        == ((old room).has(block)
-          or any number, freed in pieces { not _rest.has(number) and blocks_of(freed).has(block) })
+        == ((old room).has(block) or any number, freed in upload.pieces {
+          not _rest.has(number) and not upload.borrowed.has(number) and blocks_of(freed).has(block)
+        })
     }
 
-    room.add(blocks_of(extent))
+    if not upload.borrowed.has(next) { room.add(blocks_of(extent)) }
   }
 }
 
 // Returns whether it then holds that copy of the piece.
 fn Upload.store(edit self, number: Size, extent: Extent) -> Bool {
-  if not @pieces.has(number) and @plan.size_of_piece(number) == extent.size {
-    @pieces[number] = extent
-  }
-
+  if @needs(number, extent) { @pieces[number] = extent }
   @pieces.get(number) == extent
 }
 
-// Returns where the piece was, if it was held with that digest.
+fn Upload.fill(edit self, pieces: Pieces) {
+  for number, extent in pieces {
+    if @needs(number, extent) {
+      @pieces[number] = extent
+      @borrowed.add(number)
+    }
+  }
+}
+
+fn Upload.needs(self, number: Size, extent: Extent) -> Bool {
+  not @pieces.has(number) and @plan.size_of_piece(number) == extent.size
+}
+
+// Takes out the piece if it's held with that digest. Returns where it was, unless it was borrowed.
 fn Upload.withdraw(edit self, number: Size, digest: Digest) -> Extent? {
   if @pieces.get(number)?.digest != digest { return none }
   extent = @pieces.swap_remove(number)
+  was_borrowed = @borrowed.swap_remove(number)
 
   // This gives the memory back, each time that half of the pieces have gone.
   if @pieces.size.count_ones() <= 1 { @pieces.shrink_to_fit() }
-  extent
+  if @borrowed.size.count_ones() <= 1 { @borrowed.shrink_to_fit() }
+  if was_borrowed { none } else { extent }
 }
 
 pub fn Ledger.plan(self, id: UploadId) -> Plan? {
@@ -503,9 +524,16 @@ pub fn Ledger.summary(self, id: UploadId) -> List<Change> {
 
   if @filings.get(id) is some(filing) { return [:filed(id, filing.plan, filing.index)] }
   upload = @uploads.get(id) else return []
-  var changes: List<Change> = [:begun(id, upload.plan)]
-  for number, extent in upload.pieces { changes.push(:stored(id, number, extent)) }
+  var changes: List<Change> = [:begun(id, upload.plan)], borrowed: Pieces = Map()
+  for number, extent in upload.pieces {
+    if upload.borrowed.has(number) {
+      borrowed[number] = extent
+    } else {
+      changes.push(:stored(id, number, extent))
+    }
+  }
 
+  if not borrowed.is_empty() { changes.push(:filled(id, borrowed)) }
   changes
 }
 

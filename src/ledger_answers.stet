@@ -49,6 +49,6 @@ fn Ledger.answer(self, change: Change) -> Reply? {
     :stored(id, number, extent) => @answer_put(id, number, extent.size, extent.digest)
     :withdrawn(id, number, digest) => @answer_withdraw(id, number, digest)
     :dropped(id, digest) => @answer_drop(id, digest)
-    :begun(_, _) | :lost(_, _) | :filed(_, _, _) | :freed(_) | :cut_off(_) => none
+    :begun(_, _) | :filled(_, _) | :lost(_, _) | :filed(_, _, _) | :freed(_) | :cut_off(_) => none
   }
 }

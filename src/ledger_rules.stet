@@ -235,6 +235,7 @@ fn accountant_of(change: Change) -> Str? {
   match change {
     :begun(id, _)
       | :stored(id, _, _)
+      | :filled(id, _)
       | :lost(id, _)
       | :filed(id, _, _)
       | :withdrawn(id, _, _)
