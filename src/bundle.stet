@@ -51,6 +51,9 @@ pub data HeldPiece { number: Size, digest: Digest }
 // Where some bytes are in the pack, and what they have to be.
 pub data Extent { at: Size, size: Size, digest: Digest }
 
+// The bytes that an Extent takes in memory, which is about what it takes on the disk.
+pub const extent_size = 48
+
 // Where each piece of a whole bundle is, in order.
 pub data Index { pieces: List<Extent> }
 

@@ -163,6 +163,10 @@ pub fn Sample.drop(self, connection: Str) -> Text {
   ask(connection, "DROP {@name} {hex_digest(@contents)}")
 }
 
+pub fn Sample.fill(self, connection: Str, source: Sample) -> Text {
+  ask(connection, "FILL {@name} {source.name}")
+}
+
 // Begins the upload, and sends every piece.
 pub fn Sample.upload(self, connection: Str) {
   expect @begin(connection).starts_with("MISSING")

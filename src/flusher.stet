@@ -15,6 +15,7 @@ pub shared port Writes = mailbox.Mailbox<Call, Outcome>
 pub type Write =
   | begin(UploadId, Plan)
   | piece(UploadId, number: Size, Blob)
+  | fill(UploadId, from_filing: Pieces)
   | loss(UploadId, damaged: Pieces)
   | filing(UploadId, Plan, index: Blob)
   | withdrawal(UploadId, number: Size, Digest)
@@ -24,6 +25,7 @@ pub spec fn Write.id(self) -> UploadId {
   match self {
     :begin(id, _)
       | :piece(id, _, _)
+      | :fill(id, _)
       | :loss(id, _)
       | :filing(id, _, _)
       | :withdrawal(id, _, _)
@@ -134,10 +136,12 @@ fn Batch.add(edit self, edit pack: Pack, edit journal: Journal, caller: Ticket, 
   @bytes += write.size()
 }
 
-fn Write.size(self) -> Size {
+// A fill has no bytes for the pack, but its list counts, since a start has to hold a whole record.
+fn Write.size(self) -> Int {
   match self {
     :begin(_, _) | :loss(_, _) | :withdrawal(_, _, _) | :drop(_, _) => 0
     :piece(_, _, blob) | :filing(_, _, blob) => blob.bytes.size
+    :fill(_, pieces) => pieces.size * bundle.extent_size
   }
 }
 
@@ -148,6 +152,7 @@ fn stage(edit pack: Pack, edit journal: Journal, write: Write) -> Change {
       (:begin(id, plan), :begun(to, recorded)) => to == id and recorded == plan
       (:piece(id, number, blob), :stored(to, stored, extent)) =>
         to == id and stored == number and place(_, _, blob) returned extent
+      (:fill(id, pieces), :filled(to, recorded)) => to == id and recorded == pieces
       (:loss(id, damaged), :lost(to, recorded)) => to == id and recorded == damaged
       (:filing(id, plan, blob), :filed(to, recorded, extent)) =>
         to == id and recorded == plan and Pack.add(_, blob) returned extent
@@ -160,6 +165,7 @@ fn stage(edit pack: Pack, edit journal: Journal, write: Write) -> Change {
   match write {
     :begin(id, plan) => :begun(id, plan)
     :piece(id, number, blob) => :stored(id, number, place(edit pack, edit journal, blob))
+    :fill(id, pieces) => :filled(id, pieces)
     :loss(id, damaged) => :lost(id, damaged)
     :filing(id, plan, index) => :filed(id, plan, pack.add(index))
     :withdrawal(id, number, digest) => :withdrawn(id, number, digest)

@@ -10,6 +10,7 @@ pub type Request =
   | show(Name)
   | withdraw(Name, number: Size, Digest)
   | drop(Name, Digest)
+  | fill(Name, source: Name)
   | put(Name, number: Size, size: PieceSize, Digest)  // The piece's bytes follow the line.
 
 // README.md says what each of these means.
@@ -49,6 +50,7 @@ pub fn parse_request(line: [u8]) -> Request? {
     ["WITHDRAW", name, number, digest] =>
       :withdraw(try Name.of(name), try parse_number(number), try parse_digest(digest))
     ["DROP", name, digest] => :drop(try Name.of(name), try parse_digest(digest))
+    ["FILL", name, source] => :fill(try Name.of(name), try Name.of(source))
     ["PUT", name, number, size, digest] => :put(
       try Name.of(name),
       try parse_number(number),

@@ -41,3 +41,8 @@ test "a request to take something back needs all of its words" {
   )
   expect parse_request(line) is none
 }
+
+test "a FILL has two names" {
+  expect parse_request("FILL a b") == :fill("a", "b")
+  expect parse_request(each("FILL", "FILL a", "FILL a b c", "FILL a/b c", "FILL a b/c")) is none
+}

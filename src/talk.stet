@@ -116,8 +116,12 @@ fn carry_out(
   // The reply is about this accountant's upload of the name that they asked for.
   claim if succeeds {
     match request {
-      :begin(name, _) | :status(name) | :finish(name) | :fetch(name) | :show(name) =>
-        uploads.is_status_of(UploadId { accountant, name }, result)
+      :begin(name, _)
+        | :status(name)
+        | :finish(name)
+        | :fetch(name)
+        | :show(name)
+        | :fill(name, _) => uploads.is_status_of(UploadId { accountant, name }, result)
       :put(name, number, _, digest) =>
         uploads.is_answer_to_put(UploadId { accountant, name }, number, digest, result)
       :drop(name, digest) =>
@@ -137,6 +141,7 @@ fn carry_out(
     uploads.put,
     uploads.withdraw,
     uploads.drop,
+    uploads.fill,
     uploads.finish,
   ]
 
@@ -149,6 +154,8 @@ fn carry_out(
     :withdraw(name, number, digest) =>
       uploads.withdraw(edit connection, UploadId { accountant, name }, number, digest)
     :drop(name, digest) => uploads.drop(UploadId { accountant, name }, digest)
+    :fill(name, source) =>
+      uploads.fill(edit connection, reader, UploadId { accountant, name }, source)
     :put(name, number, size, digest) => {
       blob = Blob(connection.read_exact(size))
       uploads.put(UploadId { accountant, name }, number, digest, blob)

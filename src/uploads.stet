@@ -7,7 +7,7 @@ import tasks
 import server/config
 import server/listener
 import server/slots
-import ./bundle { Digest, Extent, HeldPiece, Index, Plan, UploadId }
+import ./bundle { Digest, Extent, HeldPiece, Index, Name, Plan, UploadId }
 import ./doubts { Doubts }
 import ./flusher { Write }
 import ./ledger { Books, Filing, Pieces }
@@ -196,9 +196,9 @@ fn take_back(id: UploadId, take answer: Reply?, take write: Write) -> Reply fail
   save_for_answer(write)
 }
 
-// A FINISH has its upload to itself. So nothing is taken back between its reading and its filing,
-// and the first caller's reading serves them all. Those who take something back share a turn, so
-// that they can share a flush.
+// A FINISH or a FILL has its upload to itself. So nothing is taken back between its reading and its
+// saving, and the first caller's reading serves them all. Those who take something back share a
+// turn, so that they can share a flush.
 type Turn = alone | shared
 
 fn take_turn<R, E>(id: UploadId, turn: Turn, work: fn() -> R fails E) -> R fails E | Refusal {
@@ -292,8 +292,8 @@ fn file_if_whole(edit connection: listener.Connection, reader: Reader, id: Uploa
   }
 }
 
-// Reading a bundle holds one piece, and about three copies of its index, at 48 bytes a piece.
-const memory_per_piece = 3 * 48
+// Reading a bundle holds one piece, and about three copies of its index.
+const memory_per_piece = 3 * bundle.extent_size
 const most_memory_to_read = bundle.max_piece_size + memory_per_piece * bundle.max_piece_count
 
 fn memory_to_read(plan: Plan) -> Int { plan.piece_size + memory_per_piece * plan.piece_count() }
@@ -392,6 +392,61 @@ pub fn send_piece(edit connection: listener.Connection, piece: [u8]) {
 
   connection.send(protocol.piece_header(piece.size))
   connection.send(piece)
+}
+
+// Gives an upload the pieces that it lacks from `source`, which is a filing of the same accountant.
+pub fn fill(
+  edit connection: listener.Connection,
+  reader: Reader,
+  id: UploadId,
+  source: Name,
+) -> Reply {
+  claim if succeeds { is_status_of(id, result) }
+
+  source_id = UploadId { ..id, name: source }
+  take_turn(id, :alone, () => {
+    wait_for_take_backs(id)
+    plan = Books.plan(id) else fail Refusal.unknown
+    if Books.plan(source_id) is none { fail Refusal.unknown }
+    if Books.filing(id) is not none { fail Refusal.filed }
+    filing = Books.filing(source_id) else fail Refusal.conflict
+    if filing.plan.piece_size != plan.piece_size { fail Refusal.conflict }
+    fill_from(edit connection, reader, id, plan, filing)
+    status(id)
+  })
+}
+
+fn fill_from(
+  edit connection: listener.Connection,
+  reader: Reader,
+  id: UploadId,
+  plan: Plan,
+  filing: Filing,
+) {
+  connection.reserve_memory(memory_to_read(filing.plan) + memory_to_fill(plan))
+  index = read_index(reader, filing)
+  pieces = pieces_that_fit(plan, Books.missing(id) else fail Refusal.filed, index)
+  if pieces.is_empty() { return }
+  refuse_if_full()
+
+  // A spoiled piece mustn't be listed as held, or the accountant wouldn't know to send it.
+  for _, extent in pieces { _ = read_filed(reader, filing, extent) }
+
+  save(:fill(id, pieces))
+}
+
+// The list of pieces is copied on its way to the flusher, the journal and the books.
+fn memory_to_fill(plan: Plan) -> Int { 8 * bundle.extent_size * plan.piece_count() }
+
+fn pieces_that_fit(plan: Plan, missing: [Size], index: Index) -> Pieces {
+  var pieces: Pieces = Map()
+  for number in missing {
+    if index.pieces.get(number) is some(extent) and plan.size_of_piece(number) == extent.size {
+      pieces[number] = extent
+    }
+  }
+
+  pieces
 }
 
 fn read_index(reader: Reader, filing: Filing) -> Index fails Refusal {

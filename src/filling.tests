@@ -1,0 +1,109 @@
+// Filing a correction, with the pieces that didn't change filled in from an earlier filing.
+import server/scenarios { kill }
+import ./client { Sample, ask, held_line, pack_size, restart, sign_in, with_server }
+
+with scenarios
+
+const acme = Sample { name: "acme", contents: "income-12", piece_size: 6 }
+const gamma = Sample { ..acme, name: "gamma" }
+const fix = Sample { name: "fix", contents: "income-13", piece_size: 6 }
+
+fn file(sample: Sample, receipt: Int) {
+  sample.upload("ann")
+  expect_filed(sample, receipt)
+}
+
+fn expect_filed(sample: Sample, receipt: Int) {
+  expect sample.finish("ann") == "RECEIPT {receipt}"
+  expect sample.fetch("ann") == (sample.contents, "RECEIPT {receipt}")
+}
+
+fn begin_correction(sample: Sample) {
+  expect sample.begin("ann") == "MISSING 2 0-1"
+  expect sample.put("ann", 1) == "SAFE 1"
+}
+
+fn file_a_correction() {
+  begin_correction(fix)
+  size = pack_size()
+  for _ in 0..2 { expect fix.fill("ann", acme) == "MISSING 0" }
+  expect pack_size() == size
+  expect fix.show("ann")
+    == [fix.plan_line(), held_line(0, "income"), held_line(1, "-13"), "MISSING 0"]
+  expect_filed(fix, 3)
+}
+
+fn file_a_longer_one() {
+  long = Sample { name: "long", contents: "income-1234567", piece_size: 6 }
+  expect long.begin("ann") == "MISSING 3 0-2"
+  expect long.fill("ann", acme) == "MISSING 2 1-2"
+  for number in [1, 2] { expect long.put("ann", number) == "SAFE {number}" }
+  expect_filed(long, 4)
+}
+
+fn try_what_is_refused() {
+  for names in ["nope acme", "gamma nope", "fix nope"] {
+    expect ask("ann", "FILL {names}") == "ERR unknown"
+  }
+
+  expect [fix.fill("ann", acme), fix.fill("ann", gamma)] == ["ERR filed", "ERR filed"]
+  expect gamma.fill("ann", gamma) == "ERR conflict"
+
+  thirds = Sample { ..acme, name: "thirds", piece_size: 3 }
+  expect thirds.begin("ann") == "MISSING 3 0-2"
+  expect thirds.fill("ann", acme) == "ERR conflict"
+  expect thirds.status("ann") == "MISSING 3 0-2"
+  expect ask("ann", "FILL gamma") == "ERR bad_request"
+  expect sign_in("ann") == "WELCOME"
+}
+
+fn correct_the_correction() {
+  next = Sample { name: "next", contents: "income-14", piece_size: 6 }
+  begin_correction(next)
+  expect next.fill("ann", fix) == "MISSING 0"
+  kill()
+  restart()
+  expect next.status("ann") == "MISSING 0"
+  expect_filed(next, 5)
+}
+
+test "a correction only needs the pieces that changed" {
+  with_server(() => {
+    file(acme, 1)
+    file(Sample { ..acme, name: "beta" }, 2)
+    expect gamma.begin("ann") == "MISSING 2 0-1"
+    expect gamma.put("ann", 0) == "SAFE 0"
+
+    file_a_correction()
+    file_a_longer_one()
+    try_what_is_refused()
+    correct_the_correction()
+  })
+}
+
+test "a shorter bundle gets just the pieces that are the right size" {
+  with_server(() => {
+    file(acme, 1)
+    (contents, status) =
+      each(("inc", "MISSING 1 0"), ("income", "MISSING 0"), ("income-1", "MISSING 1 1"))
+    short = Sample { ..fix, contents }
+    expect short.begin("ann").starts_with("MISSING")
+    expect short.fill("ann", acme) == status
+    short.upload("ann")
+    expect_filed(short, 2)
+  })
+}
+
+test "a piece that was filled in counts as one that was sent" {
+  with_server(() => {
+    file(acme, 1)
+    expect fix.begin("ann") == "MISSING 2 0-1"
+    expect fix.fill("ann", acme) == "MISSING 0"
+    expect [fix.put("ann", 0), fix.put("ann", 1)] == ["SAFE 0", "ERR conflict"]
+    expect fix.finish("ann") == "ERR mismatch"
+    expect fix.withdraw_bytes("ann", 1, "-12") == "MISSING 1 1"
+    expect fix.put("ann", 1) == "SAFE 1"
+    expect_filed(fix, 2)
+    expect_filed(acme, 1)
+  })
+}
