@@ -100,3 +100,15 @@ test "of callers who race with different bytes for a piece, one wins for good" {
     for i in 0..3 { expect acme.put_bytes("ann", 0, "no {i}") == replies[i] }
   })
 }
+
+test "the pieces that are filled in count toward the bytes that bring a flush forward" {
+  with_server(flags: slow_flushes, () => {
+    acme.upload("ann")
+    expect acme.finish("ann") == "RECEIPT 1"
+    again = Sample { ..acme, name: "again" }
+    expect again.begin("ann") == "MISSING 5 0-4"
+    since = checkpoint()
+    expect again.fill("ann", acme) == "MISSING 0"
+    expect checkpoint().at - since.at < 500
+  })
+}

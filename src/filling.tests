@@ -1,6 +1,9 @@
 // Filing a correction, with the pieces that didn't change filled in from an earlier filing.
-import server/scenarios { kill }
-import ./client { Sample, ask, held_line, pack_size, restart, sign_in, with_server }
+import server/scenarios { kill, power_loss, write_file }
+import ./bundle { block_size }
+import ./client {
+  Sample, ask, damage, held_line, pack_file, pack_size, restart, sign_in, with_server,
+}
 
 with scenarios
 
@@ -105,5 +108,75 @@ test "a piece that was filled in counts as one that was sent" {
     expect fix.put("ann", 1) == "SAFE 1"
     expect_filed(fix, 2)
     expect_filed(acme, 1)
+  })
+}
+
+test "taking back a correction frees just the pieces that were sent, also after restarts" {
+  with_server(() => {
+    file(acme, 1)
+    begin_correction(fix)
+    expect fix.fill("ann", acme) == "MISSING 0"
+
+    // The first start replays the records, and the second the summary.
+    for _ in 0..each(0..=2) {
+      power_loss()
+      restart()
+    }
+
+    if each(false, true) {
+      expect fix.drop("ann") == "DROPPED"
+    } else {
+      expect [fix.withdraw("ann", 0), fix.withdraw("ann", 1)] == ["MISSING 1 0", "MISSING 2 0-1"]
+    }
+
+    size = pack_size()
+    other = Sample { name: "other", contents: "costs 700", piece_size: 6 }
+    other.upload("ann")
+    expect pack_size() == size + block_size
+    expect_filed(other, 2)
+    expect_filed(acme, 1)
+  })
+}
+
+test "nothing is filled in if the disk has spoiled a piece that's needed" {
+  with_server(() => {
+    file(acme, 1)
+    damage("-12")
+    expect fix.begin("ann") == "MISSING 2 0-1"
+    expect fix.fill("ann", acme) == "ERR damaged"
+    expect fix.status("ann") == "MISSING 2 0-1"
+
+    expect fix.put("ann", 1) == "SAFE 1"
+    expect fix.fill("ann", acme) == "MISSING 0"
+    expect_filed(fix, 2)
+  })
+}
+
+test "nothing is filled in from a filing whose bytes are gone" {
+  with_server(() => {
+    file(acme, 1)
+    kill()
+    write_file(pack_file, [])
+    restart()
+
+    // These are the same bytes, in the same blocks, but they can be taken back.
+    gamma.upload("ann")
+    begin_correction(fix)
+    expect fix.fill("ann", acme) == "ERR damaged"
+    expect fix.status("ann") == "MISSING 1 0"
+  })
+}
+
+test "a piece that's spoiled once it's filled in goes back on the missing list, and stays there" {
+  with_server(() => {
+    file(acme, 1)
+    begin_correction(fix)
+    expect fix.fill("ann", acme) == "MISSING 0"
+    damage("income")
+    if each(false, true) { restart() } else { expect fix.finish("ann") == "MISSING 1 0" }
+    expect fix.fill("ann", acme) == "ERR damaged"
+    expect fix.status("ann") == "MISSING 1 0"
+    expect fix.put("ann", 0) == "SAFE 0"
+    expect_filed(fix, 2)
   })
 }

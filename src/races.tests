@@ -1,7 +1,7 @@
 // Requests that race take effect one at a time, in some order.
 import tasks
 import server/scenarios { close, power_loss, set_disk_fault, wait, write_bytes }
-import ./client { Sample, acme, globex, hex_digest, restart, sign_in_many, with_server }
+import ./client { Sample, acme, globex, held_line, hex_digest, restart, sign_in_many, with_server }
 
 with scenarios
 
@@ -144,5 +144,103 @@ test "drops share their flushes" {
     connections = sign_in_many(3)
     set_disk_fault(:error_after(2), optional: true)
     expect tasks.map_index(3, i => samples[i].drop(connections[i])) == List.filled(3, "DROPPED")
+  })
+}
+
+// ## Filling in
+
+const fix = Sample { ..acme, name: "fix", contents: "income 13, costs 5" }
+
+// Runs the scene with acme filed, `fix` begun, and a second connection. Whatever it frees is then
+// written over, which mustn't harm acme.
+fn with_correction(scene: fn(Str)) {
+  with_server(flags: slow_flushes, () => {
+    acme.upload("ann")
+    expect acme.finish("ann") == "RECEIPT 1"
+    expect fix.begin("ann") == "MISSING 5 0-4"
+    [other] = sign_in_many(1) else panic("it makes one")
+    scene(other)
+    globex.upload("ann")
+    expect acme.fetch("ann") == (acme.contents, "RECEIPT 1")
+  })
+}
+
+test "a FILL that races a PUT never replaces a piece that's safe" {
+  is_put_first = each(false, true)
+  with_correction(other => {
+    replies = tasks.all(
+      () => after(100ms, () => fix.fill("ann", acme)),
+      () => after(if is_put_first { 0ms } else { 200ms }, () => fix.put(other, 2)),
+    )
+    expect replies == ("MISSING 0", if is_put_first { "SAFE 2" } else { "ERR conflict" })
+
+    power_loss()
+    restart()
+    winner = if is_put_first { fix } else { acme }
+    expect fix.show("ann").has(held_line(2, winner.piece(2)))
+    expect fix.drop("ann") == "DROPPED"
+  })
+}
+
+test "a FILL that races a WITHDRAW comes wholly before it or wholly after" {
+  delay = each(0ms, 100ms, 200ms)
+  with_correction(other => {
+    expect fix.put("ann", 0) == "SAFE 0"
+    replies = simulate(only: [], () => {
+      tasks.all(
+        () => after(100ms, () => fix.fill("ann", acme)),
+        () => after(delay, () => fix.withdraw(other, 0)),
+      )
+    })
+
+    expect replies.0 == "MISSING 0"
+    expect (replies.1, fix.status("ann")) is ("MISSING 5 0-4", "MISSING 0")
+      | ("MISSING 1 0", "MISSING 1 0")
+  })
+}
+
+test "a FILL that races a DROP leaves nothing in the next upload of that name" {
+  is_fill_first = each(false, true)
+  next = Sample { ..fix, contents: "nil." }
+  with_correction(other => {
+    replies = tasks.all(
+      () => after(if is_fill_first { 0ms } else { 200ms }, () => fix.fill("ann", acme)),
+      () => after(100ms, () => fix.drop(other)),
+    )
+    expect replies == (if is_fill_first { "MISSING 0" } else { "ERR unknown" }, "DROPPED")
+    expect next.begin("ann") == "MISSING 1 0"
+    power_loss()
+    restart()
+    expect next.status("ann") == "MISSING 1 0"
+  })
+}
+
+test "a FILL that races a FINISH comes wholly before it or wholly after" {
+  delay = each(0ms, 100ms, 200ms)
+  with_correction(other => {
+    for number in 1..5 { expect fix.put("ann", number) == "SAFE {number}" }
+    is_whole = each(false, true)
+    if is_whole { expect fix.put("ann", 0) == "SAFE 0" }
+    replies = simulate(only: [], () => {
+      tasks.all(
+        () => after(100ms, () => fix.fill("ann", acme)),
+        () => after(delay, () => fix.finish(other)),
+      )
+    })
+
+    fill_last = if is_whole { ("ERR filed", "RECEIPT 2") } else { ("MISSING 0", "MISSING 1 0") }
+    expect replies == ("MISSING 0", "RECEIPT 2") or replies == fill_last
+  })
+}
+
+test "fills of different uploads share a flush, and a repeat at the same time needs none" {
+  with_correction(other => {
+    second = Sample { ..fix, name: "second" }
+    expect second.begin(other) == "MISSING 5 0-4"
+    (samples, connections) = ([fix, second, fix], sign_in_many(3))
+    set_disk_fault(:error_after(1), optional: true)
+    replies = tasks.map_index(3, i => samples[i].fill(connections[i], acme))
+    expect replies == List.filled(3, "MISSING 0")
+    set_disk_fault(:ok)
   })
 }

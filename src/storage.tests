@@ -124,3 +124,56 @@ test "a second server can't use the same folder" {
     expect run_command("--listen 127.0.0.1:8091 --data data").exit_code == 3
   })
 }
+
+const copy_of_acme = Sample { ..acme, name: "copy" }
+
+fn file_acme_and_begin_a_copy() {
+  acme.upload("ann")
+  expect acme.finish("ann") == "RECEIPT 1"
+  expect copy_of_acme.begin("ann") == "MISSING 5 0-4"
+}
+
+test "nothing is filled in on a bad disk, and it can be once that's mended" {
+  with_server(() => {
+    file_acme_and_begin_a_copy()
+    set_disk_fault(each(:full, :error))
+    expect copy_of_acme.fill("ann", acme) == "ERR disk"
+    expect copy_of_acme.status("ann") == "MISSING 5 0-4"
+
+    set_disk_fault(:ok)
+    expect copy_of_acme.fill("ann", acme) == "MISSING 0"
+    set_disk_fault(:full, optional: true)
+    expect copy_of_acme.fill("ann", acme) == "MISSING 0"  // This has nothing to write.
+  })
+}
+
+test "what a FILL has answered for isn't lost to an earlier WITHDRAW or DROP that failed" {
+  with_server(() => {
+    file_acme_and_begin_a_copy()
+    expect copy_of_acme.fill("ann", acme) == "MISSING 0"
+    _ = with_failures(() => if each(false, true) {
+      copy_of_acme.drop("ann")
+    } else {
+      copy_of_acme.withdraw("ann", 2)
+    })
+
+    expect copy_of_acme.begin("ann").starts_with("MISSING")
+    expect copy_of_acme.fill("ann", acme) == "MISSING 0"
+    stop(each(Stop.all))
+    restart()
+    expect copy_of_acme.status("ann") == "MISSING 0"
+  })
+}
+
+test "a FILL that failed never undoes a later PUT or WITHDRAW" {
+  with_server(() => {
+    file_acme_and_begin_a_copy()
+    _ = with_failures(() => copy_of_acme.fill("ann", acme))
+    expect copy_of_acme.withdraw("ann", 2).starts_with("MISSING")
+    if each(false, true) { expect copy_of_acme.put_bytes("ann", 2, "nil.") == "SAFE 2" }
+    before = copy_of_acme.show("ann")
+    stop(each(Stop.all))
+    restart()
+    expect copy_of_acme.show("ann") == before
+  })
+}
