@@ -418,7 +418,8 @@ fn take_back_day(how: TakeBack) -> (Text, Heard) {
   )
 }
 
-fn take_back_day_until(how: TakeBack, ending: Ending, changes: Int, seed: Int) -> (Text, Heard) {
+// Runs the requests with the disk set to stop after that many changes, and leaves the server down.
+fn until<R>(ending: Ending, changes: Int, seed: Int, requests: fn() -> R) -> R {
   main_host().edit_disk(disk => {
     if ending is :kill { disk.snapshot_at = changes }
     if ending is :bad_disk {
@@ -428,7 +429,7 @@ fn take_back_day_until(how: TakeBack, ending: Ending, changes: Int, seed: Int) -
     }
   })
 
-  replies = take_back_day(how)
+  replies = requests()
   main_host().edit_disk(disk => disk.failing_changes.clear())
   if ending is :kill {
     kill()
@@ -491,7 +492,7 @@ test "taking back is all or nothing, and harms nothing else, whichever write it 
   (how, ending) = (each(TakeBack.all), each(Ending.all))
   (changes, seed) = (each(0..=changes_in_take_back), each(0..if ending is :kill { 1 } else { 8 }))
   with_pieces_to_take_back(each(eager, []), () => {
-    (reply, heard) = take_back_day_until(how, ending, changes, seed)
+    (reply, heard) = until(ending, changes, seed, () => take_back_day(how))
     restart()
     expect_take_back_kept(how, reply, heard)
   })
@@ -502,7 +503,7 @@ test "the same holds through a power cut at any write of the recovery" {
   (how, ending) = (each(TakeBack.all), each(Ending.power_cut, :kill))
   (first, second) = (each(0..=changes_in_take_back), each(0..=changes_in_recovery))
   with_pieces_to_take_back(eager, () => {
-    (reply, heard) = take_back_day_until(how, ending, first, seed: first + second)
+    (reply, heard) = until(ending, first, seed: first + second, () => take_back_day(how))
     has_recovered = crash_during_recovery(second, seed: first * 20 + second)
     if second == changes_in_recovery { expect has_recovered }
     restart()
@@ -534,5 +535,76 @@ test "room that's gone stays gone, whenever the recovery that finds so is cut sh
     samples = [anns, upload("ann", "large", "l", 9000, 9000).sample]
     for sample in samples { sample.upload("ann") }
     expect samples.map(sample => sample.finish("ann")) == ["RECEIPT 1", "RECEIPT 2"]
+  })
+}
+
+// ## Filling in
+
+const original = Sample { name: "acme", contents: "income-12", piece_size: 6 }
+const correction = Sample { name: "fix", contents: "income-13", piece_size: 6 }
+const changes_in_fill = 2
+
+fn with_correction_to_fill(scene: fn()) {
+  with_server(() => {
+    for i, sample in [original, Sample { ..original, name: "beta" }] {
+      sample.upload("ann")
+      expect sample.finish("ann") == "RECEIPT {i + 1}"
+    }
+
+    expect correction.begin("ann") == "MISSING 2 0-1"
+    expect correction.put("ann", 1) == "SAFE 1"
+    scene()
+  })
+}
+
+fn fill_correction() -> Text { correction.fill("ann", original) }
+
+fn expect_fill_kept(reply: Str) {
+  status = correction.status("ann")
+  expect status == "MISSING 0" or (status == "MISSING 1 0" and reply is "" | "ERR disk")
+  expect fill_correction() == "MISSING 0"
+
+  // If the books had forgotten whose the piece's room is, another piece would now get it.
+  if each(false, true) {
+    expect correction.withdraw("ann", 0) == "MISSING 1 0"
+    anns_other = Sample { ..anns, name: "other" }
+    anns_other.upload("ann")
+    expect fill_correction() == "MISSING 0"
+  }
+
+  expect correction.finish("ann") == "RECEIPT 3"
+  expect correction.fetch("ann") == (correction.contents, "RECEIPT 3")
+  expect original.fetch("ann") == (original.contents, "RECEIPT 1")
+}
+
+test "the sweeps reach every write of a FILL" {
+  with_correction_to_fill(() => {
+    before = changes_so_far()
+    expect fill_correction() == "MISSING 0"
+    expect changes_so_far() - before == changes_in_fill
+  })
+}
+
+test "a FILL that was answered lasts, whichever write it ends at, and then the recovery" {
+  set_time_limit(120s)
+  (ending, seed) = (each(Ending.all), each(0..4))
+
+  // A cut just after the last flush still comes before the reply, so this goes one further.
+  (first, second) = (each(0..=changes_in_fill + 1), each(0..=changes_in_recovery))
+  with_correction_to_fill(() => {
+    reply = until(ending, first, seed, fill_correction)
+    if first > changes_in_fill { expect reply == "MISSING 0" }
+    has_recovered = crash_during_recovery(second, seed: seed * 25 + second)
+    if second == changes_in_recovery { expect has_recovered }
+    restart()
+    expect_fill_kept(reply)
+  })
+}
+
+test "a FILL that was answered lasts through whatever faults the simulation finds" {
+  with_correction_to_fill(() => {
+    reply = simulate(fill_correction)
+    expect sign_in("ann") == "WELCOME"
+    expect_fill_kept(reply)
   })
 }
