@@ -8,11 +8,11 @@ import ./client {
 
 with scenarios
 
-type Accountant = ann | bo
+type Which = Int where 0 <= it <= 1
 type Version = original | amended
 type PieceNumber = Int where 0 <= it <= 1
 
-// Each accountant has one upload, and two versions of the bundle to mix up.
+// There are two uploads, and two versions of the bundle to mix up.
 type Request =
   | begin(Version)
   | put(Version, PieceNumber)
@@ -21,19 +21,23 @@ type Request =
   | fetch
   | withdraw(Version, PieceNumber)
   | drop(Version)
+  | fill(from: Which)
 
-type Action = ask(Accountant, Request) | kill | power_cut | move_pack
+type Action = ask(Which, Request) | kill | power_cut | move_pack
 type Actions = List<Action> where it.size <= 24
 
-fn sample(version: Version) -> Sample {
-  Sample {
-    name: "return",
-    contents: if version is :original { "abc" } else { "xyz" },
-    piece_size: 2,
-  }
+data Model {
+  who: Text,
+  name: Text,
+  begun: Version? = none,
+  pieces: [Version?; 2] = [none, none],
+  blocks: [Int; 2] = [0, 0],  // The room that was taken for each piece.
+  receipt: Int? = none,
 }
 
-data Model { begun: Version? = none, pieces: [Version?; 2] = [none, none], receipt: Int? = none }
+fn Model.sample(self, version: Version) -> Sample {
+  Sample { name: @name, contents: if version is :original { "abc" } else { "xyz" }, piece_size: 2 }
+}
 
 // What the accountants share. Each piece takes one block, and so does a filing's list of pieces.
 data Common { filings: Int = 0, blocks: Int = 0, free_blocks: Int = 0 }
@@ -51,10 +55,10 @@ fn Model.status(self) -> Text {
 
 fn Model.show(self) -> List<Text> {
   version = @begun else return ["ERR unknown"]
-  var lines: List<Text> = [sample(version).plan_line()]
+  var lines: List<Text> = [@sample(version).plan_line()]
   for number, piece in @pieces {
     if piece is some(held) and @receipt is none {
-      lines.push(held_line(number, sample(held).piece(number)))
+      lines.push(held_line(number, @sample(held).piece(number)))
     }
   }
 
@@ -71,6 +75,7 @@ fn Model.put(edit self, version: Version, number: PieceNumber, edit common: Comm
   if @receipt is not none { return "ERR filed" }
   if @pieces[number] is none {
     @pieces[number] = version
+    @blocks[number] = 1
     if common.free_blocks > 0 { common.free_blocks -= 1 } else { common.blocks += 1 }
   }
 
@@ -83,7 +88,7 @@ fn Model.withdraw(edit self, version: Version, number: PieceNumber, edit common:
   if @pieces[number] is some(held) {
     if held != version { return "ERR conflict" }
     @pieces[number] = none
-    common.free_blocks += 1
+    common.free_blocks += replace(edit @blocks[number], 0)
   }
 
   @status()
@@ -92,9 +97,21 @@ fn Model.withdraw(edit self, version: Version, number: PieceNumber, edit common:
 fn Model.drop(edit self, version: Version, edit common: Common) -> Text {
   if @receipt is not none { return "ERR filed" }
   if @begun is some(begun) and begun != version { return "ERR conflict" }
-  common.free_blocks += @pieces.count(piece => piece is not none)
-  self = Model {}
+  common.free_blocks += @blocks.sum()
+  self = Model { who: @who, name: @name }
   "DROPPED"
+}
+
+// All the bundles have the same sizes.
+fn Model.fill(edit self, source: Model) -> Text {
+  if @begun is none or source.begun is none { return "ERR unknown" }
+  if @receipt is not none { return "ERR filed" }
+  if source.receipt is none { return "ERR conflict" }
+  for number in 0..2 {
+    if @pieces[number] is none { @pieces[number] = source.pieces[number] }
+  }
+
+  @status()
 }
 
 fn Model.finish(edit self, edit common: Common) -> Text {
@@ -126,33 +143,47 @@ fn start_without_pack(models: [Model], edit common: Common) {
   restart()
 }
 
-fn compare(who: Str, request: Request, edit model: Model, edit common: Common) {
+fn compare(which: Which, request: Request, edit models: [Model; 2], edit common: Common) {
+  var model = models[which]
+  who = model.who
   match request {
-    :begin(version) => expect sample(version).begin(who) == model.begin(version)
+    :begin(version) => expect model.sample(version).begin(who) == model.begin(version)
     :put(version, number) =>
-      expect sample(version).put(who, number) == model.put(version, number, edit common)
-    :send_all(version) => for step in [Request.begin(version), :put(version, 1), :put(version, 0)] {
-      compare(who, step, edit model, edit common)
+      expect model.sample(version).put(who, number) == model.put(version, number, edit common)
+    :send_all(version) => {
+      for step in [Request.begin(version), :put(version, 1), :put(version, 0)] {
+        compare(which, step, edit models, edit common)
+      }
+
+      return
     }
-    :withdraw(version, number) =>
-      expect sample(version).withdraw(who, number) == model.withdraw(version, number, edit common)
-    :drop(version) => expect sample(version).drop(who) == model.drop(version, edit common)
-    :finish => expect sample(:original).finish(who) == model.finish(edit common)
+    :withdraw(version, number) => expect model.sample(version).withdraw(who, number)
+      == model.withdraw(version, number, edit common)
+    :drop(version) => expect model.sample(version).drop(who) == model.drop(version, edit common)
+    :fill(from) => {
+      name = models[from].name
+      source = models.first_where(own => own.who == who and own.name == name)
+        else Model { who, name }
+      expect model.sample(:original).fill(who, source.sample(:original)) == model.fill(source)
+    }
+    :finish => expect model.sample(:original).finish(who) == model.finish(edit common)
     :fetch => {
-      bundle = sample(model.begun else :original)
+      bundle = model.sample(model.begun else :original)
       contents = if model.receipt is none { "" } else { bundle.contents }
       expect bundle.fetch(who) == (contents, model.status())
     }
   }
+
+  models[which] = model
 }
 
-test "the server agrees with a plain model" (actions: Actions) {
+fn compare_all(take models: [Model; 2], actions: [Action]) {
   with_server(flags: ["--compact-bytes", "1"], () => {
-    var models = [Model {}, Model {}], common = Common {}
+    var common = Common {}
     expect sign_in("bo") == "WELCOME"
     for action in actions {
       match action {
-        :ask(who, request) => compare(who.name, request, edit models[Int(who)], edit common)
+        :ask(which, request) => compare(which, request, edit models, edit common)
         :kill | :power_cut => {
           if action is :kill { kill() } else { power_loss() }
           restart()
@@ -164,20 +195,38 @@ test "the server agrees with a plain model" (actions: Actions) {
         }
       }
 
-      for who in Accountant.all {
-        expect sample(:original).status(who.name) == models[Int(who)].status()
-        expect sample(:original).show(who.name) == models[Int(who)].show()
+      for model in models {
+        expect model.sample(:original).status(model.who) == model.status()
+        expect model.sample(:original).show(model.who) == model.show()
       }
 
       expect pack_size() == common.blocks * block_size
     }
 
     // However far each has got, they end by finishing and fetching.
-    for who in Accountant.all {
-      version = models[Int(who)].begun else :original
+    for which in 0..2 {
+      version = models[which].begun else :original
       for request in [Request.send_all(version), :finish, :finish, :fetch] {
-        compare(who.name, request, edit models[Int(who)], edit common)
+        compare(which, request, edit models, edit common)
       }
     }
   })
+}
+
+test "the server agrees with a plain model" (actions: Actions) {
+  compare_all([Model { who: "ann", name: "return" }, Model { who: "bo", name: "return" }], actions)
+}
+
+test "it does so too as a filing is corrected" (actions: Actions) {
+  start: List<Action> = [
+    :ask(0, :send_all(:original)),
+    :ask(0, :finish),
+    :ask(1, :begin(:original)),
+    :ask(1, :put(:amended, 1)),
+    :ask(1, :fill(0)),
+  ]
+  compare_all(
+    [Model { who: "ann", name: "return" }, Model { who: "ann", name: "fix" }],
+    start + actions,
+  )
 }

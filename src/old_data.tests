@@ -45,11 +45,17 @@ fn contents_of(blocks: [Text]) -> List<u8> {
 const filed = Sample { name: "filed", contents: "nil", piece_size: 6 }
 const acme = Sample { name: "acme", contents: "income-12", piece_size: 6 }
 
-test "an old upload can be shown, put right or dropped, and its room is used again" {
+fn with_old_folder(scene: fn()) {
   with_machine(autostart: false, () => {
     write_file("data/journal", contents_of(old_journal))
     write_file(pack_file, contents_of(old_pack))
     restart()
+    scene()
+  })
+}
+
+test "an old upload can be shown, put right or dropped, and its room is used again" {
+  with_old_folder(() => {
     expect acme.show("ann")
       == [acme.plan_line(), held_line(0, "incone"), held_line(1, "-12"), "MISSING 0"]
 
@@ -65,5 +71,16 @@ test "an old upload can be shown, put right or dropped, and its room is used aga
     expect acme.fetch("ann") == (acme.contents, "RECEIPT 2")
     expect filed.drop("ann") == "ERR filed"
     expect filed.fetch("ann") == (filed.contents, "RECEIPT 1")
+  })
+}
+
+test "an old filing can fill in a new upload" {
+  with_old_folder(() => {
+    again = Sample { ..filed, name: "again" }
+    expect again.begin("ann") == "MISSING 1 0"
+    expect again.fill("ann", filed) == "MISSING 0"
+    expect pack_size() == old_pack.size * block_size
+    expect again.finish("ann") == "RECEIPT 2"
+    expect again.fetch("ann") == ("nil", "RECEIPT 2")
   })
 }

@@ -18,7 +18,11 @@ fn get_as_far_as(progress: Progress, sample: Sample) {
 }
 
 // Bo tries every request at every stage of his own upload.
-fn expect_replies_of_an_empty_server(receipt: Str) {
+fn expect_replies_of_an_empty_server(hers: Sample, receipt: Str) {
+  other = Sample { ..acme, name: "other" }
+  expect other.begin("bo") == "MISSING 5 0-4"
+  expect [other.fill("bo", hers), hers.fill("bo", other)] == ["ERR unknown", "ERR unknown"]
+
   expect [acme.status("bo"), acme.put("bo", 1), acme.finish("bo")] == List.filled(3, "ERR unknown")
   expect acme.fetch("bo") == ("", "ERR unknown")
   expect acme.show("bo") == ["ERR unknown"]
@@ -29,6 +33,7 @@ fn expect_replies_of_an_empty_server(receipt: Str) {
 
   expect [acme.begin("bo"), acme.status("bo"), acme.finish("bo")] == List.filled(3, "MISSING 5 0-4")
   expect acme.put("bo", 1) == "SAFE 1"
+  expect other.fill("bo", acme) == "ERR conflict"
   expect acme.fetch("bo") == ("", "MISSING 4 0 2-4")
   expect acme.show("bo") == [acme.plan_line(), held_line(1, acme.piece(1)), "MISSING 4 0 2-4"]
 
@@ -37,6 +42,8 @@ fn expect_replies_of_an_empty_server(receipt: Str) {
   expect [acme.finish("bo"), acme.begin("bo"), acme.status("bo")].all(reply => reply == receipt)
   expect [acme.put("bo", 1), acme.withdraw("bo", 1), acme.drop("bo")] == List.filled(3, "ERR filed")
   expect acme.fetch("bo") == (acme.contents, receipt)
+  expect other.fill("bo", acme) == "MISSING 0"
+  expect other.show("bo").has(held_line(0, acme.piece(0)))
 }
 
 test "Bo can't tell what Ann has uploaded, and can't change it" {
@@ -53,7 +60,10 @@ test "Bo can't tell what Ann has uploaded, and can't change it" {
 
     before = hers.fetch("ann")
     expect sign_in("bo") == "WELCOME"
-    expect_replies_of_an_empty_server(if progress is :filed { "RECEIPT 2" } else { "RECEIPT 1" })
+    expect_replies_of_an_empty_server(
+      hers,
+      if progress is :filed { "RECEIPT 2" } else { "RECEIPT 1" },
+    )
     expect sign_in("ann") == "WELCOME"
     expect hers.fetch("ann") == before
   })
