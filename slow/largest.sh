@@ -1,5 +1,5 @@
 #!/bin/sh
-# Uploads, recovers, files, fetches and takes back the largest bundle, in 17 GiB of free disk.
+# Uploads, recovers, files, fetches, takes back and corrects the largest bundle, in 17 GiB of free disk.
 # Set PROGRAM to the built server's absolute path, and PORT to a free port.
 set -e
 scripts=$(realpath "$(dirname "$0")/../test")
@@ -9,3 +9,5 @@ cd "$folder"
 "$scripts/filing_day.py" largest
 rm -r data
 "$scripts/taking_back.py" largest
+rm -r data
+"$scripts/correcting.py" largest

@@ -11,6 +11,7 @@ part ledger_answers, ledger_rules
 import bytes { Bytes }
 import sorted
 import ./bundle { Digest, Extent, HeldPiece, Index, Plan, UploadId }
+import ./piece_set { PieceSet }
 import ./protocol { Reply }
 import ./room { Room, Stretch, blocks_of }
 
@@ -76,7 +77,7 @@ pub fn Change.is_final(self) -> Bool {
 
 // `borrowed` has the numbers of the pieces that were filled in. Their blocks are a filing's, so
 // they never come free.
-data Upload { plan: Plan, pieces: Pieces = Map(), borrowed: Set<Size> = Set() }
+data Upload { plan: Plan, pieces: Pieces = Map(), borrowed: PieceSet = PieceSet.new() }
 
 // A finished upload. Its list of pieces is at `index` in the pack, so it takes little room here.
 pub data Filing { receipt: Int, plan: Plan, index: Extent }
@@ -263,7 +264,9 @@ fn Ledger.apply(edit self, change: Change) {
 
       // A piece that has been sent again since the damage was found is somewhere else, and stays.
       upload.pieces.retain((number, extent) => damaged.get(number) != extent)
-      upload.borrowed.retain(number => upload.pieces.has(number))
+      for number, _ in damaged {
+        if not upload.pieces.has(number) { upload.borrowed.remove(number) }
+      }
     }
     :filed(id, plan, index) => {
       if @filings.has(id) { return }
@@ -328,11 +331,11 @@ fn Upload.needs(self, number: Size, extent: Extent) -> Bool {
 fn Upload.withdraw(edit self, number: Size, digest: Digest) -> Extent? {
   if @pieces.get(number)?.digest != digest { return none }
   extent = @pieces.swap_remove(number)
-  was_borrowed = @borrowed.swap_remove(number)
+  was_borrowed = @borrowed.has(number)
+  @borrowed.remove(number)
 
   // This gives the memory back, each time that half of the pieces have gone.
   if @pieces.size.count_ones() <= 1 { @pieces.shrink_to_fit() }
-  if @borrowed.size.count_ones() <= 1 { @borrowed.shrink_to_fit() }
   if was_borrowed { none } else { extent }
 }
 

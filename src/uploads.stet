@@ -423,30 +423,31 @@ fn fill_from(
   plan: Plan,
   filing: Filing,
 ) {
-  connection.reserve_memory(memory_to_read(filing.plan) + memory_to_fill(plan))
-  index = read_index(reader, filing)
-  pieces = pieces_that_fit(plan, Books.missing(id) else fail Refusal.filed, index)
-  if pieces.is_empty() { return }
+  numbers = numbers_to_fill(Books.missing(id) else fail Refusal.filed, plan, filing.plan)
+  if numbers.is_empty() { return }
+
+  // Other callers may fill the books while this one waits.
+  refuse_if_full()
+  connection.reserve_memory(memory_to_read(filing.plan) + memory_to_fill_a_piece * numbers.size)
   refuse_if_full()
 
-  // A spoiled piece mustn't be listed as held, or the accountant wouldn't know to send it.
-  for _, extent in pieces { _ = read_filed(reader, filing, extent) }
+  index = read_index(reader, filing)
+  var pieces: Pieces = Map()
+  for number in numbers {
+    // A spoiled piece mustn't be listed as held, or the accountant wouldn't know to send it.
+    _ = read_filed(reader, filing, index.pieces[number])
+    pieces[number] = index.pieces[number]
+  }
 
   save(:fill(id, pieces))
 }
 
-// The list of pieces is copied on its way to the flusher, the journal and the books.
-fn memory_to_fill(plan: Plan) -> Int { 8 * bundle.extent_size * plan.piece_count() }
+// The caller, the mailbox, the batch, the journal's record and the books each have a copy.
+const memory_to_fill_a_piece = 5 * bundle.extent_size
 
-fn pieces_that_fit(plan: Plan, missing: [Size], index: Index) -> Pieces {
-  var pieces: Pieces = Map()
-  for number in missing {
-    if index.pieces.get(number) is some(extent) and plan.size_of_piece(number) == extent.size {
-      pieces[number] = extent
-    }
-  }
-
-  pieces
+fn numbers_to_fill(take missing: List<Size>, plan: Plan, source: Plan) -> List<Size> {
+  missing.retain(number => source.size_of_piece(number) == plan.size_of_piece(number))
+  missing
 }
 
 fn read_index(reader: Reader, filing: Filing) -> Index fails Refusal {

@@ -138,6 +138,39 @@ def full_books_can_be_given_up(bundle):
         assert Bundle("next", 1, 1).begin() == [0]
 
 
+def fills_stop_when_the_books_are_full(bundle, callers):
+    """One line adds a whole bundle's pieces to the books. These would take more than all the memory."""
+    names = [f"copy-{number}" for number in range(500_000 // bundle.count)]
+    plan = f"{bundle.count * bundle.piece_size} {bundle.piece_size} {bundle.digest}"
+
+    def ask_of_each(request, names):
+        def ask_share(caller):
+            client, replies = Client(), {}
+            for name in names[caller::callers]:
+                replies[name] = client.ask(request.format(name))
+                if replies[name] == "ERR busy":
+                    break
+            return replies
+
+        return {name: reply for share in at_once(ask_share, range(callers)) for name, reply in share.items()}
+
+    shutil.rmtree("data")
+    with small_server():
+        bundle.send(bundle.begin(), callers=24)
+        assert Client().ask(f"FINISH {bundle.name}") == "RECEIPT 1"
+        ask_of_each("BEGIN {} " + plan, names)
+
+    with small_server():
+        replies = ask_of_each("FILL {} " + bundle.name, names)
+        assert set(replies.values()) - {"ERR busy"} == {"MISSING 0", "ERR full"}
+        filled = [name for name, reply in replies.items() if reply == "MISSING 0"]
+        assert Client().ask(f"FILL {filled[0]} {bundle.name}") == "MISSING 0"
+
+    with small_server():
+        receipts = ask_of_each("FINISH {}", filled)
+        assert set(receipts.values()) == {f"RECEIPT {index + 2}" for index in range(len(filled))}
+
+
 everyone_fetches()
 
 # The listener only waits for memory before a reply of over 64 KiB, or a read of over 128 KiB.
@@ -148,3 +181,5 @@ for index, (count, piece_size) in enumerate(shapes):
 nobody_who_takes_back_is_cut_off(Bundle("mistake", MAX_PIECES, 100))
 full_books_can_be_filed(Bundle("last", MAX_PIECES, 100), f"RECEIPT {len(shapes) + 2}")
 full_books_can_be_given_up(Bundle("unwanted", MAX_PIECES, 100))
+for count, callers in [(MAX_PIECES, 1), (4000, 32), (200, 32)]:
+    fills_stop_when_the_books_are_full(Bundle("original", count, 100), callers)

@@ -10,6 +10,7 @@ import subprocess
 import sys
 import time
 from concurrent.futures import ThreadPoolExecutor
+from contextlib import contextmanager
 
 PORT = int(os.environ["PORT"])
 MAX_PIECES, MAX_PIECE_SIZE = 1 << 14, 1 << 20
@@ -22,6 +23,20 @@ def start_server(*flags, **settings):
     server = subprocess.Popen([*COMMAND, *flags], env={**ENV, **settings}, stdout=subprocess.PIPE)
     assert server.stdout.readline().startswith(b"listening"), "the server didn't start"
     return server
+
+
+@contextmanager
+def server_until_killed():
+    server = start_server()
+    try:
+        yield server
+    finally:
+        server.kill()
+        server.wait()
+
+
+def pack_size():
+    return os.path.getsize("data/pieces")
 
 
 def expect_refusal_without_pack():

@@ -1,5 +1,5 @@
 #!/usr/bin/env python3
-"""Checks that the built server reads a bundle once, however often and however it's finished.
+"""Checks that the built server reads a bundle once, however often and however it's finished or filled.
 
 PROGRAM and PORT have to be set.
 """
@@ -23,15 +23,15 @@ def spoil_last_piece():
         pack.write(bytes(16))
 
 
-def expect_one_reading(server, name, answer):
+def expect_one_reading(server, request, answer):
     clients = [Client() for _ in range(CALLERS)]
     before = bytes_read(server)
     with ThreadPoolExecutor(CALLERS) as pool:
         for _ in range(3):
-            assert set(pool.map(lambda client: client.ask(f"FINISH {name}"), clients)) == {answer}
+            assert set(pool.map(lambda client: client.ask(request), clients)) == {answer}
 
     readings = (bytes_read(server) - before) / (PIECES * MAX_PIECE_SIZE)
-    assert round(readings) == 1, f"the {name} bundle was read {readings:.0f} times"
+    assert round(readings) == 1, f"{request} read the bundle {readings:.0f} times"
 
 
 if not os.path.exists("/proc/self/io"):
@@ -49,6 +49,9 @@ try:
         bundle.send(bundle.begin(), callers=1)
         if name == "spoiled":
             spoil_last_piece()
-        expect_one_reading(server, name, answer)
+        expect_one_reading(server, f"FINISH {name}", answer)
+
+    Bundle("again", PIECES, MAX_PIECE_SIZE).begin()
+    expect_one_reading(server, "FILL again whole", "MISSING 0")
 finally:
     server.kill()

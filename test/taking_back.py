@@ -8,25 +8,10 @@ import shutil
 import sys
 import threading
 from concurrent.futures import ThreadPoolExecutor
-from contextlib import contextmanager
 
-from filing_day import CALLERS, MAX_PIECE_SIZE, MAX_PIECES, Bundle, Client, start_server, timed
+from filing_day import CALLERS, MAX_PIECE_SIZE, MAX_PIECES, Bundle, Client, pack_size, server_until_killed, timed
 
 MIB = 1 << 20
-
-
-@contextmanager
-def server_until_killed():
-    server = start_server()
-    try:
-        yield server
-    finally:
-        server.kill()
-        server.wait()
-
-
-def pack_size():
-    return os.path.getsize("data/pieces")
 
 
 def send(bundle, callers=8):
