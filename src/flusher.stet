@@ -162,6 +162,9 @@ fn stage(edit pack: Pack, edit journal: Journal, write: Write) -> Change {
     }
   }
 
+  // A fill puts nothing in the pack.
+  claim if write is :fill(_, _) { Pack.add never called and Pack.overwrite never called }
+
   match write {
     :begin(id, plan) => :begun(id, plan)
     :piece(id, number, blob) => :stored(id, number, place(edit pack, edit journal, blob))

@@ -107,6 +107,11 @@ pub type Ledger {
     every number, extent in upload.pieces { upload.plan.size_of_piece(number) == extent.size }
   }
 
+  // Only a piece that's held is borrowed.
+  claim every _, upload in @uploads {
+    every number: Size { upload.pieces.has(number) or not upload.borrowed.has(number) }
+  }
+
   // Whatever is applied, a filing stays as it is, with the same receipt.
   claim every method {
     every id, filing in old @filings { @filings.get(id) == filing }
@@ -190,10 +195,12 @@ fn Ledger.apply(edit self, change: Change) {
     }
   }
 
-  // A piece only comes to be held by being stored.
+  // A piece only comes to be held by being stored or filled in.
   claim every id: UploadId, number: Size {
     if @piece(id, number) is some(extent) {
-      (old self).piece(id, number) == extent or change == :stored(id, number, extent)
+      (old self).piece(id, number) == extent
+        or change == :stored(id, number, extent)
+        or (change is :filled(to, pieces) and to == id and pieces.get(number) == extent)
     }
   }
 
@@ -214,12 +221,13 @@ fn Ledger.apply(edit self, change: Change) {
     @filings.size == old @filings.size
   }
 
-  // A block only comes free if it had a piece that's taken back, or bytes that lost a race.
+  // A block only comes free if it had a piece that was sent and is taken back, or bytes that lost a
+  // race.
   claim every block: Int {
     if @room.has(block) and not (old self).room.has(block) {
       match change {
         :withdrawn(id, _, _) | :dropped(id, _) => any number: Size {
-          (old self).is_in_piece(block, id, number) and @piece(id, number) is none
+          (old self).is_in_own_piece(block, id, number) and @piece(id, number) is none
         }
         :stored(id, number, extent) => blocks_of(extent).has(block) and @piece(id, number) != extent
         :freed(stretch) => stretch.has(block)
@@ -228,10 +236,10 @@ fn Ledger.apply(edit self, change: Change) {
     }
   }
 
-  // All the blocks of what's taken back come free.
+  // All the blocks of what was sent and is taken back come free.
   claim if change is :withdrawn(id, _, _) | :dropped(id, _) {
     every block: Int, number: Size {
-      if (old self).is_in_piece(block, id, number) and @piece(id, number) is none {
+      if (old self).is_in_own_piece(block, id, number) and @piece(id, number) is none {
         @room.has(block)
       }
     }
@@ -259,15 +267,7 @@ fn Ledger.apply(edit self, change: Change) {
       }
     }
     :filled(id, pieces) => if edit @uploads.get(id) is some(upload) { upload.fill(pieces) }
-    :lost(id, damaged) => {
-      edit upload = @uploads.get(id) else return
-
-      // A piece that has been sent again since the damage was found is somewhere else, and stays.
-      upload.pieces.retain((number, extent) => damaged.get(number) != extent)
-      for number, _ in damaged {
-        if not upload.pieces.has(number) { upload.borrowed.remove(number) }
-      }
-    }
+    :lost(id, damaged) => if edit @uploads.get(id) is some(upload) { upload.lose(damaged) }
     :filed(id, plan, index) => {
       if @filings.has(id) { return }
       @uploads.swap_remove(id)
@@ -315,12 +315,41 @@ fn Upload.store(edit self, number: Size, extent: Extent) -> Bool {
 }
 
 fn Upload.fill(edit self, pieces: Pieces) {
+  claim @plan == old @plan
+  claim every number: Size {
+    if pieces.get(number) is some(extent) and (old self).needs(number, extent) {
+      @pieces.get(number) == extent and @borrowed.has(number)
+    } else {
+      @pieces.get(number) == (old @pieces).get(number)
+        and @borrowed.has(number) == (old @borrowed).has(number)
+    }
+  }
+
   for number, extent in pieces {
     if @needs(number, extent) {
       @pieces[number] = extent
       @borrowed.add(number)
     }
   }
+}
+
+// A piece that has been sent again since the damage was found is somewhere else, and stays.
+fn Upload.lose(edit self, damaged: Pieces) {
+  claim @plan == old @plan
+  claim every number: Size {
+    if damaged.has(number) and damaged.get(number) == (old @pieces).get(number) {
+      not @pieces.has(number) and not @borrowed.has(number)
+    } else {
+      @pieces.get(number) == (old @pieces).get(number)
+        and @borrowed.has(number) == (old @borrowed).has(number)
+    }
+  }
+
+  for number, extent in damaged {
+    if @pieces.get(number) == extent { @borrowed.remove(number) }
+  }
+
+  @pieces.retain((number, extent) => damaged.get(number) != extent)
 }
 
 fn Upload.needs(self, number: Size, extent: Extent) -> Bool {
@@ -529,6 +558,27 @@ pub fn Ledger.summary(self, id: UploadId) -> List<Change> {
   upload = @uploads.get(id) else return []
   var changes: List<Change> = [:begun(id, upload.plan)], borrowed: Pieces = Map()
   for number, extent in upload.pieces {
+    invariant every other: Size {
+      borrowed.get(other)
+        == if not _rest.has(other) and upload.borrowed.has(other) {
+          upload.pieces.get(other)
+        } else {
+          none
+        }
+    }
+
+    invariant every other: Size {
+      slot_after_all(:unknown, id, other, changes) == :open(
+        upload.plan,
+        if _rest.has(other) or upload.borrowed.has(other) {
+          none
+        } else {
+          upload.pieces.get(other)
+        },
+        false,
+      )
+    }
+
     if upload.borrowed.has(number) {
       borrowed[number] = extent
     } else {

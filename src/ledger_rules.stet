@@ -2,29 +2,33 @@
 part of ledger
 
 // All that the books say about one piece of one upload, apart from the receipt.
-spec type Slot = unknown | open(Plan, held: Extent?) | filed(Plan, index: Extent)
+spec type Slot = unknown | open(Plan, held: Extent?, is_borrowed: Bool) | filed(Plan, index: Extent)
 
 spec fn Ledger.slot(self, id: UploadId, number: Size) -> Slot {
   if @filings.get(id) is some(filing) { return :filed(filing.plan, filing.index) }
   upload = @uploads.get(id) else return :unknown
-  :open(upload.plan, upload.pieces.get(number))
+  :open(upload.plan, upload.pieces.get(number), upload.borrowed.has(number))
 }
 
 spec fn slot_after(slot: Slot, id: UploadId, number: Size, change: Change) -> Slot {
   if change.id() != id or slot is :filed(_, _) { return slot }
   match change {
-    :begun(_, plan) if slot is :unknown => :open(plan, none)
+    :begun(_, plan) if slot is :unknown => :open(plan, none, false)
     :stored(_, stored, extent)
       if stored == number
-        and slot is :open(plan, none)
-        and plan.size_of_piece(number) == extent.size => :open(plan, extent)
-    :lost(_, damaged) if slot is :open(plan, held) and damaged.get(number) == held =>
-      :open(plan, none)
+        and slot is :open(plan, none, _)
+        and plan.size_of_piece(number) == extent.size => :open(plan, extent, false)
+    :filled(_, pieces)
+      if pieces.get(number) is some(extent)
+        and slot is :open(plan, none, _)
+        and plan.size_of_piece(number) == extent.size => :open(plan, extent, true)
+    :lost(_, damaged) if slot is :open(plan, held, _) and damaged.get(number) == held =>
+      :open(plan, none, false)
     :filed(_, plan, index) => :filed(plan, index)
     :withdrawn(_, withdrawn, digest)
-      if withdrawn == number and slot is :open(plan, some(held)) and held.digest == digest =>
-        :open(plan, none)
-    :dropped(_, digest) if slot is :open(plan, _) and plan.digest == digest => :unknown
+      if withdrawn == number and slot is :open(plan, some(held), _) and held.digest == digest =>
+        :open(plan, none, false)
+    :dropped(_, digest) if slot is :open(plan, _, _) and plan.digest == digest => :unknown
     else => slot
   }
 }
@@ -59,12 +63,12 @@ spec fn is_right_answer(before: Ledger, changes: [Change], change: Change, answe
     (:stored(_, _, _) | :withdrawn(_, _, _) | :dropped(_, _), none) => false
     (_, none | some(:refused(_))) => true
     (:stored(id, number, extent), some(:safe(safe))) => safe == number
-      and slot_after_all(before.slot(id, number), id, number, changes) is :open(_, some(held))
+      and slot_after_all(before.slot(id, number), id, number, changes) is :open(_, some(held), _)
       and held.digest == extent.digest
     (:withdrawn(id, withdrawn, _), some(:missing(numbers))) => numbers.has(withdrawn)
       and every number: Size {
         numbers.has(number)
-          == (slot_after_all(before.slot(id, number), id, number, changes) is :open(plan, none)
+          == (slot_after_all(before.slot(id, number), id, number, changes) is :open(plan, none, _)
             and number < plan.piece_count())
       }
     (:dropped(id, _), some(:dropped)) => every number: Size {
@@ -80,30 +84,46 @@ spec fn Ledger.is_in_piece(self, block: Int, id: UploadId, number: Size) -> Bool
   @piece(id, number) is some(extent) and blocks_of(extent).has(block)
 }
 
-// Each block is in at most one piece of an unfinished upload, and then it isn't free.
+// The block is in that piece, which was sent and not filled in.
+spec fn Ledger.is_in_own_piece(self, block: Int, id: UploadId, number: Size) -> Bool {
+  @is_in_piece(block, id, number)
+    and @uploads.get(id) is some(upload)
+    and not upload.borrowed.has(number)
+}
+
+// No block of an unfinished upload's piece is free, or in another piece that was sent.
 spec fn Ledger.has_no_overlap(self) -> Bool {
   every block: Int, id: UploadId, number: Size {
     if @is_in_piece(block, id, number) {
       not @room.has(block) and every other_id: UploadId, other: Size {
-        not @is_in_piece(block, other_id, other) or (other_id == id and other == number)
+        not @is_in_own_piece(block, other_id, other) or (other_id == id and other == number)
       }
     }
   }
 }
 
-// The block is neither free nor an unfinished upload's. A filing's blocks are like that.
+// The block is neither free nor an unfinished upload's own. A filing's blocks are like that.
 spec fn Ledger.is_retired(self, block: Int) -> Bool {
-  not @room.has(block) and every id: UploadId, number: Size { not @is_in_piece(block, id, number) }
+  not @room.has(block)
+    and every id: UploadId, number: Size { not @is_in_own_piece(block, id, number) }
 }
 
-// So long as no new piece is written over a held one, no change frees a block of a piece that's
-// still held. The blocks of an upload that's filed are retired, and nothing that's taken back ever
-// frees a retired one.
+// So long as no new piece is written over a held one, and only retired blocks are filled in, no
+// change frees a block of a piece that's still held. The blocks of an upload that's filed are
+// retired, and nothing that's filled in or taken back ever frees a retired one.
 pub fn no_change_frees_what_is_needed(edit ledger: Ledger, change: Change) {
   proved require ledger.has_no_overlap() and change is not :freed(_)
   proved require if change is :stored(_, _, extent) {
     every block: Int, id: UploadId, number: Size {
       not (blocks_of(extent).has(block) and ledger.is_in_piece(block, id, number))
+    }
+  }
+
+  proved require if change is :filled(_, pieces) {
+    every block: Int, number: Size {
+      if pieces.get(number) is some(extent) and blocks_of(extent).has(block) {
+        ledger.is_retired(block)
+      }
     }
   }
 

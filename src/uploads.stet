@@ -403,17 +403,34 @@ pub fn fill(
 ) -> Reply {
   claim if succeeds { is_status_of(id, result) }
 
+  // It only fills this upload, from the filing of that name, and only if their pieces line up.
+  claim never uses flusher.save except [wait_for_take_backs, fill_from]
+  claim before fill_from(_, _, filled, plan, filing) {
+    filled == id
+      and last Books.plan(id) returned some(begun)
+      and begun == plan
+      and last Books.filing(UploadId { ..id, name: source }) returned some(held)
+      and held == filing
+      and filing.plan.piece_size == plan.piece_size
+  }
+
+  claim if succeeds { wait_for_take_backs(id) returned _ and fill_from returned _ }
+
   source_id = UploadId { ..id, name: source }
   take_turn(id, :alone, () => {
     wait_for_take_backs(id)
-    plan = Books.plan(id) else fail Refusal.unknown
     if Books.plan(source_id) is none { fail Refusal.unknown }
+    plan = Books.plan(id) else fail Refusal.unknown
     if Books.filing(id) is not none { fail Refusal.filed }
     filing = Books.filing(source_id) else fail Refusal.conflict
     if filing.plan.piece_size != plan.piece_size { fail Refusal.conflict }
     fill_from(edit connection, reader, id, plan, filing)
     status(id)
   })
+}
+
+spec fn fits(number: Size, plan: Plan, source: Plan) -> Bool {
+  source.size_of_piece(number) == plan.size_of_piece(number)
 }
 
 fn fill_from(
@@ -423,6 +440,29 @@ fn fill_from(
   plan: Plan,
   filing: Filing,
 ) {
+  // It saves exactly the missing pieces that fit. Each is the filing's piece of the same number,
+  // and has read back intact.
+  claim before read_index(_, read) { read == filing }
+  claim before flusher.save(write) {
+    write is :fill(to, pieces)
+      and to == id
+      and last Books.missing(id) returned some(missing)
+      and (every number: Size {
+        pieces.has(number) == (missing.has(number) and fits(number, plan, filing.plan))
+      })
+      and last read_index returned index
+      and every number, extent in pieces {
+        index.pieces.get(number) == extent and read_filed(_, _, extent) returned _
+      }
+  }
+
+  // It only succeeds once they're safe, or if there are none.
+  claim if succeeds {
+    flusher.save returned :saved(_)
+      or (last Books.missing(id) returned some(missing)
+        and every number in missing { not fits(number, plan, filing.plan) })
+  }
+
   numbers = numbers_to_fill(Books.missing(id) else fail Refusal.filed, plan, filing.plan)
   if numbers.is_empty() { return }
 
@@ -433,7 +473,12 @@ fn fill_from(
 
   index = read_index(reader, filing)
   var pieces: Pieces = Map()
-  for number in numbers {
+  for done, number in numbers {
+    invariant every other: Size { pieces.has(other) == numbers[..done].has(other) }
+    invariant every other, extent in pieces {
+      index.pieces.get(other) == extent and read_filed(_, _, extent) returned _
+    }
+
     // A spoiled piece mustn't be listed as held, or the accountant wouldn't know to send it.
     _ = read_filed(reader, filing, index.pieces[number])
     pieces[number] = index.pieces[number]
