@@ -2,9 +2,9 @@
 
 ## Open questions
 - What should FILL do if the disk has spoiled a piece that it would fill in? The ticket allows
-  `damaged`, but doesn't say when. Rule 2 means that the piece can't be listed as held, so FILL reads
-  each one first, and gets `ERR damaged` and fills in nothing if any is spoiled. It could instead
-  fill in the rest, which would save sending them but not tell the accountant of the damage.
+  `damaged`, but doesn't say when. Rule 2 means that the piece can't be listed as held, so FILL
+  reads each one first, and gets `ERR damaged` and fills in nothing if any is spoiled. It could
+  instead fill in the rest, which would save sending them but not tell the accountant of the damage.
 
 ## Rules that must always hold
 1. A piece that I was told is safe is still there after a crash at any later write, even a crash
