@@ -79,3 +79,76 @@ With all of these slips in a scratch copy, `stet prove` still passed, so README.
 - SHOW's HELD lines have the wrong numbers.
 - BEGIN passes on another digest, and FILL passes on another source, or is taken for a STATUS.
 - Giving back a batch's reserved room, or writing a summary, marks held blocks as free.
+
+## 2027-01-09, second review, at d77d5d8
+Four more bugs, all seen on the built server. The code hasn't changed, so the three above are still
+open. Disk failures were injected with `strace -f -p PID -e inject=…`.
+
+### Bugs, worst first
+**4. A DROP or a WITHDRAW from a closed connection destroys pieces that were called safe later.**
+- Input: Ann has sent all of `big`, 256 MiB in pieces of 1 MiB, and `BEGIN x 9 6 D(income-12)`. She
+  sends `FINISH big` and `DROP x D(income-12)` together, and the connection closes with no reply.
+  She reconnects at once, repeats the DROP, and gets `DROPPED`. Only then does she begin `x` again,
+  with the same line. She sends both pieces, and gets `SAFE 0` and `SAFE 1`. STATUS gives
+  `MISSING 0`. A second later she sends `STATUS x` again.
+- Right: `MISSING 0` (rule 1). She took nothing back after those pieces were safe, and she repeated
+  the DROP just as README.md says to: before beginning the same bundle again.
+- Seen: `ERR unknown`, in 5 runs of 5, and after a restart too. The closed connection's DROP took
+  effect when its FINISH ended, and nobody was told. With piece 0 held and `WITHDRAW x 0 D(income)`
+  in place of the DROP, piece 0 gets `SAFE 0` and is then missing again. She's at risk for as long
+  as the FINISH takes. If the owner accepts this, README.md has to warn against sending a WITHDRAW
+  or a DROP before the earlier replies have come.
+
+**5. After a brief disk failure, nobody can send a piece or file until a restart.**
+- Input: Bo has sent all of `ready`. Ann sends `BEGIN a 9 6 D(income-12)` and `incone` as piece 0,
+  and withdraws it. She sends `income` as piece 0, while one sync and one truncation of `pieces`
+  fail: `-P data/pieces -e inject=fsync:error=EIO:when=1 -e inject=ftruncate:error=EIO:when=1`. She
+  gets `ERR disk`. Stop strace, so that the disk is sound. She repeats the PUT, and Bo sends
+  `FINISH ready`.
+- Right: `SAFE 0` and a receipt. README.md says to repeat a request that got `ERR disk`, and that
+  works after the same two failures if nothing had been taken back.
+- Seen: both get `ERR disk`, and so does Bo's PUT to a new upload, at once and 70 s later. The log
+  says of `pieces` that "it has changed since it was read", though only the server has touched it.
+  After a restart they work, and nothing is lost. Of 12 random runs in which some syncs and
+  truncations failed, 8 ended with that message and `ERR disk` for every repeat.
+
+**6. A long token is accepted at the start, but can never sign in.**
+- Input: `TOKENS=ann:T`, where T has 507 characters or more, as `openssl rand -hex 256` gives. Send
+  `HELLO T`.
+- Right: `WELCOME`, or else exit code 2. README.md says to use long tokens and gives no limit, and
+  the server's message for a bad `TOKENS` says that a token can have up to 16,384 bytes.
+- Seen: it starts with no warning, and HELLO gets `ERR bad_request`. With 506 it gets `WELCOME`.
+
+**7. While syncs fail, callers who repeat their PUTs keep others from getting any reply.**
+- Input: Ann withdraws a piece. Then every sync takes 5 ms and fails, by
+  `-e inject=fsync:error=ENOSPC:delay_exit=5000`. Bo's BEGIN gets `ERR disk`. For 20 s, Ann repeats
+  a PUT of one byte on each of 8 connections, whenever it gets `ERR disk`. After the first second,
+  Bo repeats his BEGIN.
+- Right: `ERR disk` about as soon as Ann's PUTs get it, since `--flush-after` is 5 ms.
+- Seen: he hears nothing for 19 s, until she stops, though she gets 2,200 replies. Nothing is lost.
+
+### More gaps that could hurt a user, for the owner to decide
+- If a piece of an unfinished upload can't be read, as with a bad sector, every start exits with 1.
+  So nobody can fetch a sound filing, and that upload can't be dropped. The log doesn't say which
+  piece it is. NOTES.md names this.
+- A start reads a filled-in piece once for each upload that holds it. With 100 unfinished FILLs of
+  one 256 MiB filing, nobody was served for 21 s, though `pieces` had just 256 MiB.
+- NOTES.md says that a start needs little more memory than the books did. With 32 MB, full books and
+  one upload of 16,384 pieces under a name of 128 characters, it took 31 MB where they took 21. If
+  the accountant's name has 255, it took 42 MB. It started, but a container's limit could kill it.
+- Bug 2 can also reset a FINISH with no reply, where NOTES.md promises `ERR busy`. That was seen
+  once in 22 runs, with 64 MB and such an upload in the books.
+
+### What else was tried, and held
+- 11,483 power cuts. The disk was rebuilt from the built server's system calls, with unsynced writes
+  lost, torn or garbled, and unsynced renames undone. Up to 8 callers sent every kind of write, with
+  frequent compactions, and in most runs some syncs failed too. After each cut, every upload was as
+  its caller had been told, give or take the request in flight, and could be filed and fetched. No
+  cut came during a recovery. With the syncs of `pieces` left out, the check failed, as it should.
+- A `pieces` file that can't grow, one that's moved away and back, a write that fails within a
+  batch, a flush of 70 s, and a DROP whose caller resets the connection while the disk is slow.
+- SIGTERM and SIGINT with writes waiting, SIGTERM among 100 FINISHes, and kills as the journal is
+  replaced. Garbage at the journal's end, both files as links, odd folder names and odd `TOKENS`.
+- Books filled with filings alone, from 32 to 96 MB, and full books with every other piece or upload
+  taken back. No leak in a million requests for unknown names, or in 60,000 mismatches and DROPs.
+- Crowds that stall in a PUT or never read, and a PUT and a FETCH that each take two minutes.
