@@ -1,10 +1,7 @@
 # Notes
 
 ## Open questions
-- What should FILL do if the disk has spoiled a piece that it would fill in? The ticket allows
-  `damaged`, but doesn't say when. Rule 2 means that the piece can't be listed as held, so FILL
-  reads each one first, and gets `ERR damaged` and fills in nothing if any is spoiled. It could
-  instead fill in the rest, which would save sending them but not tell the accountant of the damage.
+None.
 
 ## Rules that must always hold
 1. A piece that I was told is safe is still there after a crash at any later write, even a crash
@@ -40,8 +37,9 @@
   the end.
 - A piece that was filled in shares the filing's bytes, so taking it back frees no room. If the disk
   spoils them, every bundle that shares them is spoiled.
-- A FILL fills in all of its pieces or none. One that has none to fill in never gets `ERR full`, and
-  only writes if a WITHDRAW or a DROP of that upload is in doubt.
+- A FILL fills in all of its pieces or none. If the disk has spoiled any of them, it gets
+  `ERR damaged`. One that has none to fill in never gets `ERR full`, and only writes if a WITHDRAW
+  or a DROP of that upload is in doubt.
 - Each piece that a FILL fills in counts as 48 bytes toward `--flush-bytes`.
 - BEGIN, PUT and FILL get `ERR full` once about 60% of the memory limit is in use, which leaves room
   to finish and fetch uploads. WITHDRAW and DROP never get it. A FINISH, FETCH, SHOW, WITHDRAW or
@@ -62,12 +60,12 @@
 - A piece that the disk spoils after it was flushed goes back on the missing list at the next start,
   or when a FINISH reads it. A filing that it spoils keeps its receipt, and only FETCH and FILL
   notice.
-- If the disk spoils the journal's very last record after it was flushed, that looks like a torn
-  write. The record is dropped with a line in the log, and its BEGINs, pieces and FILLs have to be
-  sent again. It's never a filing, a WITHDRAW or a DROP that was answered, since a blank record is
-  flushed after their batch first.
-- Damage to an earlier record stops the server from starting, as does a missing journal beside a
-  `pieces` file.
+- Damage that runs to the journal's end may pass for a torn write. The records that it covers are
+  dropped with a line in the log, even a filing's, and rules 1, 3, 4, 11 and 12 don't cover that. If
+  it's only in the very last record, that's never a filing, a WITHDRAW or a DROP that was answered,
+  since a blank record is flushed after their batch first.
+- A damaged record with a whole one after it stops the server from starting, as does a missing
+  journal beside a `pieces` file.
 - The server needn't notice a journal that was cut off, or put back from an older copy. Rules 1, 3,
   4 and 11 don't cover that.
 - A start that's refused for lack of `pieces` exits with 4 even on a full disk. If the file goes
