@@ -1,5 +1,7 @@
 // What a connection's first line may be.
-import server/scenarios { kill, run_command, start, write_bytes }
+import json
+import shlex
+import server/scenarios { kill, run_command, start, start_command, write_bytes }
 import ./client { with_machine, with_server }
 
 with scenarios
@@ -30,5 +32,41 @@ test "a token of over 16,384 bytes stops the start" {
   with_machine(autostart: false, () => {
     tokens = "TOKENS=ann:{"a".repeat(16_385)}"
     expect run_command("{tokens} --listen 127.0.0.1:8090 --data data").exit_code == 2
+  })
+}
+
+// Some of these mean something to a line's reader, or to another protocol.
+const fragments: List<Text> = [
+  "a", "é", " ", "/", ":", ",", "\"", "\r", "\n", "HELLO ", " HTTP/1.1",
+]
+
+type Fragment = Int where 0 <= it < fragments.size
+type Fragments = List<Fragment> where it.size <= 3
+type Padding = Int where 0 <= it <= 17_000
+
+test "any token that a start accepts signs in" (
+  head: Fragments,
+  padding: Padding,
+  tail: Fragments,
+) {
+  parts = head.map(i => fragments[i]) + ["x".repeat(padding)] + tail.map(i => fragments[i])
+  token = parts.join("")
+  tokens = shlex.join([json.object().put(token, "ann").finish()])
+  with_machine(autostart: false, () => {
+    server = start_command("TOKENS={tokens} --listen 127.0.0.1:8090 --data data")
+    if server.wait_for_exit(1s) is some(code) {
+      expect code == 2
+    } else {
+      expect reply_to("ann", "HELLO {token}{each("\n", "\r\n")}") == "WELCOME\n"
+    }
+  })
+}
+
+test "a token that ends as an HTTP request line does signs in" {
+  with_machine(autostart: false, () => {
+    start(["TOKENS=ann:secret-token HTTP/1.1"])
+    expect reply_to("ann", "HELLO secret-token HTTP/1.1\n") == "WELCOME\n"
+    reply = write_bytes("browser", "POST / HTTP/1.1\r\nHELLO secret-token HTTP/1.1\n", 1s)
+    expect reply.bytes() == "ERR denied\n" and reply.is_closed()
   })
 }
