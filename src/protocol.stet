@@ -36,8 +36,10 @@ pub type Reply =
   | dropped
   | refused(Refusal)
 
+pub const hello = "HELLO "
+
 // Returns the token in a connection's first line.
-pub fn parse_hello(line: [u8]) -> Str? { (try line.utf8()).strip_prefix("HELLO ") }
+pub fn parse_hello(line: [u8]) -> Str? { (try line.utf8()).strip_prefix(hello) }
 
 pub fn parse_request(line: [u8]) -> Request? {
   match (try line.utf8()).words().list() {

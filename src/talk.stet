@@ -14,9 +14,15 @@ import ./uploads
 
 const max_line_size = 512
 
+// This is the longest that `config.tokens_from_env` accepts.
+const max_token_size = 16_384
+
 pub const options: listener.Options = listener.Options {
   shutdown_timeout: 10s,
   request_read_timeout: 10m,
+
+  // A token may make HELLO look like an HTTP request. A real one is denied, as any stranger is.
+  http: true,
 
   // A piece of up to 128 KiB is read without waiting for memory, and copied for the flusher.
   // Anything larger waits for its own.
@@ -75,7 +81,7 @@ pub fn handle_connection(
   claim before flusher.save(write) { is_own(write.id()) }
   claim never uses files except [Reader.read]
 
-  hello = connection.read_line(max_line_size)
+  hello = read_first_line(edit connection)
   accountant = sign_in(connection.socket, hello, tokens) catch refusal {
     return send_reply(edit connection, :refused(refusal))
   }
@@ -94,6 +100,14 @@ pub fn handle_connection(
     }
 
     send_reply(edit connection, reply)
+  }
+}
+
+// Only a HELLO may be longer than a request.
+fn read_first_line(edit connection: listener.Connection) -> List<u8> {
+  connection.read_line(max_line_size) catch :too_long {
+    if not connection.buffered().starts_with(protocol.hello) { fail listener.EndReason.too_long }
+    connection.read_line(protocol.hello.size + max_token_size)
   }
 }
 
