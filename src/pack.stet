@@ -69,6 +69,7 @@ pub fn Pack.add(edit self, blob: Blob) -> Extent {
 
   // Whether or not it fails, it cuts off no earlier blob, and a later call won't cut off this one.
   claim before io.Appender.cut_to(_, size) { size == (old self).kept_size() }
+  claim before io.File.resize(_, size) { size == (old self).kept_size() }
   claim @kept_size() >= (old self).kept_size()
   claim if succeeds {
     (old self).kept_size() <= result.at <= @kept_size() - result.size
@@ -103,6 +104,7 @@ pub fn Pack.overwrite(edit self, blob: Blob, stretch: Stretch) -> Extent {
   }
 
   claim before io.Appender.cut_to(_, size) { size == (old self).kept_size() }
+  claim before io.File.resize(_, size) { size == (old self).kept_size() }
   claim @kept_size() >= (old self).kept_size()
 
   @tidy_end()
@@ -125,7 +127,13 @@ pub fn Pack.overwrite(edit self, blob: Blob, stretch: Stretch) -> Extent {
 
 // Cuts off what a failure has left, and fills the last block.
 fn Pack.tidy_end(edit self) {
-  if @good_size is some(size) { @file.cut_to(size) }
+  if @good_size is some(size) {
+    // To cut a file to the size that it has, the appender first adds a byte. If the cut then fails,
+    // it takes that byte for another program's, and would refuse every later call.
+    if @in_place.size() == size + 1 { @in_place.resize(size) }
+    @file.cut_to(size)
+  }
+
   @good_size = none
   @pad_last_block()
 }
