@@ -53,6 +53,24 @@ claim never uses files except [
   flusher.run,
 ]
 
+// The server changes no folder but the one that it locked. That's the only thing that it opens by
+// its path to write. It reaches all else through that open folder, or a file that it opened there.
+claim before lock_folder(_) { lock_folder never called }
+
+claim never uses files except [
+  files.read,
+  lock_folder,
+  io.Folder.save_with,
+  io.Folder.open_appender,
+  io.Folder.open_to_write,
+  io.Folder.sync,
+  io.Appender.add,
+  io.Appender.sync,
+  io.Appender.cut_to,
+  io.File.write_at,
+  io.File.resize,
+]
+
 // A longer wait could outlast the time that a shutdown gives to requests.
 type FlushWait = Duration where 0s <= it <= 2s
 type ByteCount = Int where it >= 1

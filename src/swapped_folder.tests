@@ -1,7 +1,8 @@
 // The data folder is moved aside while the server runs, and another is put in its place.
 import file_details
 import io
-import server/scenarios { kill, main_host, send_sigterm, start }
+import tasks
+import server/scenarios { main_host, send_sigterm, set_disk_fault, start, start_command, wait }
 import ./client { Sample, sign_in, with_machine }
 
 with scenarios
@@ -87,5 +88,102 @@ test "a folder that's put in the data folder's place is left as it is" {
     send_sigterm()
     expect files_in(other) == before
     expect_nothing_lost(first)
+  })
+}
+
+const fix = Sample { ..acme, name: "fix" }
+
+// Each of these makes a write. `reuse` gets the room that `withdraw` leaves.
+table Request | reply: Str {
+  begin       | "MISSING 2 0-1"
+  put         | "SAFE 0"
+  fill        | "MISSING 0"
+  finish      | "RECEIPT 2"
+  withdraw    | "MISSING 1 0"
+  reuse       | "SAFE 0"
+  drop        | "DROPPED"
+}
+
+fn Request.run(self) -> Text {
+  match self {
+    :begin => fix.begin("ann")
+    :put | :reuse => fix.put("ann", 0)
+    :fill => fix.fill("ann", acme)
+    :finish => ready.finish("ann")
+    :withdraw => fix.withdraw("ann", 0)
+    :drop => fix.drop("ann")
+  }
+}
+
+const flush_time = 200ms
+
+// Swaps the folders in the middle of that flush from now.
+fn swap_during_flush(number: Int, how: Swap) -> (Text, Text) {
+  set_disk_fault(:slow(flush_time), optional: true)
+  wait(flush_time * number + flush_time / 2)
+  set_disk_fault(:ok)
+  swap_folders(how)
+}
+
+test "the other folder is left as it is, whichever flush of whichever request the swap comes in" {
+  (how, request, flush) = (each(Swap.all), each(Request.all), each(0..8))
+  with_two_folders(how, ["--compact-bytes", "1"], () => {
+    for earlier in Request.all[..Int(request)] { expect earlier.run() == earlier.reply }
+    before = files_in("other")
+    ((first, other), reply) = tasks.all(() => swap_during_flush(flush, how), () => request.run())
+    expect reply == "ERR disk" or (flush > 0 and reply == request.reply)
+    for _ in 0..3 {
+      if reply == "ERR disk" { expect request.run() == "ERR disk" }
+      expect x.begin("ann") == "ERR disk"
+    }
+
+    send_sigterm()
+    expect files_in(other) == before
+    expect_nothing_lost(first)
+  })
+}
+
+test "and whichever flush of a start it comes in, even if that folder is empty" {
+  (how, flush, is_empty) = (each(Swap.all), each(1..6), each(false, true))
+  with_two_folders(how, [], () => {
+    send_sigterm()
+    main_host().run_function(() => {
+      if is_empty {
+        for name in ["journal", "pieces"] { io.remove("other/{name}") }
+      }
+
+      if each(false, true) {
+        for name in ["journal", "pieces"] { io.remove("data/{name}") }
+      }
+    })
+
+    before = files_in("other")
+    set_disk_fault(:slow(flush_time))
+    server = start_command("--listen 127.0.0.1:8090 --data data")
+    (_, other) = swap_during_flush(flush, how)
+    if server.wait_for_exit(1s) is some(code) {
+      expect code == 1
+    } else {
+      expect sign_in("ann") == "WELCOME"
+      for _ in 0..3 { expect x.begin("ann") == "ERR disk" }
+    }
+
+    expect files_in(other) == before
+  })
+}
+
+test "the server carries on once its own folder is back" {
+  with_two_folders(:rename, [], () => {
+    _ = swap_folders(:rename)
+    for _ in 0..2 {
+      expect [x.begin("ann"), ready.finish("ann")] == ["ERR disk", "ERR disk"]
+    }
+
+    main_host().run_function(() => {
+      io.rename("data", "other")
+      io.rename("old", "data")
+    })
+
+    for request in Request.all { expect request.run() == request.reply }
   })
 }
