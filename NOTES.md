@@ -22,6 +22,7 @@ None.
 12. Once FILL has answered, the pieces that it filled in survive any crash.
 13. FILL never replaces a piece that the upload holds, so it's safe to repeat.
 14. A disk failure that has passed never makes the server refuse me.
+15. The server never changes a data folder other than the one that it started on.
 
 ## Other rules
 - The simulated disk of SPEC.md is the one that the tests use. The built server uses a real folder.
@@ -71,8 +72,8 @@ None.
   4 and 11 don't cover that.
 - A start that's refused for lack of `pieces` exits with 4 even on a full disk. If the file goes
   once a start has opened it, that start exits with 1.
-- While something else has moved, replaced, cut or added to `pieces`, a PUT or a FINISH that has to
-  write to it gets `ERR disk`.
+- While something else has moved, replaced or cut `pieces`, or added more than a byte to it, a PUT
+  or a FINISH that has to write to it gets `ERR disk`.
 - `pieces` may be a link within the data folder, and counts as missing if that leads nowhere. With a
   link out of the folder, the server exits with 1.
 - A connection is closed after 60 s of silence, or if one request takes over 10 minutes to arrive.

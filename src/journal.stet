@@ -6,6 +6,7 @@ import bytes
 import error
 import io
 import server/config
+import ./data_folder { DataFile, DataFolder }
 import ./journal_file { Damaged }
 import ./ledger { Books, Change }
 import ./protocol { Reply }
@@ -14,17 +15,22 @@ import ./protocol { Reply }
 unique type GoodFile { appender: io.Appender, salt: List<u8>, summary_size: Size }
 
 // After any failure there's no telling what the file holds, so `file` is none until it's rewritten.
-pub unique type Journal { path: Path, compact_bytes: Int, file: GoodFile? }
+pub unique type Journal { folder: read DataFolder, compact_bytes: Int, file: GoodFile? }
 
 // Applies the records that have survived to the books, and starts a new file from them. The old one
 // may have a torn end, or records that read back but were never flushed.
 //
 // It fails, and leaves the folder as it was, if the books need a pack and there's none.
-pub fn Journal.open(folder: Path, compact_bytes: Int, must_exist: Bool, has_pack: Bool) -> Journal {
+pub fn Journal.open(
+  folder: DataFolder,
+  compact_bytes: Int,
+  must_exist: Bool,
+  has_pack: Bool,
+) -> Journal {
   // A journal that's there is replayed before it's replaced, and one that should be there isn't
   // made.
-  claim before rewrite(replaced) {
-    replay(replaced) returned _ or (io.exists returned false and not must_exist)
+  claim before rewrite(_) {
+    replay returned _ or (io.Folder.exists returned false and not must_exist)
   }
 
   // Without a pack, it writes nothing unless the books need none, once they've been replayed.
@@ -32,9 +38,8 @@ pub fn Journal.open(folder: Path, compact_bytes: Int, must_exist: Bool, has_pack
   claim before Books.apply_all(_) { Books.needs_pack never called }
   claim never uses files except [files.read, rewrite]
 
-  path: Path = "{folder}/journal"
-  if io.exists(path) {
-    replay(path)
+  if folder.handle.exists(DataFile.journal.name) {
+    replay(folder)
   } else if must_exist {
     fail config.exit_error(4, "there are pieces, but the journal is missing")
   }
@@ -43,7 +48,7 @@ pub fn Journal.open(folder: Path, compact_bytes: Int, must_exist: Bool, has_pack
     fail config.exit_error(4, "there are safe pieces or filings, but the pieces file is missing")
   }
 
-  Journal { file: rewrite(path), path, compact_bytes }
+  Journal { file: rewrite(folder), folder, compact_bytes }
 }
 
 // What a record says is what was recorded.
@@ -51,10 +56,15 @@ pub proof fn changes_read_back(changes: [Change]) {
   claim bytes.try_decode<List<Change>>(bytes.encode(changes)) is some(read) and read == changes
 }
 
-fn replay(path: Path) {
+spec fn is_the_journal(file: io.File) -> Bool {
+  last DataFolder.locate(_, :journal) returned place
+    and any io.Folder.open(_, asked) returned opened { asked == place and file.name == opened.name }
+}
+
+fn replay(folder: DataFolder) {
   claim never uses files except [files.read]
-  claim before journal_file.find_records(file) { file.name == path.display() }
-  claim before journal_file.record_at(file, _) { file.name == path.display() }
+  claim before journal_file.find_records(file) { is_the_journal(file) }
+  claim before journal_file.record_at(file, _) { is_the_journal(file) }
 
   // Each of the file's records is applied once, in order.
   claim before Books.apply_all(changes) {
@@ -69,7 +79,7 @@ fn replay(path: Path) {
       and Books.apply_all.calls.size == starts.size
   }
 
-  file = io.open(path)
+  file = folder.handle.open(folder.locate(:journal))
   (starts, end) = journal_file.find_records(file) catch Damaged { at } { fail damaged(at) }
   torn_size = file.size() - end
   if torn_size > 0 {
@@ -88,7 +98,7 @@ fn damaged(at: Size) -> error.Error { config.exit_error(4, "the journal is damag
 
 // Replaces the file with a summary of the books, in which a finished upload is just one change. A
 // crash leaves the old file or the new one, whole.
-fn rewrite(path: Path) -> GoodFile {
+fn rewrite(folder: DataFolder) -> GoodFile {
   // The summary takes in every upload, in the order that keeps their receipts.
   claim before Books.summary(id) {
     last Books.id_at(position) returned some(next)
@@ -101,12 +111,15 @@ fn rewrite(path: Path) -> GoodFile {
   }
 
   // It only succeeds once the new file and its name have been flushed.
-  claim before io.save_with(_, durable, _) { durable }
-  claim if succeeds { io.save_with(path) returned _ }
+  claim before io.Folder.save_with(_, _, _, durable, _) { durable }
+  claim if succeeds {
+    last DataFolder.locate(_, :journal) returned place and io.Folder.save_with(_, place) returned _
+  }
 
   salt = Random.bytes(journal_file.salt_size)
-  io.save_with(path, add => write_summary(salt, add))
-  appender = io.open_appender(path)
+  place = folder.locate(:journal)
+  folder.handle.save_with(place, add => write_summary(salt, add))
+  appender = folder.handle.open_appender(place)
   GoodFile { summary_size: appender.size, appender, salt }
 }
 
@@ -168,13 +181,16 @@ pub fn Journal.record(edit self, changes: [Change]) -> ignorable List<Reply?> {
   // Nothing is added to a file after a write to it has failed.
   claim if fails { @file is none }
 
-  var file = @file.take() else rewrite(@path)
+  var file = @file.take() else rewrite(@folder)
+  @folder.check(:journal, file.appender.file)
   file.append(changes)
 
   // If the disk spoils the last record, that looks like a torn write and the record is dropped. A
   // piece can be sent again, but a change that's final is never left last.
   if changes.any(change => change.is_final()) { file.append([]) }
 
+  // Nobody is told that it's saved if the folder was moved during the flush.
+  @folder.check(:journal, file.appender.file)
   @file = file
   Books.apply_batch(changes)
 }
@@ -197,7 +213,7 @@ fn GoodFile.append(edit self, changes: [Change]) {
 pub fn Journal.mend(edit self) {
   claim if succeeds { @file is not none }
 
-  if @file is none { @file = rewrite(@path) }
+  if @file is none { @file = rewrite(@folder) }
 }
 
 pub fn Journal.compact_if_due(edit self, has_upload_ended: Bool) {
@@ -208,7 +224,7 @@ pub fn Journal.compact_if_due(edit self, has_upload_ended: Bool) {
   }
 
   @file = none
-  @file = rewrite(@path)
+  @file = rewrite(@folder)
 }
 
 // `least_growth` keeps the work of compacting in proportion to what's been recorded. Until an

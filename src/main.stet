@@ -7,6 +7,7 @@ import tasks
 import server/config
 import server/listener
 import server/mailbox
+import ./data_folder { DataFolder }
 import ./doubts { Doubts }
 import ./flush_policy { FlushPolicy }
 import ./flusher { Writes }
@@ -46,7 +47,7 @@ claim before Journal.open(_, _, _, has_pack) { last Pack.has_file returned has_p
 
 claim never uses files except [
   files.read,
-  lock_folder,
+  DataFolder.open,
   Pack.open,
   Journal.open,
   Journal.record,
@@ -55,15 +56,14 @@ claim never uses files except [
 
 // The server changes no folder but the one that it locked. That's the only thing that it opens by
 // its path to write. It reaches all else through that open folder, or a file that it opened there.
-claim before lock_folder(_) { lock_folder never called }
+claim before DataFolder.open(_) { DataFolder.open never called }
 
 claim never uses files except [
   files.read,
-  lock_folder,
+  DataFolder.open,
   io.Folder.save_with,
   io.Folder.open_appender,
   io.Folder.open_to_write,
-  io.Folder.sync,
   io.Appender.add,
   io.Appender.sync,
   io.Appender.cut_to,
@@ -95,13 +95,6 @@ fn serve(address: net.Address, tokens: config.Tokens, reader: Reader) {
   if not has_listened { tasks.quit(1) }
 }
 
-fn lock_folder(folder: Path) -> io.Lock {
-  io.make_folders(folder)
-  io.lock(folder, 0s) catch io.Error { reason: :busy, .. } {
-    fail config.exit_error(3, "another server is using the data folder")
-  }
-}
-
 // The exit code is 2 for a bad setting, 3 if the data is in use, 4 if the journal is damaged or a
 // file that's needed is missing, and 1 for any other failure.
 pub fn main() {
@@ -109,8 +102,7 @@ pub fn main() {
   options = cli.read<Options>("receipts")
   tokens = config.tokens_from_env("TOKENS")
   policy = FlushPolicy { max_wait: options.flush_after, max_bytes: options.flush_bytes }
-  folder = options.data.path()
-  _lock = lock_folder(folder)
+  folder = DataFolder.open(options.data.path())
   with Books = Ledger.new(),
       Doubts = doubts.Unsettled.new(),
       Mismatches = mismatches.Found.new(),

@@ -3,6 +3,7 @@ import io
 import system { FakeDisk }
 import tasks
 import ./bundle { Extent, Plan, UploadId, block_size }
+import ./data_folder { DataFolder }
 import ./journal { Journal }
 import ./ledger { Books, Change, Ledger }
 import ./pack { Blob, Pack, Reader }
@@ -13,10 +14,10 @@ with Fs, Disk, FileInfo, FileControl = FakeDisk.new()
 // This counts neither the books nor the disk. Saving a file takes a buffer of about 256 KB.
 const little_memory = tasks.Limits { memory: 640 << 10 }
 
-const folder: Path = "."
 const compact_bytes = 1 << 20
 
 test "a start doesn't need memory for a journal of pieces that were sent one at a time" {
+  folder = DataFolder.open(".")
   id = UploadId { accountant: "ann", name: "acme" }
   with Books = Ledger.new() {
     var journal = Journal.open(folder, compact_bytes, must_exist: false, has_pack: false)
@@ -58,7 +59,7 @@ fn changes_of(upload: Int, progress: Progress, piece: Extent) -> List<Change> {
   }
 }
 
-fn save_many_uploads(progress: Progress, uploads_per_batch: Size) {
+fn save_many_uploads(folder: DataFolder, progress: Progress, uploads_per_batch: Size) {
   with Books = Ledger.new() {
     var journal = Journal.open(folder, compact_bytes, must_exist: false, has_pack: false)
     var pack = Pack.open(folder)
@@ -73,7 +74,8 @@ fn save_many_uploads(progress: Progress, uploads_per_batch: Size) {
 // Each start ends with a compaction.
 test "a start needs little memory besides the books, whatever has been saved" {
   progress = each(Progress.all)
-  save_many_uploads(progress, uploads_per_batch: each(8, 64))
+  folder = DataFolder.open(".")
+  save_many_uploads(folder, progress, uploads_per_batch: each(8, 64))
 
   // A torn record may give any size.
   if each(false, true) {

@@ -5,8 +5,8 @@
 // nothing builds on a block that a crash or a failed flush has left in doubt.
 import io
 import sha256 { sha256 }
-import system
 import ./bundle { Digest, Extent, block_size }
+import ./data_folder { DataFile, DataFolder }
 import ./room { Stretch }
 
 // Bytes and their digest.
@@ -18,6 +18,7 @@ pub fn Blob.new(take bytes: List<u8>) -> Blob { Blob { digest: sha256(bytes), by
 pub fn Blob.block_count(self) -> Size { @bytes.size.ceil_div(block_size) }
 
 pub unique type Pack {
+  folder: read DataFolder,
   file: io.Appender,
   // The same file, for writing over its blocks. The appender's flushes cover that.
   in_place: io.File,
@@ -28,28 +29,22 @@ pub unique type Pack {
 // The part of the file that won't be cut off.
 spec fn Pack.kept_size(self) -> Size { @good_size else @file.size }
 
-fn path_in(folder: Path) -> Path { "{folder}/pieces" }
-
-pub fn Pack.exists(folder: Path) -> Bool { io.exists(path_in(folder)) }
+pub fn Pack.exists(folder: DataFolder) -> Bool { folder.handle.exists(DataFile.pieces.name) }
 
 // Unlike `exists`, this is false for a link that leads nowhere.
-pub fn Pack.has_file(folder: Path) -> Bool {
+pub fn Pack.has_file(folder: DataFolder) -> Bool {
   claim if succeeds {
-    last io.stat(path_in(folder)) returned found and result == (found is not none)
+    last io.stat(folder.path_of(:pieces)) returned found and result == (found is not none)
   }
 
-  io.stat(path_in(folder)) is not none
+  io.stat(folder.path_of(:pieces)) is not none
 }
 
 // Makes an empty file if there's none.
-pub fn Pack.open(folder: Path) -> Pack {
-  path = path_in(folder)
-  file = io.open_appender(path)
-
-  // A flush saves the file's name too, but not if that's at the far end of a link.
-  if io.stat_no_follow(path)?.kind == :link { io.sync_parent(system.any_path(io.real_path(path))) }
-
-  Pack { file, in_place: io.open_to_write(path, create: false) }
+pub fn Pack.open(folder: DataFolder) -> Pack {
+  place = folder.locate(:pieces)
+  file = folder.handle.open_appender(place)
+  Pack { folder, file, in_place: folder.handle.open_to_write(place, create: false) }
 }
 
 // Writes the blob, which isn't safe until the next `flush`.
@@ -125,8 +120,9 @@ pub fn Pack.overwrite(edit self, blob: Blob, stretch: Stretch) -> Extent {
   Extent { at, size: blob.bytes.size, digest: blob.digest }
 }
 
-// Cuts off what a failure has left, and fills the last block.
+// Cuts off what a failure has left, and fills the last block. It fails if the file isn't in place.
 fn Pack.tidy_end(edit self) {
+  @folder.check(:pieces, @in_place)
   if @good_size is some(size) {
     // To cut a file to the size that it has, the appender first adds a byte. If the cut then fails,
     // it takes that byte for another program's, and would refuse every later call.
@@ -159,7 +155,10 @@ pub fn Pack.flush(edit self) {
 
   if not @has_unflushed_blobs { return }
   @has_unflushed_blobs = false
-  @file.sync() catch e {
+  {
+    @file.sync()
+    @folder.check(:pieces, @in_place)
+  } catch e {
     @good_size = @file.synced_size
     fail e
   }
@@ -168,7 +167,9 @@ pub fn Pack.flush(edit self) {
 // Reads the pack. Any number of tasks can share one.
 pub type Reader { file: io.File }
 
-pub fn Reader.open(folder: Path) -> Reader { Reader { file: io.open(path_in(folder)) } }
+pub fn Reader.open(folder: DataFolder) -> Reader {
+  Reader { file: folder.handle.open(folder.locate(:pieces)) }
+}
 
 pub fn Reader.size(self) -> Size { @file.size() }
 

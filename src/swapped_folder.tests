@@ -51,7 +51,7 @@ fn with_two_folders(how: Swap, flags: [Text], scene: fn()) {
     send_sigterm()
     if how is :link {
       main_host().run_function(() => {
-        io.make_folders("old")
+        io.rename("data", "old")
         file_details.make_symlink("old", "data")
       })
     }
@@ -158,7 +158,7 @@ test "and whichever flush of a start it comes in, even if that folder is empty" 
     })
 
     before = files_in("other")
-    set_disk_fault(:slow(flush_time))
+    set_disk_fault(:slow(flush_time), optional: true)
     server = start_command("--listen 127.0.0.1:8090 --data data")
     (_, other) = swap_during_flush(flush, how)
     if server.wait_for_exit(1s) is some(code) {
@@ -185,5 +185,32 @@ test "the server carries on once its own folder is back" {
     })
 
     for request in Request.all { expect request.run() == request.reply }
+  })
+}
+
+test "either file may be a link within the folder, which is refused once it leads elsewhere" {
+  with_two_folders(each(Swap.all), [], () => {
+    send_sigterm()
+    main_host().run_function(() => {
+      io.make_folders("data/disk")
+      io.rename("data/journal", "data/disk/j")
+      io.rename("data/pieces", "data/p")
+      file_details.make_symlink("disk/j", "data/journal")
+      file_details.make_symlink("disk/../p", "data/pieces")
+    })
+
+    start_on("data", ["--compact-bytes", "1"])
+    for request in Request.all { expect request.run() == request.reply }
+    main_host().run_function(() => {
+      expect io.stat_no_follow("data/journal")?.kind == :link
+      io.copy_file("data/p", "data/copy")
+      io.remove("data/pieces")
+      file_details.make_symlink("copy", "data/pieces")
+    })
+
+    expect x.begin("ann") == "MISSING 1 0"
+    for _ in 0..2 { expect x.put("ann", 0) == "ERR disk" }
+    start_on("data")
+    expect ready.fetch("ann") == (ready.contents, "RECEIPT 2")
   })
 }
