@@ -23,6 +23,8 @@ None.
 13. FILL never replaces a piece that the upload holds, so it's safe to repeat.
 14. A disk failure that has passed never makes the server refuse me.
 15. The server never changes a data folder other than the one that it started on.
+16. Once I've had the reply to a WITHDRAW or a DROP, an earlier copy that's waiting in the server
+    takes back nothing that I save afterwards.
 
 ## Other rules
 - The simulated disk of SPEC.md is the one that the tests use. The built server uses a real folder.
@@ -50,6 +52,14 @@ None.
 - A FINISH or a FILL waits for any other FINISH, FILL, WITHDRAW or DROP of the same upload, and they
   wait for it. After a mismatch, the upload isn't read again until its pieces change or the server
   restarts.
+- Against a WITHDRAW or a DROP that has waited, a repeat counts as saving too: a BEGIN that resumes
+  the upload, a PUT of a piece that's held, and any FILL, for all the upload's filled-in pieces. So
+  may a BEGIN or a PUT that failed after it was put in line for the disk.
+- One that goes in line for the disk as soon as it arrives hasn't waited, so it takes back what was
+  already in that line. A BEGIN or a PUT that comes after it takes effect after it.
+- What other connections have saved is remembered in about a 32nd of the memory limit, which the
+  accountants who have requests running share evenly. If my share overflows, a WITHDRAW or a DROP of
+  mine that's waiting gets `ERR conflict` for whatever my other connections have saved meanwhile.
 - A WITHDRAW or a DROP that got `ERR disk` may still take effect at the next start, whatever a
   status says meanwhile. It can't once any later write has succeeded, or a PUT to that upload has
   got `SAFE`, or a FILL of it has got a status.

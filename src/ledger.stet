@@ -23,6 +23,7 @@ pub shared port Books = Ledger {
   answer_drop,
   plan,
   piece,
+  is_borrowed,
   pieces,
   held,
   missing,
@@ -385,6 +386,14 @@ pub fn Ledger.piece(self, id: UploadId, number: Size) -> Extent? {
   claim never panics
 
   (try @uploads.get(id)).pieces.get(number)
+}
+
+// Whether a piece of an unfinished upload is held, and was filled in.
+pub fn Ledger.is_borrowed(self, id: UploadId, number: Size) -> Bool {
+  claim never panics
+  claim result == (@slot(id, number) is :open(_, some(_), true))
+
+  @uploads.get(id) is some(upload) and upload.borrowed.has(number)
 }
 
 pub fn Ledger.pieces(self, id: UploadId) -> Pieces {

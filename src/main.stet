@@ -2,6 +2,7 @@
 import cli
 import io
 import net
+import runtime
 import system
 import tasks
 import server/config
@@ -16,6 +17,7 @@ import ./ledger { Books, Ledger }
 import ./mismatches { Mismatches }
 import ./pack { Pack, Reader }
 import ./recovery
+import ./saves { Saves }
 import ./talk
 
 // Nothing reaches the books but what the journal has flushed or replayed.
@@ -106,6 +108,7 @@ pub fn main() {
   with Books = Ledger.new(),
       Doubts = doubts.Unsettled.new(),
       Mismatches = mismatches.Found.new(),
+      Saves = saves.Recent.new(memory: (runtime.read(:memory_limit) else Size.largest()) / 32),
       Writes = mailbox.new() {
     // A pack that's there is opened at once, so that no empty one is made if it goes meanwhile.
     saved_pack = if Pack.has_file(folder) { Pack.open(folder) } else { none }

@@ -73,7 +73,7 @@ test "an old request takes back nothing that was saved after its repeat" {
       restart()
       expect x.status("ann") == "MISSING 0"
     } else {
-      expect old_one.ask("ann") == reply
+      expect old_one.ask("ann") == if old_one is :drop { "DROPPED" } else { "MISSING 1 0" }
     }
   })
 }

@@ -207,7 +207,13 @@ test "a FILL that races a DROP leaves nothing in the next upload of that name" {
       () => after(if is_fill_first { 0ms } else { 200ms }, () => fix.fill("ann", acme)),
       () => after(100ms, () => fix.drop(other)),
     )
-    expect replies == (if is_fill_first { "MISSING 0" } else { "ERR unknown" }, "DROPPED")
+    if is_fill_first {
+      // The DROP waited while the FILL saved its pieces, so it has to be sent again.
+      expect replies == ("MISSING 0", "ERR conflict") and fix.drop(other) == "DROPPED"
+    } else {
+      expect replies == ("ERR unknown", "DROPPED")
+    }
+
     expect next.begin("ann") == "MISSING 1 0"
     power_loss()
     restart()

@@ -10,6 +10,7 @@ import ./ledger { Books }
 import ./mismatches { Mismatches }
 import ./pack { Blob, Reader }
 import ./protocol { Refusal, Reply, Request }
+import ./saves { Backlog, Saves }
 import ./uploads
 
 const max_line_size = 512
@@ -45,7 +46,7 @@ pub fn handle_connection(
     uploads.send_piece,
     uploads.send_listing,
   ]
-  claim before carry_out(_, _, _, request) {
+  claim before carry_out(_, _, _, _, request) {
     last protocol.parse_request returned some(parsed) and parsed == request
   }
 
@@ -60,6 +61,7 @@ pub fn handle_connection(
     Books.answer_put,
     Books.answer_withdraw,
     Books.answer_drop,
+    Books.is_borrowed,
     Books.held,
     Books.missing,
     Books.index,
@@ -69,11 +71,16 @@ pub fn handle_connection(
   claim before Books.answer_put(id, _, _, _) { is_own(id) }
   claim before Books.answer_withdraw(id, _, _) { is_own(id) }
   claim before Books.answer_drop(id, _) { is_own(id) }
+  claim before Books.is_borrowed(id, _) { is_own(id) }
   claim before Books.held(id) { is_own(id) }
   claim before Books.missing(id) { is_own(id) }
   claim before Books.index(id) { is_own(id) }
   claim before Books.filing(id) { is_own(id) }
   claim before Doubts.may_take_back(id) { is_own(id) }
+  claim before Doubts.is_in_line(id) { is_own(id) }
+  claim before Doubts.join_line(id) { is_own(id) }
+  claim before Saves.note(_, id, _) { is_own(id) }
+  claim before Saves.is_overtaken(_, id, _) { is_own(id) }
   claim before Mismatches.add(id, _) { is_own(id) }
   claim before Mismatches.has(id, _) { is_own(id) }
   claim before Mismatches.forget(id) { is_own(id) }
@@ -86,21 +93,38 @@ pub fn handle_connection(
     return send_reply(edit connection, :refused(refusal))
   }
 
+  var backlog: Backlog? = Saves.open(accountant)
   send_reply(edit connection, :welcome)
   loop {
     connection.mark_idle()  // A shutdown doesn't wait for a connection that is between requests.
+
+    // If no request is waiting, the next one is read as soon as it comes, and starts a new backlog.
+    if not has_input(connection) { backlog = none }
 
     // A bad line closes the connection, since there's no telling where the next request starts.
     request = protocol.parse_request(connection.read_line(max_line_size))
       else return send_reply(edit connection, :refused(:bad_request))
 
+    current = backlog.take() else Saves.open(accountant)
     connection.flush()  // Earlier replies shouldn't wait for the disk along with this one.
-    reply = carry_out(edit connection, reader, accountant, request) catch Refusal(refusal) {
+    reply = carry_out(
+      edit connection,
+      reader,
+      accountant,
+      current,
+      request,
+    ) catch Refusal(refusal) {
       Reply.refused(refusal)
     }
 
+    // This comes before the reply, or a quick caller's next request would seem to have waited.
+    backlog = if has_input(connection) { current } else { Saves.open(accountant) }
     send_reply(edit connection, reply)
   }
+}
+
+fn has_input(connection: listener.Connection) -> Bool {
+  connection.buffered_size() > 0 or Net.peek(connection.socket) is not :quiet
 }
 
 // Only a HELLO may be longer than a request.
@@ -125,6 +149,7 @@ fn carry_out(
   edit connection: listener.Connection,
   reader: Reader,
   accountant: Str,
+  backlog: Backlog,
   request: Request,
 ) -> Reply {
   // The reply is about this accountant's upload of the name that they asked for.
@@ -160,19 +185,19 @@ fn carry_out(
   ]
 
   match request {
-    :begin(name, plan) => uploads.begin(UploadId { accountant, name }, plan)
+    :begin(name, plan) => uploads.begin(backlog, UploadId { accountant, name }, plan)
     :status(name) => uploads.status(UploadId { accountant, name })
     :finish(name) => uploads.finish(edit connection, reader, UploadId { accountant, name })
     :fetch(name) => uploads.fetch(edit connection, reader, UploadId { accountant, name })
     :show(name) => uploads.show(edit connection, UploadId { accountant, name })
     :withdraw(name, number, digest) =>
-      uploads.withdraw(edit connection, UploadId { accountant, name }, number, digest)
-    :drop(name, digest) => uploads.drop(UploadId { accountant, name }, digest)
+      uploads.withdraw(edit connection, backlog, UploadId { accountant, name }, number, digest)
+    :drop(name, digest) => uploads.drop(backlog, UploadId { accountant, name }, digest)
     :fill(name, source) =>
-      uploads.fill(edit connection, reader, UploadId { accountant, name }, source)
+      uploads.fill(edit connection, reader, backlog, UploadId { accountant, name }, source)
     :put(name, number, size, digest) => {
       blob = Blob(connection.read_exact(size))
-      uploads.put(UploadId { accountant, name }, number, digest, blob)
+      uploads.put(backlog, UploadId { accountant, name }, number, digest, blob)
     }
   }
 }

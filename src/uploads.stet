@@ -14,6 +14,7 @@ import ./ledger { Books, Filing, Pieces }
 import ./mismatches { Mismatches }
 import ./pack { Blob, Reader }
 import ./protocol { Refusal, Reply }
+import ./saves { Backlog, Saves }
 
 // The reply has the receipt or the missing list that the books last gave for this upload.
 pub spec fn is_status_of(id: UploadId, reply: Reply) -> Bool {
@@ -25,7 +26,7 @@ pub spec fn is_status_of(id: UploadId, reply: Reply) -> Bool {
 }
 
 // Starts an upload, or resumes it if it has already begun with the same plan.
-pub fn begin(id: UploadId, plan: Plan) -> Reply fails Refusal {
+pub fn begin(backlog: Backlog, id: UploadId, plan: Plan) -> Reply fails Refusal {
   claim if succeeds { is_status_of(id, result) }
 
   // The status is never that of another bundle with the same name.
@@ -35,13 +36,25 @@ pub fn begin(id: UploadId, plan: Plan) -> Reply fails Refusal {
     write is :begin(begun, saved) and begun == id and saved == plan
   }
 
+  // It's noted before each write and before its reply, so no waiting DROP can slip in after either.
+  claim before flusher.save(_) { Saves.note(backlog, id, :upload) called }
+  claim if succeeds { Saves.note(backlog, id, :upload) called }
+
+  // An upload that may be about to go is begun again, behind whatever would take it back.
+  if Books.plan(id) == plan and Doubts.is_in_line(id) {
+    Saves.note(backlog, id, :upload)
+    save(:begin(id, plan))
+  }
+
   // A DROP in the same batch may undo it, and then this one counts as the later of the two.
   while Books.plan(id) is none {
     refuse_if_full()
+    Saves.note(backlog, id, :upload)
     save(:begin(id, plan))
   }
 
   if Books.plan(id) != plan { fail Refusal.conflict }
+  Saves.note(backlog, id, :upload)
   status(id)
 }
 
@@ -100,7 +113,8 @@ pub spec fn is_answer_to_put(id: UploadId, number: Size, digest: Digest, reply: 
 }
 
 // Stores a piece, unless it's already held. `digest` is the one that the client sent with it.
-pub fn put(id: UploadId, number: Size, digest: Digest, take blob: Blob) -> Reply fails Refusal {
+pub fn put(backlog: Backlog, id: UploadId, number: Size, digest: Digest, take blob: Blob) -> Reply
+    fails Refusal {
   // The reply is the books' answer about that piece, with the digest of the bytes that were sent.
   claim if succeeds {
     digest == old blob.digest and is_answer_to_put(id, number, digest, result)
@@ -116,17 +130,26 @@ pub fn put(id: UploadId, number: Size, digest: Digest, take blob: Blob) -> Reply
       and plan.size_of_piece(number) == written.bytes.size
   }
 
+  // It's noted before its write and before SAFE, so no waiting request can take the piece back.
+  claim before flusher.save(_) { Saves.note(backlog, id, :piece(number)) called }
+  claim if succeeds and result is :safe(_) { Saves.note(backlog, id, :piece(number)) called }
+
   plan = Books.plan(id) else fail Refusal.unknown
   if plan.size_of_piece(number) != blob.bytes.size { fail Refusal.bad_piece }
   if blob.digest != digest { fail Refusal.bad_digest }
 
   // A piece that may be about to go is saved again, which settles that.
-  if Books.answer_put(id, number, blob.bytes.size, digest) is some(reply) {
-    if reply is :refused(_) or not Doubts.may_take_back(id) { return reply }
+  reply = match Books.answer_put(id, number, blob.bytes.size, digest) {
+    some(known) if known is :refused(_) or not Doubts.may_take_back(id) => known
+    else => {
+      refuse_if_full()
+      Saves.note(backlog, id, :piece(number))
+      save_for_answer(:piece(id, number, blob))
+    }
   }
 
-  refuse_if_full()
-  save_for_answer(:piece(id, number, blob))
+  if reply is :safe(_) { Saves.note(backlog, id, :piece(number)) }
+  reply
 }
 
 pub spec fn is_answer_to_withdraw(
@@ -145,6 +168,7 @@ pub spec fn is_answer_to_withdraw(
 // Takes back a piece, if it's held with that digest.
 pub fn withdraw(
   edit connection: listener.Connection,
+  backlog: Backlog,
   id: UploadId,
   number: Size,
   digest: Digest,
@@ -154,11 +178,21 @@ pub fn withdraw(
     write is :withdrawal(of, withdrawn, held) and (of, withdrawn, held) == (id, number, digest)
   }
 
+  // It takes nothing back if another connection has sent or filled in that piece meanwhile.
+  claim before flusher.save(_) {
+    last Saves.is_overtaken(backlog, id, :piece(number)) returned false
+      and (last Books.is_borrowed(id, number) returned false
+        or last Saves.is_overtaken(backlog, id, :borrowed) returned false)
+  }
+
   claim never uses has_room
 
   take_turn(id, :shared, () => {
     connection.reserve_memory(memory_for_missing_list)
-    take_back(id, Books.answer_withdraw(id, number, digest), :withdrawal(id, number, digest))
+    is_overtaken = Saves.is_overtaken(backlog, id, :piece(number))
+      or (Books.is_borrowed(id, number) and Saves.is_overtaken(backlog, id, :borrowed))
+    answer = Books.answer_withdraw(id, number, digest)
+    take_back(id, answer, is_overtaken, :withdrawal(id, number, digest))
   })
 }
 
@@ -174,24 +208,35 @@ pub spec fn is_answer_to_drop(id: UploadId, digest: Digest, reply: Reply) -> Boo
 }
 
 // Gives up an unfinished upload, if it began with that digest.
-pub fn drop(id: UploadId, digest: Digest) -> Reply fails Refusal {
+pub fn drop(backlog: Backlog, id: UploadId, digest: Digest) -> Reply fails Refusal {
   claim if succeeds { is_answer_to_drop(id, digest, result) }
   claim before flusher.save(write) {
     write is :drop(of, promised) and (of, promised) == (id, digest)
   }
 
+  // It takes nothing back if another connection has saved any of the upload meanwhile.
+  claim before flusher.save(_) { last Saves.is_overtaken(backlog, id, :upload) returned false }
+
   claim never uses has_room
 
-  take_turn(id, :shared, () => take_back(id, Books.answer_drop(id, digest), :drop(id, digest)))
+  take_turn(id, :shared, () => {
+    is_overtaken = Saves.is_overtaken(backlog, id, :upload)
+    take_back(id, Books.answer_drop(id, digest), is_overtaken, :drop(id, digest))
+  })
 }
 
 // `answer` is the one that the books give now. After a failed flush, the journal may have a piece
 // or an upload that they don't, so nobody is told that it's gone until another flush succeeds.
-fn take_back(id: UploadId, take answer: Reply?, take write: Write) -> Reply fails Refusal {
+fn take_back(id: UploadId, take answer: Reply?, is_overtaken: Bool, take write: Write) -> Reply
+    fails Refusal {
   if take answer is some(reply) and (reply is :refused(_) or not Doubts.has_flush_failed()) {
     return reply
   }
 
+  if is_overtaken { fail Refusal.conflict }
+
+  // Nothing waits from that test until the write is in line, so any later save is written after it.
+  _place = Doubts.join_line(id)
   Mismatches.forget(id)
   save_for_answer(write)
 }
@@ -398,6 +443,7 @@ pub fn send_piece(edit connection: listener.Connection, piece: [u8]) {
 pub fn fill(
   edit connection: listener.Connection,
   reader: Reader,
+  backlog: Backlog,
   id: UploadId,
   source: Name,
 ) -> Reply {
@@ -416,6 +462,9 @@ pub fn fill(
 
   claim if succeeds { wait_for_take_backs(id) returned _ and fill_from returned _ }
 
+  // It's noted during its turn, so a WITHDRAW or a DROP that waits for that turn is overtaken.
+  claim if succeeds { Saves.note(backlog, id, :borrowed) called }
+
   source_id = UploadId { ..id, name: source }
   take_turn(id, :alone, () => {
     wait_for_take_backs(id)
@@ -425,6 +474,7 @@ pub fn fill(
     filing = Books.filing(source_id) else fail Refusal.conflict
     if filing.plan.piece_size != plan.piece_size { fail Refusal.conflict }
     fill_from(edit connection, reader, id, plan, filing)
+    Saves.note(backlog, id, :borrowed)
     status(id)
   })
 }
