@@ -1,5 +1,6 @@
 // The books may fill most of the memory, so a start or a compaction can't need much besides them.
 import io
+import runtime
 import system { FakeDisk }
 import tasks
 import ./bundle { Extent, Plan, UploadId, block_size }
@@ -101,4 +102,70 @@ test "a start needs little memory besides the books, whatever has been saved" {
       }
     }
   }
+}
+
+// ## Books that have been running
+// A start builds the books afresh. If they took much more than that before it, then requests that
+// work after a restart could be short of memory without one.
+
+// A wave begins that many hundreds of uploads, or ends the oldest of them.
+type Hundreds = Int where 1 <= it <= 40
+type Ending = filed | dropped
+type Wave = begin(Hundreds) | end(Hundreds, Ending)
+type Waves = List<Wave> where it.size <= 6
+
+fn memory_left() -> Int {
+  runtime.read(:memory_left) else panic("it's in a task with a limit")
+}
+
+fn Ledger.run(edit self, waves: [Wave]) {
+  var begun = 0, ended = 0
+  piece = Extent { at: 0, size: 1, digest: [0; 32] }
+  plan = Plan { size: 1, piece_size: 1, digest: piece.digest }
+  for wave in waves {
+    match wave {
+      :begin(hundreds) => for _ in 0..100 * hundreds {
+        id = UploadId { accountant: "ann", name: "{begun}" }
+        _ = @apply_batch([:begun(id, plan), :stored(id, 0, piece)])
+        begun += 1
+      }
+      :end(hundreds, ending) => for _ in 0..min(100 * hundreds, begun - ended) {
+        id = UploadId { accountant: "ann", name: "{ended}" }
+        _ = @apply_batch([
+          match ending {
+            :filed => :filed(id, plan, piece)
+            :dropped => :dropped(id, plan.digest)
+          },
+        ])
+        ended += 1
+      }
+    }
+  }
+}
+
+// Returns the memory that the books take as they run, and after a restart, and how many uploads
+// aren't finished.
+fn memory_of_books(waves: [Wave]) -> (Int, Int, Int) {
+  tasks.isolated(limits: tasks.Limits { memory: 100 << 20 }, () => {
+    at_first = memory_left()
+    var running = Ledger.new(), restarted = Ledger.new(), position: Size = 0, unfinished = 0
+    running.run(waves)
+    between = memory_left()
+    while running.id_at(position) is some(id) {
+      restarted.apply_all(running.summary(id))
+      if running.filing(id) is none { unfinished += 1 }
+      position += 1
+    }
+
+    at_last = memory_left()
+    expect restarted.needs_pack() == running.needs_pack()  // Both are kept until they're measured.
+    (at_first - between, between - at_last, unfinished)
+  })
+}
+
+test "running books keep no memory for the uploads that have left them" (waves: Waves) {
+  (running, restarted, unfinished) = memory_of_books(waves)
+
+  // The table of unfinished uploads may have doubled at another size than a start's would.
+  expect running <= restarted + 256 * unfinished + 1024
 }
