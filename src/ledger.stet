@@ -85,11 +85,15 @@ pub data Filing { receipt: Int, plan: Plan, index: Extent }
 
 // Receipts count from 1, in the order that the journal has the filings. `room` is the blocks of the
 // pack that were given up, and haven't been used again.
+//
+// Each upload is boxed, so that most of its memory comes free as soon as it goes, and their table
+// is small enough to be copied when it shrinks.
 pub type Ledger {
-  uploads: Map<UploadId, Upload> = Map(),
+  uploads: Map<UploadId, Box<Upload>> = Map(),
   filings: Map<UploadId, Filing> = Map(),
   room: Room = Room.new(),
   reserved: List<Stretch> = [],
+  removals_before_shrink: Size = 0,
 }
   // No two filings have the same receipt.
   claim every id, filing in @filings {
@@ -259,7 +263,7 @@ fn Ledger.apply(edit self, change: Change) {
   }
 
   match change {
-    :begun(id, plan) => if @find_plan(id) is none { @uploads[id] = Upload { plan } }
+    :begun(id, plan) => if @find_plan(id) is none { @uploads[id] = Box.of(Upload { plan }) }
     :stored(id, number, extent) => {
       if edit @uploads.get(id) is some(upload) and upload.store(number, extent) {
         @room.remove(blocks_of(extent))
@@ -271,7 +275,7 @@ fn Ledger.apply(edit self, change: Change) {
     :lost(id, damaged) => if edit @uploads.get(id) is some(upload) { upload.lose(damaged) }
     :filed(id, plan, index) => {
       if @filings.has(id) { return }
-      @uploads.swap_remove(id)
+      remove_upload(edit @uploads, edit @removals_before_shrink, id)
       @filings[id] = Filing { receipt: @filings.size + 1, plan, index }
     }
     :withdrawn(id, number, digest) => {
@@ -282,10 +286,22 @@ fn Ledger.apply(edit self, change: Change) {
       upload = @uploads.get(id) else return
       if upload.plan.digest != digest { return }
       free_own(edit @room, upload)
-      @uploads.swap_remove(id)
+      remove_upload(edit @uploads, edit @removals_before_shrink, id)
     }
     :freed(stretch) => @room.add(stretch)
     :cut_off(block) => @room.remove(Stretch { start: block, end: Size.largest() })
+  }
+}
+
+// A table keeps the memory of what's removed from it. This gives that back, each time that an
+// eighth of the uploads have gone.
+fn remove_upload(edit uploads: Map<UploadId, Box<Upload>>, edit countdown: Size, id: UploadId) {
+  if uploads.swap_remove(id) is none { return }
+  if countdown > 0 {
+    countdown -= 1
+  } else {
+    uploads.shrink_to_fit()
+    countdown = uploads.size / 8
   }
 }
 
