@@ -5,6 +5,7 @@ PROGRAM and PORT have to be set.
 """
 import hashlib
 import itertools
+import os
 import shutil
 import time
 from concurrent.futures import ThreadPoolExecutor
@@ -24,6 +25,13 @@ def small_server():
     finally:
         server.kill()
         server.wait()
+
+
+@contextmanager
+def flushes_failing():
+    os.rename("data", "away")
+    yield
+    os.rename("away", "data")
 
 
 def at_once(work, clients):
@@ -133,6 +141,12 @@ def full_books_can_be_given_up(bundle):
         fill_the_books()
         client = Client()
         assert bundle.show(client) == bundle.listing() + ["MISSING 0"]
+
+        # A DROP that has failed leaves its pieces in doubt, so one that's sent again is saved again.
+        with flushes_failing():
+            assert bundle.drop(client) == "ERR disk"
+        bundle.put(client, 7)
+
         assert bundle.withdraw(client, 7) == "MISSING 1 7"
         assert bundle.drop(client) == "DROPPED"
         assert Bundle("next", 1, 1).begin() == [0]
