@@ -130,6 +130,9 @@ pub fn put(backlog: Backlog, id: UploadId, number: Size, digest: Digest, take bl
       and plan.size_of_piece(number) == written.bytes.size
   }
 
+  // A piece that's held takes no more memory, so full books never refuse it.
+  claim before has_room() { last Books.answer_put returned none }
+
   // It's noted before its write and before SAFE, so no waiting request can take the piece back.
   claim before flusher.save(_) { Saves.note(backlog, id, :piece(number)) called }
   claim if succeeds and result is :safe(_) { Saves.note(backlog, id, :piece(number)) called }
