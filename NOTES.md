@@ -46,9 +46,10 @@ None.
   or a DROP of that upload is in doubt.
 - Each piece that a FILL fills in counts as 48 bytes toward `--flush-bytes`.
 - BEGIN, PUT and FILL get `ERR full` once about 60% of the memory limit is in use, which leaves room
-  to finish and fetch uploads, however many are finished. WITHDRAW and DROP never get it. A FINISH,
-  FETCH, SHOW, WITHDRAW or FILL waits for memory if it has to. If none comes free, it gets
-  `ERR busy`, even between two pieces, and the connection closes.
+  to finish and fetch uploads, however many are finished. WITHDRAW and DROP never get it, and nor
+  does a PUT of a piece that's held. A FINISH, FETCH, SHOW, WITHDRAW or FILL waits for memory if it
+  has to. If none comes free, it gets `ERR busy`, even between two pieces, and the connection
+  closes.
 - A FINISH or a FILL waits for any other FINISH, FILL, WITHDRAW or DROP of the same upload, and they
   wait for it. After a mismatch, the upload isn't read again until its pieces change or the server
   restarts.

@@ -142,10 +142,11 @@ pub fn put(backlog: Backlog, id: UploadId, number: Size, digest: Digest, take bl
   if blob.digest != digest { fail Refusal.bad_digest }
 
   // A piece that may be about to go is saved again, which settles that.
-  reply = match Books.answer_put(id, number, blob.bytes.size, digest) {
+  answer = Books.answer_put(id, number, blob.bytes.size, digest)
+  reply = match answer {
     some(known) if known is :refused(_) or not Doubts.may_take_back(id) => known
     else => {
-      refuse_if_full()
+      if answer is none { refuse_if_full() }
       Saves.note(backlog, id, :piece(number))
       save_for_answer(:piece(id, number, blob))
     }
