@@ -1,7 +1,9 @@
 # Notes
 
 ## Open questions
-None.
+- Does a request that finds its work already done "save" anything, as far as a waiting WITHDRAW or
+  DROP goes? The ticket doesn't say. I count it, since its caller is told that the upload or the
+  piece is there, and a needless `ERR conflict` only costs a repeat.
 
 ## Rules that must always hold
 1. A piece that I was told is safe is still there after a crash at any later write, even a crash

@@ -93,6 +93,14 @@ fn Account.tidy(edit self, max_stamps: Int) {
 
 // An accountant only has an account while they have a backlog. They share `max_stamps` evenly.
 pub type Recent { max_stamps: Int, accounts: Map<Text, Account> = Map() }
+  // Nothing that anyone does clears an open backlog once it has been overtaken.
+  claim every method {
+    every backlog: Backlog, id: UploadId, part: Part {
+      if (old self).is_open(backlog) and @is_open(backlog) and id.accountant == backlog.accountant {
+        @is_overtaken(backlog, id, part) or not (old self).is_overtaken(backlog, id, part)
+      }
+    }
+  }
 
 spec fn Recent.is_open(self, backlog: Backlog) -> Bool {
   @accounts.get(backlog.accountant) is some(account) and account.backlogs.has(backlog.number)
