@@ -219,3 +219,20 @@ test "one with nothing ahead of it takes back what any connection has saved" {
     expect request.ask("ann") == reply
   })
 }
+
+test "a BEGIN or a PUT that finds its work done counts as saving, and a STATUS doesn't" {
+  (old_one, meanwhile, its_reply, reply, status) = each(
+    (Request.withdraw(0), Request.put(0).text(), "SAFE 0", "ERR conflict", "MISSING 1 1"),
+    (Request.drop, Request.begin.text(), "MISSING 1 1", "ERR conflict", "MISSING 1 1"),
+    (Request.drop, "STATUS x\n", "MISSING 1 1", "DROPPED", "ERR unknown"),
+  )
+  with_server(flags: ["--flush-after", "1s"], () => {
+    expect [x.begin("ann"), x.put("ann", 0)] == ["MISSING 2 0-1", "SAFE 0"]
+    expect sign_in("ann-2") == "WELCOME"
+    send("ann", slow_requests(1) + old_one.text())
+    wait(300ms)
+    expect replies_to("ann-2", meanwhile, 1) == [its_reply]
+    expect replies_to("ann", "", 2) == ["MISSING 1 0", reply]
+    expect x.status("ann") == status
+  })
+}
