@@ -3,6 +3,7 @@ import net
 import server/auth_throttle
 import server/config
 import server/listener
+import ./backlogs
 import ./bundle { UploadId }
 import ./doubts { Doubts }
 import ./flusher { Writes }
@@ -93,19 +94,16 @@ pub fn handle_connection(
     return send_reply(edit connection, :refused(refusal))
   }
 
-  var backlog: Backlog? = Saves.open(accountant)
+  var backlog = Saves.open(accountant)
   send_reply(edit connection, :welcome)
   loop {
     connection.mark_idle()  // A shutdown doesn't wait for a connection that is between requests.
-
-    // If no request is waiting, the next one is read as soon as it comes, and starts a new backlog.
-    if not has_input(connection) { backlog = none }
+    (line, current) = backlogs.read_line(edit connection, accountant, backlog, max_line_size)
 
     // A bad line closes the connection, since there's no telling where the next request starts.
-    request = protocol.parse_request(connection.read_line(max_line_size))
-      else return send_reply(edit connection, :refused(:bad_request))
+    request =
+      protocol.parse_request(line) else return send_reply(edit connection, :refused(:bad_request))
 
-    current = backlog.take() else Saves.open(accountant)
     connection.flush()  // Earlier replies shouldn't wait for the disk along with this one.
     reply = carry_out(
       edit connection,
@@ -117,14 +115,9 @@ pub fn handle_connection(
       Reply.refused(refusal)
     }
 
-    // This comes before the reply, or a quick caller's next request would seem to have waited.
-    backlog = if has_input(connection) { current } else { Saves.open(accountant) }
+    backlog = backlogs.after_request(connection, accountant, current)
     send_reply(edit connection, reply)
   }
-}
-
-fn has_input(connection: listener.Connection) -> Bool {
-  connection.buffered_size() > 0 or Net.peek(connection.socket) is not :quiet
 }
 
 // Only a HELLO may be longer than a request.
