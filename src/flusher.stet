@@ -33,20 +33,37 @@ pub spec fn Write.id(self) -> UploadId {
   }
 }
 
-pub data Call { write: Write, sent_at: MonotonicTime }
+// A call with no write just waits for a flush.
+pub data Call { write: Write?, sent_at: MonotonicTime }
 
 // A write that's unconfirmed may still turn out to have been saved, after a restart.
 pub type Outcome = saved(answer: Reply?) | unconfirmed
 
 // Returns once the write is on the disk and in the books, or can't be.
-pub fn save(take write: Write) -> Outcome {
+pub fn save(take write: Write) -> Outcome { call(write) }
+
+// Waits for a flush that comes after every write that's already in line. Returns whether it
+// succeeded, in which case the journal has nothing that the books don't.
+pub fn settle() -> Bool {
+  claim before call(write) { write is none }
+  claim result == (call returned :saved(_))
+
+  call(none) is :saved(_)
+}
+
+fn call(take write: Write?) -> Outcome {
   mailbox.call(Writes, Call { write, sent_at: Clock.monotonic() }) catch _ { :unconfirmed }
 }
 
-// The writes that are waiting for the next flush.
-data Batch { changes: List<Change> = [], callers: List<Ticket> = [], bytes: Int = 0 }
+// What's waiting for the next flush. Each change has a caller, and `settlers` have no change.
+data Batch {
+  changes: List<Change> = [],
+  callers: List<Ticket> = [],
+  settlers: List<Ticket> = [],
+  bytes: Int = 0,
+}
 
-// Serves calls of `save` until it's canceled.
+// Serves calls of `save` and `settle` until it's canceled.
 pub fn run(edit pack: Pack, edit journal: Journal, policy: FlushPolicy) {
   // Nobody hears that a write is saved unless the latest flush succeeded, and each caller gets the
   // answer to their own change.
@@ -54,7 +71,8 @@ pub fn run(edit pack: Pack, edit journal: Journal, policy: FlushPolicy) {
     if outcome is :saved(answer) {
       last gather returned some(batch)
         and last flush returned some(answers)
-        and any i, each in batch.callers { each == caller and answers.get(i) == some(answer) }
+        and ((answer is none and batch.settlers.has(caller))
+          or any i, each in batch.callers { each == caller and answers.get(i) == some(answer) })
     }
   }
 
@@ -64,11 +82,15 @@ pub fn run(edit pack: Pack, edit journal: Journal, policy: FlushPolicy) {
   }
 
   while gather(edit pack, edit journal, policy) is some(batch) {
-    if batch.changes.is_empty() { continue }
+    if batch.changes.is_empty() and batch.settlers.is_empty() { continue }
     flushed = flush(edit pack, edit journal, batch.changes)
     Doubts.note_flush(has_succeeded: flushed is not none)
     for i, caller in batch.callers {
       Writes.reply(caller, if flushed is some(answers) { :saved(answers[i]) } else { :unconfirmed })
+    }
+
+    for settler in batch.settlers {
+      Writes.reply(settler, if flushed is none { :unconfirmed } else { :saved(none) })
     }
 
     has_upload_ended = batch.changes.any(change => change is :filed(_, _, _) | :dropped(_, _))
@@ -76,16 +98,16 @@ pub fn run(edit pack: Pack, edit journal: Journal, policy: FlushPolicy) {
   }
 }
 
-// Waits for a write, and then for more until the policy says to flush. Returns none if it's
+// Waits for a call, and then for more until the policy says to flush. Returns none if it's
 // canceled before the first.
 fn gather(edit pack: Pack, edit journal: Journal, policy: FlushPolicy) -> Batch? {
   claim after Books.reserve_room(_) returned _ { Books.release_room called }
 
   (first_caller, first) = try mailbox.receive(Writes)
   var batch = Batch {}
-  batch.add(edit pack, edit journal, first_caller, first.write)
-  while next_call(policy, Clock.monotonic() - first.sent_at, batch.bytes) is some((caller, call)) {
-    batch.add(edit pack, edit journal, caller, call.write)
+  batch.accept(edit pack, edit journal, first_caller, first)
+  while next_call(policy, Clock.monotonic() - first.sent_at, batch.bytes) is some((caller, next)) {
+    batch.accept(edit pack, edit journal, caller, next)
   }
 
   Books.release_room()
@@ -106,6 +128,16 @@ fn next_call(policy: FlushPolicy, waited: Duration, bytes: Int) -> (Ticket, Call
 
 fn receive_within(limit: Duration) -> (Ticket, Call)? {
   tasks.limit_waits(limit, () => mailbox.receive(Writes))
+}
+
+fn Batch.accept(edit self, edit pack: Pack, edit journal: Journal, caller: Ticket, asked: Call) {
+  // A caller who has a write is never answered as if they had none.
+  claim asked.write is none or @settlers == old @settlers
+
+  match asked.write {
+    some(write) => @add(edit pack, edit journal, caller, write)
+    none => @settlers.push(caller)
+  }
 }
 
 // A write that the pack can't take is answered at once, and the rest of the batch goes on.

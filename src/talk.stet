@@ -85,7 +85,7 @@ pub fn handle_connection(
   claim before Mismatches.add(id, _) { is_own(id) }
   claim before Mismatches.has(id, _) { is_own(id) }
   claim before Mismatches.forget(id) { is_own(id) }
-  claim never uses Writes except [flusher.save]
+  claim never uses Writes except [flusher.save, flusher.settle]
   claim before flusher.save(write) { is_own(write.id()) }
   claim never uses files except [Reader.read]
 
@@ -176,6 +176,7 @@ fn carry_out(
     uploads.fill,
     uploads.finish,
   ]
+  claim never uses flusher.settle except [uploads.fill, uploads.finish]
 
   match request {
     :begin(name, plan) => uploads.begin(backlog, UploadId { accountant, name }, plan)

@@ -263,10 +263,11 @@ pub fn finish(edit connection: listener.Connection, reader: Reader, id: UploadId
 
   // Finishing a filing again writes nothing, and isn't refused.
   claim before flusher.save(_) { Books.filing(id) returned none }
+  claim before flusher.settle() { Books.filing(id) returned none }
   claim if fails { Books.filing(id) returned none }
 
   // Only this upload can be filed, and only with the plan that it began with.
-  claim never uses flusher.save except [wait_for_take_backs, file_if_whole]
+  claim never uses flusher.save except [file_if_whole]
   claim before file_if_whole(_, _, filed, plan) {
     filed == id and last Books.plan(id) returned some(begun) and begun == plan
   }
@@ -282,15 +283,14 @@ pub fn finish(edit connection: listener.Connection, reader: Reader, id: UploadId
   status(id)
 }
 
-// A caller who is cut off gives up their turn, though their write may still be in a batch. Saving
-// the loss of no pieces changes nothing, and comes after that.
+// A caller who is cut off gives up their turn, though their write may still be in a batch.
 fn wait_for_take_backs(id: UploadId) fails Refusal {
-  claim before flusher.save(write) { write is :loss(of, lost) and of == id and lost.is_empty() }
+  claim never uses flusher.save
   claim if succeeds {
-    Doubts.may_take_back(id) returned false or flusher.save returned :saved(_)
+    Doubts.may_take_back(id) returned false or flusher.settle returned true
   }
 
-  if Doubts.may_take_back(id) { save(:loss(id, Map())) }
+  if Doubts.may_take_back(id) and not flusher.settle() { fail Refusal.disk }
 }
 
 fn file_if_whole(edit connection: listener.Connection, reader: Reader, id: UploadId, plan: Plan) {
@@ -454,7 +454,7 @@ pub fn fill(
   claim if succeeds { is_status_of(id, result) }
 
   // It only fills this upload, from the filing of that name, and only if their pieces line up.
-  claim never uses flusher.save except [wait_for_take_backs, fill_from]
+  claim never uses flusher.save except [fill_from]
   claim before fill_from(_, _, filled, plan, filing) {
     filled == id
       and last Books.plan(id) returned some(begun)
