@@ -8,7 +8,7 @@ import ./flush_policy { FlushPolicy }
 import ./journal { Journal }
 import ./ledger { Books, Change, Pieces }
 import ./pack { Blob, Pack }
-import ./protocol { Reply }
+import ./protocol { Refusal, Reply }
 
 pub shared port Writes = mailbox.Mailbox<Call, Outcome>
 
@@ -41,6 +41,16 @@ pub type Outcome = saved(answer: Reply?) | unconfirmed
 
 // Returns once the write is on the disk and in the books, or can't be.
 pub fn save(take write: Write) -> Outcome { call(write) }
+
+pub fn save_or_refuse(take write: Write) fails Refusal {
+  if save(write) is :unconfirmed { fail Refusal.disk }
+}
+
+// For a write that the books have an answer to, in ledger_answers.stet.
+pub fn save_for_answer(take write: Write) -> Reply fails Refusal {
+  :saved(answer) = save(write) else fail Refusal.disk
+  answer else panic("the books have an answer once the change has been applied")
+}
 
 // Waits for a flush that comes after every write that's already in line. Returns whether it
 // succeeded, in which case the journal has nothing that the books don't.

@@ -18,6 +18,7 @@ import ./mismatches { Mismatches }
 import ./pack { Pack, Reader }
 import ./recovery
 import ./saves { Saves }
+import ./take_back_line { TakeBackLine }
 import ./talk
 
 // Nothing reaches the books but what the journal has flushed or replayed.
@@ -109,6 +110,7 @@ pub fn main() {
       Doubts = doubts.Unsettled.new(),
       Mismatches = mismatches.Found.new(),
       Saves = saves.Recent.new(memory: (runtime.read(:memory_limit) else Size.largest()) / 32),
+      TakeBackLine = take_back_line.Waiting.new(),
       Writes = mailbox.new() {
     // A pack that's there is opened at once, so that no empty one is made if it goes meanwhile.
     saved_pack = if Pack.has_file(folder) { Pack.open(folder) } else { none }

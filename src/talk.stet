@@ -12,6 +12,7 @@ import ./mismatches { Mismatches }
 import ./pack { Blob, Reader }
 import ./protocol { Refusal, Reply, Request }
 import ./saves { Backlog, Saves }
+import ./take_back_line { TakeBackLine }
 import ./uploads
 
 const max_line_size = 512
@@ -77,9 +78,9 @@ pub fn handle_connection(
   claim before Books.missing(id) { is_own(id) }
   claim before Books.index(id) { is_own(id) }
   claim before Books.filing(id) { is_own(id) }
-  claim before Doubts.may_take_back(id) { is_own(id) }
-  claim before Doubts.is_in_line(id) { is_own(id) }
-  claim before Doubts.join_line(id) { is_own(id) }
+  claim before Doubts.has_take_back(id) { is_own(id) }
+  claim before TakeBackLine.has(id) { is_own(id) }
+  claim before TakeBackLine.join(id) { is_own(id) }
   claim before Saves.note(_, id, _) { is_own(id) }
   claim before Saves.is_overtaken(_, id, _) { is_own(id) }
   claim before Mismatches.add(id, _) { is_own(id) }
@@ -186,7 +187,8 @@ fn carry_out(
     :show(name) => uploads.show(edit connection, UploadId { accountant, name })
     :withdraw(name, number, digest) =>
       uploads.withdraw(edit connection, backlog, UploadId { accountant, name }, number, digest)
-    :drop(name, digest) => uploads.drop(backlog, UploadId { accountant, name }, digest)
+    :drop(name, digest) =>
+      uploads.drop(edit connection, backlog, UploadId { accountant, name }, digest)
     :fill(name, source) =>
       uploads.fill(edit connection, reader, backlog, UploadId { accountant, name }, source)
     :put(name, number, size, digest) => {

@@ -6,15 +6,14 @@ import sha256 { Sha256, sha256_of }
 import tasks
 import server/config
 import server/listener
-import server/slots
 import ./bundle { Digest, Extent, HeldPiece, Index, Name, Plan, UploadId }
-import ./doubts { Doubts }
-import ./flusher { Write }
+import ./flusher
 import ./ledger { Books, Filing, Pieces }
 import ./mismatches { Mismatches }
 import ./pack { Blob, Reader }
 import ./protocol { Refusal, Reply }
 import ./saves { Backlog, Saves }
+import ./taking_back
 
 // The reply has the receipt or the missing list that the books last gave for this upload.
 pub spec fn is_status_of(id: UploadId, reply: Reply) -> Bool {
@@ -41,16 +40,16 @@ pub fn begin(backlog: Backlog, id: UploadId, plan: Plan) -> Reply fails Refusal 
   claim if succeeds { Saves.note(backlog, id, :upload) called }
 
   // An upload that may be about to go is begun again, behind whatever would take it back.
-  if Books.plan(id) == plan and Doubts.is_in_line(id) {
+  if Books.plan(id) == plan and taking_back.is_in_line(id) {
     Saves.note(backlog, id, :upload)
-    save(:begin(id, plan))
+    flusher.save_or_refuse(:begin(id, plan))
   }
 
   // A DROP in the same batch may undo it, and then this one counts as the later of the two.
   while Books.plan(id) is none {
     refuse_if_full()
     Saves.note(backlog, id, :upload)
-    save(:begin(id, plan))
+    flusher.save_or_refuse(:begin(id, plan))
   }
 
   if Books.plan(id) != plan { fail Refusal.conflict }
@@ -144,11 +143,11 @@ pub fn put(backlog: Backlog, id: UploadId, number: Size, digest: Digest, take bl
   // A piece that may be about to go is saved again, which settles that.
   answer = Books.answer_put(id, number, blob.bytes.size, digest)
   reply = match answer {
-    some(known) if known is :refused(_) or not Doubts.may_take_back(id) => known
+    some(known) if known is :refused(_) or not taking_back.is_pending(id) => known
     else => {
       if answer is none { refuse_if_full() }
       Saves.note(backlog, id, :piece(number))
-      save_for_answer(:piece(id, number, blob))
+      flusher.save_for_answer(:piece(id, number, blob))
     }
   }
 
@@ -191,17 +190,8 @@ pub fn withdraw(
 
   claim never uses has_room
 
-  take_turn(id, :shared, () => {
-    connection.reserve_memory(memory_for_missing_list)
-    is_overtaken = Saves.is_overtaken(backlog, id, :piece(number))
-      or (Books.is_borrowed(id, number) and Saves.is_overtaken(backlog, id, :borrowed))
-    answer = Books.answer_withdraw(id, number, digest)
-    take_back(id, answer, is_overtaken, :withdrawal(id, number, digest))
-  })
+  taking_back.take_back(edit connection, backlog, id, :piece(number, digest))
 }
-
-// The flusher makes the missing lists of a whole batch at once, and each is copied for its caller.
-const memory_for_missing_list = 2 * 8 * bundle.max_piece_count
 
 pub spec fn is_answer_to_drop(id: UploadId, digest: Digest, reply: Reply) -> Bool {
   (last Books.answer_drop(id, digest) returned some(answer) and answer == reply)
@@ -212,7 +202,12 @@ pub spec fn is_answer_to_drop(id: UploadId, digest: Digest, reply: Reply) -> Boo
 }
 
 // Gives up an unfinished upload, if it began with that digest.
-pub fn drop(backlog: Backlog, id: UploadId, digest: Digest) -> Reply fails Refusal {
+pub fn drop(
+  edit connection: listener.Connection,
+  backlog: Backlog,
+  id: UploadId,
+  digest: Digest,
+) -> Reply {
   claim if succeeds { is_answer_to_drop(id, digest, result) }
   claim before flusher.save(write) {
     write is :drop(of, promised) and (of, promised) == (id, digest)
@@ -223,38 +218,7 @@ pub fn drop(backlog: Backlog, id: UploadId, digest: Digest) -> Reply fails Refus
 
   claim never uses has_room
 
-  take_turn(id, :shared, () => {
-    is_overtaken = Saves.is_overtaken(backlog, id, :upload)
-    take_back(id, Books.answer_drop(id, digest), is_overtaken, :drop(id, digest))
-  })
-}
-
-// `answer` is the one that the books give now. After a failed flush, the journal may have a piece
-// or an upload that they don't, so nobody is told that it's gone until another flush succeeds.
-fn take_back(id: UploadId, take answer: Reply?, is_overtaken: Bool, take write: Write) -> Reply
-    fails Refusal {
-  if take answer is some(reply) and (reply is :refused(_) or not Doubts.has_flush_failed()) {
-    return reply
-  }
-
-  if is_overtaken { fail Refusal.conflict }
-
-  // Nothing waits from that test until the write is in line, so any later save is written after it.
-  _place = Doubts.join_line(id)
-  Mismatches.forget(id)
-  save_for_answer(write)
-}
-
-// A FINISH or a FILL has its upload to itself. So nothing is taken back between its reading and its
-// saving, and the first caller's reading serves them all. Those who take something back share a
-// turn, so that they can share a flush.
-type Turn = alone | shared
-
-fn take_turn<R, E>(id: UploadId, turn: Turn, work: fn() -> R fails E) -> R fails E | Refusal {
-  whole = 1 << 32  // There can't be this many connections.
-  part = if turn is :alone { whole } else { 1 }
-  slots.run_when_free_by_size("{id.accountant}/{id.name}", part, whole, forever, work)
-    else fail Refusal.busy
+  taking_back.take_back(edit connection, backlog, id, :upload(digest))
 }
 
 // Files an upload if it's whole, and hasn't been filed yet.
@@ -273,24 +237,13 @@ pub fn finish(edit connection: listener.Connection, reader: Reader, id: UploadId
   }
 
   if Books.filing(id) is none {
-    take_turn(id, :alone, () => {
-      wait_for_take_backs(id)
+    taking_back.hold_off(id, () => {
       plan = Books.plan(id) else fail Refusal.unknown
       file_if_whole(edit connection, reader, id, plan)
     })
   }
 
   status(id)
-}
-
-// A caller who is cut off gives up their turn, though their write may still be in a batch.
-fn wait_for_take_backs(id: UploadId) fails Refusal {
-  claim never uses flusher.save
-  claim if succeeds {
-    Doubts.may_take_back(id) returned false or flusher.settle returned true
-  }
-
-  if Doubts.may_take_back(id) and not flusher.settle() { fail Refusal.disk }
 }
 
 fn file_if_whole(edit connection: listener.Connection, reader: Reader, id: UploadId, plan: Plan) {
@@ -332,8 +285,8 @@ fn file_if_whole(edit connection: listener.Connection, reader: Reader, id: Uploa
   encoded = Blob(bytes.encode(index))
   if Mismatches.has(id, encoded.digest) { fail Refusal.mismatch }
   match read_back(reader, index) {
-    :damaged(pieces) => save(:loss(id, pieces))
-    :intact(digest) if digest == plan.digest => save(:filing(id, plan, encoded))
+    :damaged(pieces) => flusher.save_or_refuse(:loss(id, pieces))
+    :intact(digest) if digest == plan.digest => flusher.save_or_refuse(:filing(id, plan, encoded))
     :intact(_) => {
       if has_room() { Mismatches.add(id, encoded.digest) }
       fail Refusal.mismatch
@@ -464,14 +417,15 @@ pub fn fill(
       and filing.plan.piece_size == plan.piece_size
   }
 
-  claim if succeeds { wait_for_take_backs(id) returned _ and fill_from returned _ }
+  claim if succeeds {
+    taking_back.settle_pending(id) returned _ and fill_from returned _
+  }
 
   // It's noted during its turn, so a WITHDRAW or a DROP that waits for that turn is overtaken.
   claim if succeeds { Saves.note(backlog, id, :borrowed) called }
 
   source_id = UploadId { ..id, name: source }
-  take_turn(id, :alone, () => {
-    wait_for_take_backs(id)
+  taking_back.hold_off(id, () => {
     if Books.plan(source_id) is none { fail Refusal.unknown }
     plan = Books.plan(id) else fail Refusal.unknown
     if Books.filing(id) is not none { fail Refusal.filed }
@@ -538,7 +492,7 @@ fn fill_from(
     pieces[number] = index.pieces[number]
   }
 
-  save(:fill(id, pieces))
+  flusher.save_or_refuse(:fill(id, pieces))
 }
 
 // The caller, the mailbox, the batch, the journal's record and the books each have a copy.
@@ -585,13 +539,4 @@ fn has_room() -> Bool {
 // For a write that adds to what the books keep in memory.
 fn refuse_if_full() fails Refusal {
   if not has_room() { fail Refusal.full }
-}
-
-fn save(take write: Write) fails Refusal {
-  if flusher.save(write) is :unconfirmed { fail Refusal.disk }
-}
-
-fn save_for_answer(take write: Write) -> Reply fails Refusal {
-  :saved(answer) = flusher.save(write) else fail Refusal.disk
-  answer else panic("the books have an answer once the change has been applied")
 }
