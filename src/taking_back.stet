@@ -37,8 +37,7 @@ pub fn take_back(
     if take settled_answer(id, target) is some(reply) { return reply }
     if is_overtaken(backlog, id, target) { fail Refusal.conflict }
 
-    // Nothing waits from that test until the write is in line, so any later save is written after
-    // it.
+    // Nothing waits between that test and getting in line, so any later save is written after it.
     _place = TakeBackLine.join(id)
     Mismatches.forget(id)
     flusher.save_for_answer(write_for(id, target))

@@ -31,28 +31,26 @@ pub fn begin(backlog: Backlog, id: UploadId, plan: Plan) -> Reply fails Refusal 
   // The status is never that of another bundle with the same name.
   claim if succeeds { last Books.plan(id) returned some(held) and held == plan }
 
-  claim before flusher.save(write) {
-    write is :begin(begun, saved) and begun == id and saved == plan
-  }
+  claim before flusher.save(write) { write is :begin(of, saved) and of == id and saved == plan }
 
   // It's noted before each write and before its reply, so no waiting DROP can slip in after either.
   claim before flusher.save(_) { Saves.note(backlog, id, :upload) called }
   claim if succeeds { Saves.note(backlog, id, :upload) called }
 
   // An upload that may be about to go is begun again, behind whatever would take it back.
-  if Books.plan(id) == plan and taking_back.is_in_line(id) {
+  var begun = Books.plan(id)
+  var must_save = begun is none or (begun == plan and taking_back.is_in_line(id))
+  while must_save {
+    if begun is none { refuse_if_full() }
     Saves.note(backlog, id, :upload)
     flusher.save_or_refuse(:begin(id, plan))
+
+    // A DROP in the same batch may undo it, and then this one counts as the later of the two.
+    begun = Books.plan(id)
+    must_save = begun is none
   }
 
-  // A DROP in the same batch may undo it, and then this one counts as the later of the two.
-  while Books.plan(id) is none {
-    refuse_if_full()
-    Saves.note(backlog, id, :upload)
-    flusher.save_or_refuse(:begin(id, plan))
-  }
-
-  if Books.plan(id) != plan { fail Refusal.conflict }
+  if begun != plan { fail Refusal.conflict }
   Saves.note(backlog, id, :upload)
   status(id)
 }
