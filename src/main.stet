@@ -2,7 +2,6 @@
 import cli
 import io
 import net
-import runtime
 import system
 import tasks
 import server/config
@@ -14,6 +13,7 @@ import ./flush_policy { FlushPolicy }
 import ./flusher { Writes }
 import ./journal { Journal }
 import ./ledger { Books, Ledger }
+import ./memory_budget
 import ./mismatches { Mismatches }
 import ./pack { Pack, Reader }
 import ./recovery
@@ -109,7 +109,7 @@ pub fn main() {
   with Books = Ledger.new(),
       Doubts = doubts.Unsettled.new(),
       Mismatches = mismatches.Found.new(),
-      Saves = saves.Recent.new(memory: (runtime.read(:memory_limit) else Size.largest()) / 32),
+      Saves = saves.Recent.new(memory: memory_budget.for_saves()),
       TakeBackLine = take_back_line.Waiting.new(),
       Writes = mailbox.new() {
     // A pack that's there is opened at once, so that no empty one is made if it goes meanwhile.

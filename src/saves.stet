@@ -34,7 +34,7 @@ spec fn Stamp.covers(self, other: Stamp) -> Bool {
 }
 
 // One accountant's backlogs and saves. `latest` is about all of the saves, and `forgotten` about
-// all those that there was no room to keep apart.
+// all those that there was no memory to keep apart.
 type Account {
   newest: Size = 0,
   backlogs: Set<Size> = Set(),

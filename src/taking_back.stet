@@ -18,6 +18,7 @@ import ./bundle { Digest, UploadId }
 import ./doubts { Doubts }
 import ./flusher { Write }
 import ./ledger { Books }
+import ./memory_budget
 import ./mismatches { Mismatches }
 import ./protocol { Refusal, Reply }
 import ./saves { Backlog, Saves }
@@ -33,7 +34,7 @@ pub fn take_back(
   target: Target,
 ) -> Reply {
   take_turn(id, :shared, () => {
-    if target is :piece(_, _) { connection.reserve_memory(memory_for_missing_list) }
+    if target is :piece(_, _) { connection.reserve_memory(memory_budget.to_withdraw) }
     if take settled_answer(id, target) is some(reply) { return reply }
     if is_overtaken(backlog, id, target) { fail Refusal.conflict }
 
@@ -43,9 +44,6 @@ pub fn take_back(
     flusher.save_for_answer(write_for(id, target))
   })
 }
-
-// The flusher makes the missing lists of a whole batch at once, and each is copied for its caller.
-const memory_for_missing_list = 2 * 8 * bundle.max_piece_count
 
 // Returns the reply if it needs no write. After a failed flush, the journal may have a piece or an
 // upload that the books don't, so nobody is told that it's gone until another flush succeeds.

@@ -8,6 +8,7 @@ import ./bundle { UploadId }
 import ./doubts { Doubts }
 import ./flusher { Writes }
 import ./ledger { Books }
+import ./memory_budget
 import ./mismatches { Mismatches }
 import ./pack { Blob, Reader }
 import ./protocol { Refusal, Reply, Request }
@@ -27,9 +28,7 @@ pub const options: listener.Options = listener.Options {
   // A token may make HELLO look like an HTTP request. A real one is denied, as any stranger is.
   http: true,
 
-  // A piece of up to 128 KiB is read without waiting for memory, and copied for the flusher.
-  // Anything larger waits for its own.
-  memory_per_connection: 256 << 10,
+  memory_per_connection: memory_budget.per_connection,
 }
 
 // The upload belongs to the accountant whose token this connection gave.

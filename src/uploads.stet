@@ -1,14 +1,13 @@
 // Carries out each request. A reply only says what's in the books, and never what a write was meant
 // to put there, since another caller's may have come first.
 import bytes
-import runtime
 import sha256 { Sha256, sha256_of }
 import tasks
-import server/config
 import server/listener
 import ./bundle { Digest, Extent, HeldPiece, Index, Name, Plan, UploadId }
 import ./flusher
 import ./ledger { Books, Filing, Pieces }
+import ./memory_budget
 import ./mismatches { Mismatches }
 import ./pack { Blob, Reader }
 import ./protocol { Refusal, Reply }
@@ -41,7 +40,7 @@ pub fn begin(backlog: Backlog, id: UploadId, plan: Plan) -> Reply fails Refusal 
   var begun = Books.plan(id)
   var must_save = begun is none or (begun == plan and taking_back.is_in_line(id))
   while must_save {
-    if begun is none { refuse_if_full() }
+    if begun is none { memory_budget.refuse_if_full() }
     Saves.note(backlog, id, :upload)
     flusher.save_or_refuse(:begin(id, plan))
 
@@ -77,8 +76,8 @@ pub fn show(edit connection: listener.Connection, id: UploadId) -> Reply {
 
   // While this waits for memory, the name may come to stand for a bundle with more pieces.
   var reserved = 0
-  while Books.plan(id) is some(plan) and memory_to_show(plan) > reserved {
-    reserved = memory_to_show(plan)
+  while Books.plan(id) is some(plan) and memory_budget.to_show(plan) > reserved {
+    reserved = memory_budget.to_show(plan)
     connection.reserve_memory(reserved)
   }
 
@@ -86,9 +85,6 @@ pub fn show(edit connection: listener.Connection, id: UploadId) -> Reply {
   send_listing(edit connection, plan, held)
   reply
 }
-
-// A listing takes a line for each piece, and the list that it's made from, at 40 bytes a piece.
-fn memory_to_show(plan: Plan) -> Int { (protocol.max_held_line_size + 2 * 40) * plan.piece_count() }
 
 // The books never wait, and this uses nothing else, so all three describe one moment.
 fn snapshot(id: UploadId) -> (Plan, List<HeldPiece>, Reply) fails Refusal uses Books {
@@ -128,7 +124,7 @@ pub fn put(backlog: Backlog, id: UploadId, number: Size, digest: Digest, take bl
   }
 
   // A piece that's held takes no more memory, so full books never refuse it.
-  claim before has_room() { last Books.answer_put returned none }
+  claim before memory_budget.can_keep_more() { last Books.answer_put returned none }
 
   // It's noted before its write and before SAFE, so no waiting request can take the piece back.
   claim before flusher.save(_) { Saves.note(backlog, id, :piece(number)) called }
@@ -143,7 +139,7 @@ pub fn put(backlog: Backlog, id: UploadId, number: Size, digest: Digest, take bl
   reply = match answer {
     some(known) if known is :refused(_) or not taking_back.is_pending(id) => known
     else => {
-      if answer is none { refuse_if_full() }
+      if answer is none { memory_budget.refuse_if_full() }
       Saves.note(backlog, id, :piece(number))
       flusher.save_for_answer(:piece(id, number, blob))
     }
@@ -186,7 +182,7 @@ pub fn withdraw(
         or last Saves.is_overtaken(backlog, id, :borrowed) returned false)
   }
 
-  claim never uses has_room
+  claim never uses memory_budget.can_keep_more
 
   taking_back.take_back(edit connection, backlog, id, :piece(number, digest))
 }
@@ -214,7 +210,7 @@ pub fn drop(
   // It takes nothing back if another connection has saved any of the upload meanwhile.
   claim before flusher.save(_) { last Saves.is_overtaken(backlog, id, :upload) returned false }
 
-  claim never uses has_room
+  claim never uses memory_budget.can_keep_more
 
   taking_back.take_back(edit connection, backlog, id, :upload(digest))
 }
@@ -278,7 +274,7 @@ fn file_if_whole(edit connection: listener.Connection, reader: Reader, id: Uploa
   }
 
   if Books.filing(id) is not none { return }
-  connection.reserve_memory(memory_to_read(plan))
+  connection.reserve_memory(memory_budget.to_read(plan))
   index = Books.index(id) else return
   encoded = Blob(bytes.encode(index))
   if Mismatches.has(id, encoded.digest) { fail Refusal.mismatch }
@@ -286,17 +282,11 @@ fn file_if_whole(edit connection: listener.Connection, reader: Reader, id: Uploa
     :damaged(pieces) => flusher.save_or_refuse(:loss(id, pieces))
     :intact(digest) if digest == plan.digest => flusher.save_or_refuse(:filing(id, plan, encoded))
     :intact(_) => {
-      if has_room() { Mismatches.add(id, encoded.digest) }
+      if memory_budget.can_keep_more() { Mismatches.add(id, encoded.digest) }
       fail Refusal.mismatch
     }
   }
 }
-
-// Reading a bundle holds one piece, and about three copies of its index.
-const memory_per_piece = 3 * bundle.extent_size
-const most_memory_to_read = bundle.max_piece_size + memory_per_piece * bundle.max_piece_count
-
-fn memory_to_read(plan: Plan) -> Int { plan.piece_size + memory_per_piece * plan.piece_count() }
 
 type Condition = intact(Digest) | damaged(Pieces)
 
@@ -374,7 +364,7 @@ pub fn fetch(edit connection: listener.Connection, reader: Reader, id: UploadId)
   }
 
   filing = Books.filing(id) else return status(id)
-  connection.reserve_memory(memory_to_read(filing.plan))
+  connection.reserve_memory(memory_budget.to_read(filing.plan))
   index = read_index(reader, filing)
   for extent in index.pieces {
     connection.reserve_memory(extent.size)
@@ -473,9 +463,9 @@ fn fill_from(
   if numbers.is_empty() { return }
 
   // Other callers may fill the books while this one waits.
-  refuse_if_full()
-  connection.reserve_memory(memory_to_read(filing.plan) + memory_to_fill_a_piece * numbers.size)
-  refuse_if_full()
+  memory_budget.refuse_if_full()
+  connection.reserve_memory(memory_budget.to_fill(filing.plan, numbers.size))
+  memory_budget.refuse_if_full()
 
   index = read_index(reader, filing)
   var pieces: Pieces = Map()
@@ -492,9 +482,6 @@ fn fill_from(
 
   flusher.save_or_refuse(:fill(id, pieces))
 }
-
-// The caller, the mailbox, the batch, the journal's record and the books each have a copy.
-const memory_to_fill_a_piece = 5 * bundle.extent_size
 
 fn numbers_to_fill(take missing: List<Size>, plan: Plan, source: Plan) -> List<Size> {
   missing.retain(number => source.size_of_piece(number) == plan.size_of_piece(number))
@@ -526,15 +513,4 @@ fn read(reader: Reader, extent: Extent) -> List<u8>? fails Refusal {
     Log.line("a read failed: {e}")
     fail Refusal.disk
   }
-}
-
-// Whether more may be kept in memory. It leaves room to finish an upload, which frees some,
-// even if one of the books' tables has to grow.
-fn has_room() -> Bool {
-  config.has_memory_for_growth(most_memory_to_read + (runtime.read(:memory_limit) else 0) / 10)
-}
-
-// For a write that adds to what the books keep in memory.
-fn refuse_if_full() fails Refusal {
-  if not has_room() { fail Refusal.full }
 }
