@@ -12,6 +12,7 @@ import ./memory_budget
 import ./mismatches { Mismatches }
 import ./pack { Blob, Reader }
 import ./protocol { Refusal, Reply, Request }
+import ./reading
 import ./saves { Backlog, Saves }
 import ./take_back_line { TakeBackLine }
 import ./uploads
@@ -164,7 +165,7 @@ fn carry_out(
   }
 
   claim before uploads.send_piece(_, piece) {
-    last uploads.read_filed returned read and read == piece
+    last reading.read_filed returned read and read == piece
   }
 
   // Each of these has claims about what it saves.

@@ -1,16 +1,15 @@
 // Carries out each request. A reply only says what's in the books, and never what a write was meant
 // to put there, since another caller's may have come first.
 import bytes
-import sha256 { Sha256, sha256_of }
-import tasks
 import server/listener
-import ./bundle { Digest, Extent, HeldPiece, Index, Name, Plan, UploadId }
+import ./bundle { Digest, HeldPiece, Name, Plan, UploadId }
 import ./flusher
 import ./ledger { Books, Filing, Pieces }
 import ./memory_budget
 import ./mismatches { Mismatches }
 import ./pack { Blob, Reader }
 import ./protocol { Refusal, Reply }
+import ./reading
 import ./saves { Backlog, Saves }
 import ./taking_back
 
@@ -244,12 +243,15 @@ fn file_if_whole(edit connection: listener.Connection, reader: Reader, id: Uploa
   // Nothing is filed unless it reads back with the digest that the accountant promised.
   claim before flusher.save(write) {
     if write is :filing(_, promised, _) {
-      last read_back returned :intact(found) and found == promised.digest
+      last reading.read_back returned :intact(found) and found == promised.digest
     }
   }
 
   // What's read back is this upload's whole index, and that index and its plan are what's filed.
-  claim before read_back(_, index) { last Books.index(id) returned some(held) and held == index }
+  claim before reading.read_back(_, index) {
+    last Books.index(id) returned some(held) and held == index
+  }
+
   claim before flusher.save(write) {
     if write is :filing(filed, promised, blob) {
       filed == id
@@ -264,13 +266,13 @@ fn file_if_whole(edit connection: listener.Connection, reader: Reader, id: Uploa
     write is :filing(_, _, _)
       or (write is :loss(of, lost)
         and of == id
-        and last read_back returned :damaged(found)
+        and last reading.read_back returned :damaged(found)
         and found == lost)
   }
 
   // It's only remembered as a mismatch if it read back with another digest.
   claim before Mismatches.add(_, _) {
-    last read_back returned :intact(found) and found != plan.digest
+    last reading.read_back returned :intact(found) and found != plan.digest
   }
 
   if Books.filing(id) is not none { return }
@@ -278,7 +280,7 @@ fn file_if_whole(edit connection: listener.Connection, reader: Reader, id: Uploa
   index = Books.index(id) else return
   encoded = Blob(bytes.encode(index))
   if Mismatches.has(id, encoded.digest) { fail Refusal.mismatch }
-  match read_back(reader, index) {
+  match reading.read_back(reader, index) {
     :damaged(pieces) => flusher.save_or_refuse(:loss(id, pieces))
     :intact(digest) if digest == plan.digest => flusher.save_or_refuse(:filing(id, plan, encoded))
     :intact(_) => {
@@ -288,87 +290,42 @@ fn file_if_whole(edit connection: listener.Connection, reader: Reader, id: Uploa
   }
 }
 
-type Condition = intact(Digest) | damaged(Pieces)
-
-spec data Contents { each: List<List<u8>> }
-
-spec fn joined(pieces: [[u8]]) -> [u8] { pieces.flat_map(piece => piece) }
-
-spec fn are_pieces_of(index: Index, pieces: [[u8]]) -> Bool {
-  pieces.size == index.pieces.size
-    and every i, piece in pieces { sha256_of(piece) == index.pieces[i].digest }
-}
-
-// Reads a whole bundle from the pack.
-fn read_back(reader: Reader, index: Index) -> Condition fails Refusal {
-  // It's only intact if every piece is, and then the digest is that of all their bytes, in order.
-  // SHA-256 is only specified below 2^60 bytes, which is far more than a bundle can have.
-  claim if succeeds and result is :intact(digest) {
-    any pieces: Contents {
-      are_pieces_of(index, pieces.each)
-        and (joined(pieces.each).size >= 1 << 60 or digest == sha256_of(joined(pieces.each)))
-    }
-  }
-
-  // A piece is only called damaged if it didn't read back.
-  claim if succeeds and result is :damaged(found) {
-    every _, extent in found { Reader.read(_, extent) returned none }
-  }
-
-  var hash = Sha256.new(), damaged: Pieces = Map()
-  spec var seen = Contents { each: [] }
-  for number, extent in index.pieces {
-    invariant if damaged.is_empty() {
-      seen.each.size == number
-        and (every i, piece in seen.each { sha256_of(piece) == index.pieces[i].digest })
-        and (joined(seen.each).size >= 1 << 60 or hash.has_input(joined(seen.each)))
-    }
-
-    if read(reader, extent) is some(piece) {
-      hash.add(piece)
-      spec seen = Contents { each: seen.each + [piece] }
-    } else {
-      damaged[number] = extent
-    }
-  }
-
-  if damaged.is_empty() { :intact(hash.digest()) } else { :damaged(damaged) }
-}
-
 // Sends each piece of a filing, in order. An unfinished upload just gets its status.
 pub fn fetch(edit connection: listener.Connection, reader: Reader, id: UploadId) -> Reply {
   claim if succeeds { is_status_of(id, result) }
 
   // It reads this filing's index, and then every piece that's listed there, in order.
-  claim before read_index(_, filing) {
+  claim before reading.read_index(_, filing) {
     last Books.filing(id) returned some(held) and held == filing
   }
 
-  claim before read_filed(_, _, extent) {
-    if last read_index returned index { index.pieces.get(read_filed.calls.size - 1) == extent }
+  claim before reading.read_filed(_, _, extent) {
+    if last reading.read_index returned index {
+      index.pieces.get(reading.read_filed.calls.size - 1) == extent
+    }
   }
 
-  claim if succeeds and last read_index returned index {
-    read_filed.calls.size == 1 + index.pieces.size
+  claim if succeeds and last reading.read_index returned index {
+    reading.read_filed.calls.size == 1 + index.pieces.size
   }
 
   // Each piece that it reads is sent, once, before the next is read.
   claim before send_piece(_, piece) {
-    last read_filed returned read
+    last reading.read_filed returned read
       and read == piece
-      and send_piece.calls.size == read_filed.calls.size - 2
+      and send_piece.calls.size == reading.read_filed.calls.size - 2
   }
 
-  claim if succeeds and last read_index returned index {
+  claim if succeeds and last reading.read_index returned index {
     send_piece.calls.size == index.pieces.size
   }
 
   filing = Books.filing(id) else return status(id)
   connection.reserve_memory(memory_budget.to_read(filing.plan))
-  index = read_index(reader, filing)
+  index = reading.read_index(reader, filing)
   for extent in index.pieces {
     connection.reserve_memory(extent.size)
-    send_piece(edit connection, read_filed(reader, filing, extent))
+    send_piece(edit connection, reading.read_filed(reader, filing, extent))
   }
 
   :receipt(filing.receipt)
@@ -438,7 +395,7 @@ fn fill_from(
 ) {
   // It saves exactly the missing pieces that fit. Each is the filing's piece of the same number,
   // and has read back intact.
-  claim before read_index(_, read) { read == filing }
+  claim before reading.read_index(_, read) { read == filing }
   claim before flusher.save(write) {
     write is :fill(to, pieces)
       and to == id
@@ -446,9 +403,9 @@ fn fill_from(
       and (every number: Size {
         pieces.has(number) == (missing.has(number) and fits(number, plan, filing.plan))
       })
-      and last read_index returned index
+      and last reading.read_index returned index
       and every number, extent in pieces {
-        index.pieces.get(number) == extent and read_filed(_, _, extent) returned _
+        index.pieces.get(number) == extent and reading.read_filed(_, _, extent) returned _
       }
   }
 
@@ -467,16 +424,16 @@ fn fill_from(
   connection.reserve_memory(memory_budget.to_fill(filing.plan, numbers.size))
   memory_budget.refuse_if_full()
 
-  index = read_index(reader, filing)
+  index = reading.read_index(reader, filing)
   var pieces: Pieces = Map()
   for done, number in numbers {
     invariant every other: Size { pieces.has(other) == numbers[..done].has(other) }
     invariant every other, extent in pieces {
-      index.pieces.get(other) == extent and read_filed(_, _, extent) returned _
+      index.pieces.get(other) == extent and reading.read_filed(_, _, extent) returned _
     }
 
     // A spoiled piece mustn't be listed as held, or the accountant wouldn't know to send it.
-    _ = read_filed(reader, filing, index.pieces[number])
+    _ = reading.read_filed(reader, filing, index.pieces[number])
     pieces[number] = index.pieces[number]
   }
 
@@ -486,31 +443,4 @@ fn fill_from(
 fn numbers_to_fill(take missing: List<Size>, plan: Plan, source: Plan) -> List<Size> {
   missing.retain(number => source.size_of_piece(number) == plan.size_of_piece(number))
   missing
-}
-
-fn read_index(reader: Reader, filing: Filing) -> Index fails Refusal {
-  claim if succeeds {
-    last read_filed(_, _, filing.index) returned saved and bytes.try_decode<Index>(saved) == result
-  }
-
-  bytes.try_decode<Index>(read_filed(reader, filing, filing.index))
-    else panic("its digest shows that it's the index that `finish` wrote")
-}
-
-fn read_filed(reader: Reader, filing: Filing, extent: Extent) -> List<u8> fails Refusal {
-  claim if succeeds { sha256_of(result) == extent.digest }
-
-  read(reader, extent) else {
-    Log.line("filing {filing.receipt} is damaged, at byte {extent.at} of the pack")
-    fail Refusal.damaged
-  }
-}
-
-// A bundle takes long to read, so other callers get a turn before each piece.
-fn read(reader: Reader, extent: Extent) -> List<u8>? fails Refusal {
-  if not tasks.yield_now() { fail Refusal.busy }
-  reader.read(extent) catch e {
-    Log.line("a read failed: {e}")
-    fail Refusal.disk
-  }
 }
