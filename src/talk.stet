@@ -13,9 +13,13 @@ import ./mismatches { Mismatches }
 import ./pack { Blob, Reader }
 import ./protocol { Refusal, Reply, Request }
 import ./reading
+import ./requests/correcting
+import ./requests/finishing
+import ./requests/sending
+import ./requests/undoing
+import ./requests/viewing
 import ./saves { Backlog, Saves }
 import ./take_back_line { TakeBackLine }
-import ./uploads
 
 const max_line_size = 512
 
@@ -45,8 +49,8 @@ pub fn handle_connection(
   // A SAFE, a DROPPED or a status is only sent as the outcome of the latest request that was read.
   claim never uses listener.Connection.send except [
     send_reply,
-    uploads.send_piece,
-    uploads.send_listing,
+    viewing.send_piece,
+    viewing.send_listing,
   ]
   claim before carry_out(_, _, _, _, request) {
     last protocol.parse_request returned some(parsed) and parsed == request
@@ -154,46 +158,46 @@ fn carry_out(
         | :finish(name)
         | :fetch(name)
         | :show(name)
-        | :fill(name, _) => uploads.is_status_of(UploadId { accountant, name }, result)
+        | :fill(name, _) => viewing.is_status_of(UploadId { accountant, name }, result)
       :put(name, number, _, digest) =>
-        uploads.is_answer_to_put(UploadId { accountant, name }, number, digest, result)
+        sending.is_answer_to_put(UploadId { accountant, name }, number, digest, result)
       :drop(name, digest) =>
-        uploads.is_answer_to_drop(UploadId { accountant, name }, digest, result)
+        undoing.is_answer_to_drop(UploadId { accountant, name }, digest, result)
       :withdraw(name, number, digest) =>
-        uploads.is_answer_to_withdraw(UploadId { accountant, name }, number, digest, result)
+        undoing.is_answer_to_withdraw(UploadId { accountant, name }, number, digest, result)
     }
   }
 
-  claim before uploads.send_piece(_, piece) {
+  claim before viewing.send_piece(_, piece) {
     last reading.read_filed returned read and read == piece
   }
 
   // Each of these has claims about what it saves.
   claim never uses flusher.save except [
-    uploads.begin,
-    uploads.put,
-    uploads.withdraw,
-    uploads.drop,
-    uploads.fill,
-    uploads.finish,
+    sending.begin,
+    sending.put,
+    undoing.withdraw,
+    undoing.drop,
+    correcting.fill,
+    finishing.finish,
   ]
-  claim never uses flusher.settle except [uploads.fill, uploads.finish]
+  claim never uses flusher.settle except [correcting.fill, finishing.finish]
 
   match request {
-    :begin(name, plan) => uploads.begin(backlog, UploadId { accountant, name }, plan)
-    :status(name) => uploads.status(UploadId { accountant, name })
-    :finish(name) => uploads.finish(edit connection, reader, UploadId { accountant, name })
-    :fetch(name) => uploads.fetch(edit connection, reader, UploadId { accountant, name })
-    :show(name) => uploads.show(edit connection, UploadId { accountant, name })
+    :begin(name, plan) => sending.begin(backlog, UploadId { accountant, name }, plan)
+    :status(name) => viewing.status(UploadId { accountant, name })
+    :finish(name) => finishing.finish(edit connection, reader, UploadId { accountant, name })
+    :fetch(name) => viewing.fetch(edit connection, reader, UploadId { accountant, name })
+    :show(name) => viewing.show(edit connection, UploadId { accountant, name })
     :withdraw(name, number, digest) =>
-      uploads.withdraw(edit connection, backlog, UploadId { accountant, name }, number, digest)
+      undoing.withdraw(edit connection, backlog, UploadId { accountant, name }, number, digest)
     :drop(name, digest) =>
-      uploads.drop(edit connection, backlog, UploadId { accountant, name }, digest)
+      undoing.drop(edit connection, backlog, UploadId { accountant, name }, digest)
     :fill(name, source) =>
-      uploads.fill(edit connection, reader, backlog, UploadId { accountant, name }, source)
+      correcting.fill(edit connection, reader, backlog, UploadId { accountant, name }, source)
     :put(name, number, size, digest) => {
       blob = Blob(connection.read_exact(size))
-      uploads.put(backlog, UploadId { accountant, name }, number, digest, blob)
+      sending.put(backlog, UploadId { accountant, name }, number, digest, blob)
     }
   }
 }
