@@ -1,12 +1,13 @@
 // Cuts the power at every write, and checks that the server keeps its word.
 import io
 import tasks
-import server/scenarios { kill, main_host, power_loss, program_is_running, start_command, wait }
+import server/scenarios { kill, main_host, power_loss, program_is_running, start_command }
 import ./bundle { block_size }
 import ./client {
   Sample, acme, damage, leave_link_for_pack, pack_size, restart, sign_in, take_pack_away,
   with_machine, with_server,
 }
+import ./faults { Ending, changes_so_far, failing_after, reboot, stop_after, with_faults }
 
 with scenarios
 
@@ -127,19 +128,25 @@ fn missing_pieces(status: Str) -> List<Int> {
   numbers
 }
 
-// Resumes each upload as an accountant would, by sending only what's listed as missing. So if a
-// torn piece were listed as held, there'd be no receipt.
+// Resumes an upload as an accountant would, by sending only what's listed as missing, and returns
+// the status that it had. So if a torn piece were listed as held, there'd be no receipt. Nothing
+// that was acknowledged may be missing.
+fn resume(sample: Sample, who: Str, heard: Heard, sent_earlier: Size = 0) -> Text {
+  status = sample.begin(who)
+  if heard.finish.starts_with("RECEIPT") { expect status == heard.finish }
+  for number in missing_pieces(status) {
+    expect number >= sent_earlier and not heard.puts.has("SAFE {number}")
+    expect sample.put(who, number) == "SAFE {number}"
+  }
+
+  status
+}
+
 fn expect_promises_kept(day: Day, heard: [Heard]) {
   expect sign_in("bo") == "WELCOME"
   var receipts = List<Text>()
   for i, Upload { who, sample, sent_earlier } in day.uploads {
-    status = sample.begin(who)
-    if heard[i].finish.starts_with("RECEIPT") { expect status == heard[i].finish }
-    for number in missing_pieces(status) {
-      expect number >= sent_earlier and not heard[i].puts.has("SAFE {number}")
-      expect sample.put(who, number) == "SAFE {number}"
-    }
-
+    status = resume(sample, who, heard[i], sent_earlier)
     receipts.push(sample.finish(who))
     if status.starts_with("RECEIPT") { expect receipts[i] == status }
   }
@@ -159,57 +166,6 @@ fn expect_promises_kept(day: Day, heard: [Heard]) {
   }
 }
 
-fn changes_so_far() -> Int { main_host().edit_disk(disk => disk.changes_tried) }
-
-fn cut_power_after(changes: Int) {
-  main_host().edit_disk(disk => { disk.power_loss_after = changes })
-}
-
-// The seed decides which unflushed writes are kept, lost or torn. With 0, they're all lost, and
-// with an odd one, a torn write may leave garbage.
-fn reboot(seed: Int) {
-  if program_is_running() { kill() }
-  main_host().edit_disk(disk => {
-    disk.garbles_torn_writes = seed % 2 == 1
-    disk.restart(seed)
-  })
-}
-
-fn day_cut_after(day: Day, changes: Int, seed: Int) -> List<Heard> {
-  cut_power_after(changes)
-  heard = filing_day(day)
-  reboot(seed)
-  heard
-}
-
-// The writes that weren't flushed stay in the disk's cache, where a later power cut can tear them.
-fn day_killed_after(day: Day, changes: Int) -> List<Heard> {
-  main_host().edit_disk(disk => { disk.snapshot_at = changes })
-  cut_power_after(changes)  // This keeps it from acknowledging anything after the snapshot.
-  heard = filing_day(day)
-  kill()
-  rewind_to_kill()
-  heard
-}
-
-fn rewind_to_kill() {
-  main_host().edit_disk(disk => {
-    disk = disk.at_snapshot()
-    disk.power_loss_after = -1
-  })
-}
-
-// That many writes and flushes work, and then the next `failures` of them fail.
-fn day_failing_after(day: Day, changes: Int, failures: Int) -> List<Heard> {
-  main_host().edit_disk(disk => {
-    disk.failing_changes = [changes] + List.filled(failures - 1, 0)
-  })
-
-  heard = filing_day(day)
-  main_host().edit_disk(disk => disk.failing_changes.clear())
-  heard
-}
-
 test "the sweeps reach every write of the day" {
   day = each(Day.all)
   with_day(day, () => {
@@ -226,7 +182,7 @@ test "promises are kept through a power cut at any write" {
   day = each(Day.all)
   (changes, seed) = (each(0..=day.changes), each(0..40))
   with_day(day, () => {
-    heard = day_cut_after(day, changes, seed)
+    heard = stop_after(changes, :power_cut, seed, () => filing_day(day))
     restart()
     expect_promises_kept(day, heard)
   })
@@ -235,15 +191,13 @@ test "promises are kept through a power cut at any write" {
 // Starts the server with the power about to fail, and reboots. Returns whether it got as far as
 // listening.
 fn crash_during_recovery(changes: Int, seed: Int) -> Bool {
-  cut_power_after(changes)
-  server = start_command("--listen 127.0.0.1:8090 --data data")
-  if server.wait_for_exit(1s) is none { server.signal(:kill) }
-  _ = server.wait_for_exit(1s)
-  reboot(seed)
-  server.stdout().contains("listening")
+  stop_after(changes, :power_cut, seed, () => {
+    server = start_command("--listen 127.0.0.1:8090 --data data")
+    if server.wait_for_exit(1s) is none { server.signal(:kill) }
+    _ = server.wait_for_exit(1s)
+    server.stdout().contains("listening")
+  })
 }
-
-type Ending = power_cut | kill | bad_disk
 
 const changes_in_recovery = 24
 
@@ -254,10 +208,11 @@ test "promises are kept through a power cut at any write of the recovery" {
 
   ending = each(Ending.all)
   with_day(day, () => {
-    heard = match ending {
-      :power_cut => day_cut_after(day, first, seed: first + second)
-      :kill => day_killed_after(day, first)
-      :bad_disk => day_failing_after(day, first, failures: 500)
+    // After a bad disk the power stays on, so the recovery reads what was never flushed.
+    heard = if ending is :bad_disk {
+      with_faults(failing_after(first, failures: 500), () => filing_day(day))
+    } else {
+      stop_after(first, ending, seed: first + second, () => filing_day(day))
     }
 
     if program_is_running() { kill() }
@@ -316,31 +271,10 @@ test "no power cut leaves a folder that's refused for lack of a pack" {
   (changes, seed) = (each(0..=changes_in_first_filing), each(0..8))
   with_machine(autostart: false, () => {
     prepare(each(Packless.all))
-
-    ending = each(Ending.all)
-    main_host().edit_disk(disk => {
-      if ending is :bad_disk {
-        disk.failing_changes = [changes]
-      } else {
-        disk.power_loss_after = changes
-      }
-
-      if ending is :kill { disk.snapshot_at = changes }
-    })
-
-    heard = first_filing()
+    heard = stop_after(changes, each(Ending.all), seed, first_filing)
     if changes == changes_in_first_filing { expect heard.finish == "RECEIPT 1" }
-    main_host().edit_disk(disk => disk.failing_changes.clear())
-    if ending is :kill { rewind_to_kill() } else { reboot(seed) }
-
     restart()
-    status = first_bundle.begin("ann")
-    if heard.finish.starts_with("RECEIPT") { expect status == heard.finish }
-    for number in missing_pieces(status) {
-      expect not heard.puts.has("SAFE {number}")
-      expect first_bundle.put("ann", number) == "SAFE {number}"
-    }
-
+    _ = resume(first_bundle, "ann", heard)
     expect first_bundle.finish("ann") == "RECEIPT 1"
 
     // The pack's name has to last, even if the server that made it never flushed it.
@@ -354,7 +288,8 @@ test "the server carries on after any write fails, even if the next one does too
   day = each(Day.all)
   (changes, failures) = (each(0..day.changes), each(1..=3))
   with_day(day, () => {
-    expect_promises_kept(day, day_failing_after(day, changes, failures))
+    heard = with_faults(failing_after(changes, failures), () => filing_day(day))
+    expect_promises_kept(day, heard)
   })
 }
 
@@ -366,9 +301,7 @@ test "a restarted server carries on after any write fails, and then another a li
     power_loss()
     restart()
     connect_senders(day)
-    main_host().edit_disk(disk => { disk.failing_changes = [changes, gap] })
-    heard = filing_day(day)
-    main_host().edit_disk(disk => disk.failing_changes.clear())
+    heard = with_faults(:changes([changes, gap]), () => filing_day(day))
     expect_promises_kept(day, heard)
   })
 }
@@ -418,43 +351,14 @@ fn take_back_day(how: TakeBack) -> (Text, Heard) {
   )
 }
 
-// Runs the requests with the disk set to stop after that many changes, and leaves the server down.
-fn until<R>(ending: Ending, changes: Int, seed: Int, requests: fn() -> R) -> R {
-  main_host().edit_disk(disk => {
-    if ending is :kill { disk.snapshot_at = changes }
-    if ending is :bad_disk {
-      disk.failing_changes = [changes] + List.filled(seed % 4, 0)
-    } else {
-      disk.power_loss_after = changes
-    }
-  })
-
-  replies = requests()
-  main_host().edit_disk(disk => disk.failing_changes.clear())
-  if ending is :kill {
-    kill()
-    rewind_to_kill()
-  } else {
-    reboot(seed)
-  }
-
-  replies
-}
-
 fn expect_take_back_kept(how: TakeBack, reply: Str, heard: Heard) {
   expect sign_in("bo") == "WELCOME"
   status = anns.status("ann")
   is_gone = status == if how is :drop { "ERR unknown" } else { "MISSING 1 0" }
   expect is_gone or (status == "MISSING 0" and reply is "" | "ERR disk")
 
-  bos_status = bos.begin("bo")
-  if heard.finish.starts_with("RECEIPT") { expect bos_status == heard.finish }
   size = pack_size()
-  for number in missing_pieces(bos_status) {
-    expect not heard.puts.has("SAFE {number}")
-    expect bos.put("bo", number) == "SAFE {number}"
-  }
-
+  _ = resume(bos, "bo", heard)
   if is_gone and how is :drop { expect pack_size() == size }
   expect bos.finish("bo") == "RECEIPT 2"
   expect open_neighbor.finish("bo") == "RECEIPT 3"
@@ -492,7 +396,8 @@ test "taking back is all or nothing, and harms nothing else, whichever write it 
   (how, ending) = (each(TakeBack.all), each(Ending.all))
   (changes, seed) = (each(0..=changes_in_take_back), each(0..if ending is :kill { 1 } else { 8 }))
   with_pieces_to_take_back(each(eager, []), () => {
-    (reply, heard) = until(ending, changes, seed, () => take_back_day(how))
+    (reply, heard) =
+      stop_after(changes, ending, seed, failures: 1 + seed % 4, () => take_back_day(how))
     restart()
     expect_take_back_kept(how, reply, heard)
   })
@@ -503,7 +408,7 @@ test "the same holds through a power cut at any write of the recovery" {
   (how, ending) = (each(TakeBack.all), each(Ending.power_cut, :kill))
   (first, second) = (each(0..=changes_in_take_back), each(0..=changes_in_recovery))
   with_pieces_to_take_back(eager, () => {
-    (reply, heard) = until(ending, first, seed: first + second, () => take_back_day(how))
+    (reply, heard) = stop_after(first, ending, seed: first + second, () => take_back_day(how))
     has_recovered = crash_during_recovery(second, seed: first * 20 + second)
     if second == changes_in_recovery { expect has_recovered }
     restart()
@@ -592,7 +497,7 @@ test "a FILL that was answered lasts, whichever write it ends at, and then the r
   // A cut just after the last flush still comes before the reply, so this goes one further.
   (first, second) = (each(0..=changes_in_fill + 1), each(0..=changes_in_recovery))
   with_correction_to_fill(() => {
-    reply = until(ending, first, seed, fill_correction)
+    reply = stop_after(first, ending, seed, failures: 1 + seed % 4, fill_correction)
     if first > changes_in_fill { expect reply == "MISSING 0" }
     has_recovered = crash_during_recovery(second, seed: seed * 25 + second)
     if second == changes_in_recovery { expect has_recovered }
