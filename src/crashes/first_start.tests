@@ -1,0 +1,55 @@
+// Stops the server at every write of a start that makes the pack, and of the first filing after it.
+import io
+import server/scenarios { kill, main_host, start_command }
+import ../client { Sample, leave_link_for_pack, restart, sign_in, take_pack_away, with_machine }
+import ../faults { Ending, reboot, stop_after }
+import ./sweeps { Heard, resume }
+
+with scenarios
+
+// The folders in which a start makes the pack.
+type Packless = empty | only_begun | only_a_link
+
+const first_bundle = Sample { name: "acme", contents: "income-12", piece_size: 6 }
+const changes_in_first_filing = 40
+
+fn prepare(folder: Packless) {
+  if folder is :empty { return }
+  restart()
+  expect first_bundle.begin("ann") == "MISSING 2 0-1"
+  kill()
+  _ = if folder is :only_a_link { leave_link_for_pack() } else { take_pack_away() }
+  main_host().run_function(() => io.sync("data"))
+}
+
+// Starts the server, tries to file one bundle, and kills it.
+fn first_filing() -> Heard {
+  server = start_command("--listen 127.0.0.1:8090 --data data")
+  var heard = Heard { puts: [], finish: "" }
+  if server.wait_for_exit(1s) is not none { return heard }
+  expect sign_in("ann") == "WELCOME"
+  _ = first_bundle.begin("ann")
+  for number in 0..2 { heard.puts.push(first_bundle.put("ann", number)) }
+  heard.finish = first_bundle.finish("ann")
+  server.signal(:kill)
+  _ = server.wait_for_exit(1s)
+  heard
+}
+
+test "no power cut leaves a folder that's refused for lack of a pack" {
+  set_time_limit(120s)
+  (changes, seed) = (each(0..=changes_in_first_filing), each(0..8))
+  with_machine(autostart: false, () => {
+    prepare(each(Packless.all))
+    heard = stop_after(changes, each(Ending.all), seed, first_filing)
+    if changes == changes_in_first_filing { expect heard.finish == "RECEIPT 1" }
+    restart()
+    _ = resume(first_bundle, "ann", heard)
+    expect first_bundle.finish("ann") == "RECEIPT 1"
+
+    // The pack's name has to last, even if the server that made it never flushed it.
+    reboot(seed)
+    restart()
+    expect first_bundle.fetch("ann") == (first_bundle.contents, "RECEIPT 1")
+  })
+}
