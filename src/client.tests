@@ -100,7 +100,12 @@ pub fn damage(bytes: [u8]) {
 // A bundle that a test uploads.
 pub data Sample { name: Text, contents: Text, piece_size: Int }
 
-pub const acme = Sample { name: "acme", contents: "income 12, costs 5", piece_size: 4 }
+// These two are README.md's bundle and its correction. Each has two pieces.
+pub const acme = Sample { name: "acme", contents: "income-12", piece_size: 6 }
+pub const fix = Sample { name: "fix", contents: "income-13", piece_size: 6 }
+
+// These have five pieces and two.
+pub const nova = Sample { name: "nova", contents: "income 12, costs 5", piece_size: 4 }
 pub const globex = Sample { name: "globex", contents: "VAT due: 700", piece_size: 6 }
 
 pub fn Sample.begin(self, connection: Str) -> Text {

@@ -1,6 +1,6 @@
 import server/scenarios { power_loss, read_file_bytes }
 import ./bundle { block_size }
-import ./client { Sample, acme, globex, restart, with_server }
+import ./client { Sample, globex, nova, restart, with_server }
 
 with scenarios
 
@@ -30,8 +30,8 @@ test "the journal shrinks when an upload is dropped" {
 
 test "compaction keeps every receipt, and the pieces of unfinished uploads" {
   with_server(flags: eager, () => {
-    expect acme.begin("ann") == "MISSING 5 0-4"
-    expect acme.put("ann", 3) == "SAFE 3"
+    expect nova.begin("ann") == "MISSING 5 0-4"
+    expect nova.put("ann", 3) == "SAFE 3"
     for receipt, sample in [globex, many_pieces] {
       sample.upload("ann")
       expect sample.finish("ann") == "RECEIPT {receipt + 1}"
@@ -42,9 +42,9 @@ test "compaction keeps every receipt, and the pieces of unfinished uploads" {
     restart()
     expect globex.fetch("ann") == (globex.contents, "RECEIPT 1")
     expect many_pieces.fetch("ann") == (many_pieces.contents, "RECEIPT 2")
-    expect acme.status("ann") == "MISSING 4 0-2 4"
-    acme.upload("ann")
-    expect acme.finish("ann") == "RECEIPT 3"
+    expect nova.status("ann") == "MISSING 4 0-2 4"
+    nova.upload("ann")
+    expect nova.finish("ann") == "RECEIPT 3"
   })
 }
 

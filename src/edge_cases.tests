@@ -2,12 +2,10 @@
 import file_details
 import io
 import server/scenarios { kill, main_host, read_file_bytes, run_command, send_sigterm, write_bytes }
-import ./client { Sample, ask, hex_digest, restart, with_machine, with_server }
+import ./client { Sample, acme, ask, hex_digest, restart, with_machine, with_server }
 import ./main
 
 with scenarios
-
-const acme = Sample { name: "acme", contents: "income-12", piece_size: 6 }
 
 test "a PUT is checked for its name, its size, its digest and a filing, in that order" {
   with_server(() => {

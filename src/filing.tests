@@ -2,36 +2,36 @@ import tasks
 import server/scenarios { power_loss, set_disk_fault }
 import ./bundle { block_size }
 import ./client {
-  Sample, acme, damage, globex, pack_size, restart, sign_in, sign_in_many, with_server,
+  Sample, damage, globex, nova, pack_size, restart, sign_in, sign_in_many, with_server,
 }
 
 with scenarios
 
 test "an upload gets a receipt only when it's whole" {
   with_server(() => {
-    expect acme.finish("ann") == "ERR unknown"
-    expect acme.begin("ann") == "MISSING 5 0-4"
-    for number in [0, 1, 2, 4] { expect acme.put("ann", number) == "SAFE {number}" }
-    expect acme.finish("ann") == "MISSING 1 3"
-    expect acme.put("ann", 3) == "SAFE 3"
-    expect acme.finish("ann") == "RECEIPT 1"
+    expect nova.finish("ann") == "ERR unknown"
+    expect nova.begin("ann") == "MISSING 5 0-4"
+    for number in [0, 1, 2, 4] { expect nova.put("ann", number) == "SAFE {number}" }
+    expect nova.finish("ann") == "MISSING 1 3"
+    expect nova.put("ann", 3) == "SAFE 3"
+    expect nova.finish("ann") == "RECEIPT 1"
   })
 }
 
 test "a filing keeps its receipt, and can't be changed or made again" {
   with_server(() => {
-    acme.upload("ann")
-    expect acme.finish("ann") == "RECEIPT 1"
+    nova.upload("ann")
+    expect nova.finish("ann") == "RECEIPT 1"
     if each(false, true) {
       power_loss()
       restart()
     }
 
-    expect acme.begin("ann") == "RECEIPT 1"
-    expect acme.put("ann", 0) == "ERR filed"
-    expect acme.status("ann") == "RECEIPT 1"
-    expect acme.finish("ann") == "RECEIPT 1"
-    expect Sample { ..acme, contents: "amended" }.begin("ann") == "ERR conflict"
+    expect nova.begin("ann") == "RECEIPT 1"
+    expect nova.put("ann", 0) == "ERR filed"
+    expect nova.status("ann") == "RECEIPT 1"
+    expect nova.finish("ann") == "RECEIPT 1"
+    expect Sample { ..nova, contents: "amended" }.begin("ann") == "ERR conflict"
 
     globex.upload("ann")
     expect globex.finish("ann") == "RECEIPT 2"
@@ -40,18 +40,18 @@ test "a filing keeps its receipt, and can't be changed or made again" {
 
 test "two accountants who file the same name get different receipts" {
   with_server(() => {
-    acme.upload("ann")
+    nova.upload("ann")
     expect sign_in("bo") == "WELCOME"
-    expect acme.finish("bo") == "ERR unknown"
-    expect acme.finish("ann") == "RECEIPT 1"
-    acme.upload("bo")
-    expect acme.finish("bo") == "RECEIPT 2"
+    expect nova.finish("bo") == "ERR unknown"
+    expect nova.finish("ann") == "RECEIPT 1"
+    nova.upload("bo")
+    expect nova.finish("bo") == "RECEIPT 2"
   })
 }
 
 test "callers who finish at once make one filing of each upload" {
   with_server(() => {
-    samples = [acme, globex]
+    samples = [nova, globex]
     for sample in samples { sample.upload("ann") }
     connections = sign_in_many(4)
     replies =
@@ -61,7 +61,7 @@ test "callers who finish at once make one filing of each upload" {
 
     power_loss()
     restart()
-    expect [acme.finish("ann"), globex.finish("ann")] == replies[..2]
+    expect [nova.finish("ann"), globex.finish("ann")] == replies[..2]
     next = Sample { ..globex, name: "next" }
     next.upload("ann")
     expect next.finish("ann") == "RECEIPT 3"
@@ -70,10 +70,10 @@ test "callers who finish at once make one filing of each upload" {
 
 test "callers who finish an upload at once save its list of pieces only once" {
   with_server(() => {
-    acme.upload("ann")
+    nova.upload("ann")
     connections = sign_in_many(3)
     before = pack_size()
-    expect tasks.map(connections, caller => acme.finish(caller)) == List.filled(3, "RECEIPT 1")
+    expect tasks.map(connections, caller => nova.finish(caller)) == List.filled(3, "RECEIPT 1")
     expect pack_size() - before == block_size
   })
 }
@@ -95,47 +95,47 @@ test "pieces that don't add up to the promised bundle get no receipt" {
 
 test "pieces that were damaged while the server ran are asked for again" {
   with_server(() => {
-    acme.upload("ann")
-    for number in [0, 2] { damage(acme.piece(number)) }
-    expect acme.finish("ann") == "MISSING 2 0 2"
-    for number in [0, 2] { expect acme.put("ann", number) == "SAFE {number}" }
-    expect acme.finish("ann") == "RECEIPT 1"
+    nova.upload("ann")
+    for number in [0, 2] { damage(nova.piece(number)) }
+    expect nova.finish("ann") == "MISSING 2 0 2"
+    for number in [0, 2] { expect nova.put("ann", number) == "SAFE {number}" }
+    expect nova.finish("ann") == "RECEIPT 1"
   })
 }
 
 test "a finish that the disk fails uses up no receipt" {
   with_server(() => {
-    acme.upload("ann")
+    nova.upload("ann")
     set_disk_fault(each(:full, :error, :error_after(1)))
-    expect acme.finish("ann") == "ERR disk"
-    expect acme.status("ann") == "MISSING 0"
+    expect nova.finish("ann") == "ERR disk"
+    expect nova.status("ann") == "MISSING 0"
     set_disk_fault(:ok)
-    expect acme.finish("ann") == "RECEIPT 1"
+    expect nova.finish("ann") == "RECEIPT 1"
   })
 }
 
 test "a filing can be fetched, but only by its accountant" {
   with_server(() => {
-    expect acme.begin("ann") == "MISSING 5 0-4"
-    for number in [3, 0, 4, 2, 1] { expect acme.put("ann", number) == "SAFE {number}" }
-    expect acme.fetch("ann") == ("", "MISSING 0")
-    expect acme.finish("ann") == "RECEIPT 1"
-    expect acme.fetch("ann") == (acme.contents, "RECEIPT 1")
+    expect nova.begin("ann") == "MISSING 5 0-4"
+    for number in [3, 0, 4, 2, 1] { expect nova.put("ann", number) == "SAFE {number}" }
+    expect nova.fetch("ann") == ("", "MISSING 0")
+    expect nova.finish("ann") == "RECEIPT 1"
+    expect nova.fetch("ann") == (nova.contents, "RECEIPT 1")
 
     power_loss()
     restart()
-    expect acme.fetch("ann") == (acme.contents, "RECEIPT 1")
+    expect nova.fetch("ann") == (nova.contents, "RECEIPT 1")
     expect sign_in("bo") == "WELCOME"
-    expect acme.fetch("bo") == ("", "ERR unknown")
+    expect nova.fetch("bo") == ("", "ERR unknown")
   })
 }
 
 test "a fetch stops at a damaged piece, and doesn't send it" {
   with_server(() => {
-    acme.upload("ann")
-    expect acme.finish("ann") == "RECEIPT 1"
-    damage(acme.piece(2))
-    expect acme.fetch("ann") == ("income 1", "ERR damaged")
-    expect acme.finish("ann") == "RECEIPT 1"
+    nova.upload("ann")
+    expect nova.finish("ann") == "RECEIPT 1"
+    damage(nova.piece(2))
+    expect nova.fetch("ann") == ("income 1", "ERR damaged")
+    expect nova.finish("ann") == "RECEIPT 1"
   })
 }

@@ -2,14 +2,12 @@
 import server/scenarios { kill, power_loss, write_file }
 import ./bundle { block_size }
 import ./client {
-  Sample, ask, damage, held_line, pack_file, pack_size, restart, sign_in, with_server,
+  Sample, acme, ask, damage, fix, held_line, pack_file, pack_size, restart, sign_in, with_server,
 }
 
 with scenarios
 
-const acme = Sample { name: "acme", contents: "income-12", piece_size: 6 }
 const gamma = Sample { ..acme, name: "gamma" }
-const fix = Sample { name: "fix", contents: "income-13", piece_size: 6 }
 
 fn file(sample: Sample, receipt: Int) {
   sample.upload("ann")

@@ -4,13 +4,12 @@ import server/scenarios {
   write_bytes, write_file,
 }
 import ./client {
-  Sample, expect_refusal_without_pack, leave_link_for_pack, linked_file, pack_file, restart,
+  Sample, acme, expect_refusal_without_pack, leave_link_for_pack, linked_file, pack_file, restart,
   take_pack_away, with_server,
 }
 
 with scenarios
 
-const acme = Sample { name: "acme", contents: "income-12", piece_size: 6 }
 const beta = Sample { ..acme, name: "beta" }
 
 fn file_acme() {

@@ -2,7 +2,7 @@
 import codec
 import server/scenarios { write_file }
 import ./bundle { block_size }
-import ./client { Sample, held_line, pack_file, pack_size, restart, with_machine }
+import ./client { Sample, acme, held_line, pack_file, pack_size, restart, with_machine }
 
 with scenarios
 
@@ -43,7 +43,6 @@ fn contents_of(blocks: [Text]) -> List<u8> {
 }
 
 const filed = Sample { name: "filed", contents: "nil", piece_size: 6 }
-const acme = Sample { name: "acme", contents: "income-12", piece_size: 6 }
 
 fn with_old_folder(scene: fn()) {
   with_machine(autostart: false, () => {

@@ -1,11 +1,10 @@
 // A WITHDRAW or a DROP may wait in the server while its accountant goes on without it.
 import tasks
 import server/scenarios { close, power_loss, set_disk_fault, wait, write_bytes }
-import ./client { Sample, hex_digest, restart, sign_in, with_server }
+import ./client { Sample, acme, hex_digest, restart, sign_in, with_server }
 
 with scenarios
 
-const acme = Sample { name: "acme", contents: "income-12", piece_size: 6 }
 const x = Sample { ..acme, name: "x" }
 
 type Piece = Int where 0 <= it <= 1

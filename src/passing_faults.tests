@@ -2,11 +2,10 @@
 import io
 import server/scenarios { kill, main_host, power_loss, read_file_bytes }
 import ./bundle { block_size }
-import ./client { Sample, pack_file, restart, sign_in, with_server }
+import ./client { Sample, acme, fix, pack_file, restart, sign_in, with_server }
 
 with scenarios
 
-const acme = Sample { name: "a", contents: "income-12", piece_size: 6 }
 const ready = Sample { ..acme, name: "ready" }
 
 // Bo has sent all of `ready`, and Ann has withdrawn a piece, whose room her next one gets.
@@ -52,8 +51,6 @@ type Troubles = List<Trouble> where it.size <= 12
 type Faults = changes([ShortGap; 4]) | calls([LongGap; 4])
 type ShortGap = Int where 0 <= it <= 3
 type LongGap = Int where 0 <= it <= 15
-
-const fix = Sample { ..acme, name: "fix", contents: "income-13" }
 
 table Step | reply: Str {
   reuse    | "SAFE 0"

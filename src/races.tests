@@ -1,7 +1,7 @@
 // Requests that race take effect one at a time, in some order.
 import tasks
 import server/scenarios { close, power_loss, set_disk_fault, wait, write_bytes }
-import ./client { Sample, acme, globex, held_line, hex_digest, restart, sign_in_many, with_server }
+import ./client { Sample, globex, held_line, hex_digest, nova, restart, sign_in_many, with_server }
 
 with scenarios
 
@@ -15,28 +15,28 @@ fn after(delay: Duration, request: fn() -> Text) -> Text {
 
 test "withdrawals share their flushes, and each is told the status at its own turn" {
   with_server(flags: slow_flushes, () => {
-    acme.upload("ann")
+    nova.upload("ann")
     connections = sign_in_many(3)
     set_disk_fault(:error_after(2))  // Their record takes one flush, and the blank one another.
-    replies = tasks.map_index(3, i => after(100ms * i, () => acme.withdraw(connections[i], i)))
+    replies = tasks.map_index(3, i => after(100ms * i, () => nova.withdraw(connections[i], i)))
     expect replies == ["MISSING 1 0", "MISSING 2 0-1", "MISSING 3 0-2"]
-    expect acme.withdraw("ann", 3) == "ERR disk"
+    expect nova.withdraw("ann", 3) == "ERR disk"
   })
 }
 
 test "a piece that's stored and then withdrawn in one batch was safe in between" {
   with_server(flags: slow_flushes, () => {
-    expect acme.begin("ann") == "MISSING 5 0-4"
-    expect acme.put("ann", 4) == "SAFE 4"
+    expect nova.begin("ann") == "MISSING 5 0-4"
+    expect nova.put("ann", 4) == "SAFE 4"
     connections = sign_in_many(3)
 
     // The first PUT is flushed from 1 s to 1.4 s, and the second one's batch stays open until 2.1
     // s.
     set_disk_fault(:slow(200ms))
     replies = tasks.all(
-      () => acme.put(connections[0], 0),
-      () => after(1100ms, () => acme.put(connections[1], 0)),
-      () => after(1800ms, () => acme.withdraw(connections[2], 0)),
+      () => nova.put(connections[0], 0),
+      () => after(1100ms, () => nova.put(connections[1], 0)),
+      () => after(1800ms, () => nova.withdraw(connections[2], 0)),
     )
     expect replies == ("SAFE 0", "SAFE 0", "MISSING 4 0-3")
   })
@@ -45,21 +45,21 @@ test "a piece that's stored and then withdrawn in one batch was safe in between"
 test "a FINISH that races a WITHDRAW files the whole bundle or nothing" {
   delay = each(0ms, 100ms, 200ms)
   with_server(flags: slow_flushes, () => {
-    acme.upload("ann")
+    nova.upload("ann")
     [other] = sign_in_many(1) else panic("it makes one")
     replies = simulate(only: [], () => {
       tasks.all(
-        () => after(100ms, () => acme.finish("ann")),
-        () => after(delay, () => acme.withdraw(other, 2)),
+        () => after(100ms, () => nova.finish("ann")),
+        () => after(delay, () => nova.withdraw(other, 2)),
       )
     })
 
     power_loss()
     restart()
     if replies.0 == "RECEIPT 1" {
-      expect replies.1 == "ERR filed" and acme.fetch("ann") == (acme.contents, "RECEIPT 1")
+      expect replies.1 == "ERR filed" and nova.fetch("ann") == (nova.contents, "RECEIPT 1")
     } else {
-      expect replies == ("MISSING 1 2", "MISSING 1 2") and acme.status("ann") == "MISSING 1 2"
+      expect replies == ("MISSING 1 2", "MISSING 1 2") and nova.status("ann") == "MISSING 1 2"
     }
   })
 }
@@ -67,24 +67,24 @@ test "a FINISH that races a WITHDRAW files the whole bundle or nothing" {
 test "a FINISH that races a DROP files the whole bundle or nothing" {
   delay = each(0ms, 100ms, 200ms)
   with_server(flags: slow_flushes, () => {
-    acme.upload("ann")
+    nova.upload("ann")
     [other] = sign_in_many(1) else panic("it makes one")
     replies = simulate(only: [], () => {
       tasks.all(
-        () => after(100ms, () => acme.finish("ann")),
-        () => after(delay, () => acme.drop(other)),
+        () => after(100ms, () => nova.finish("ann")),
+        () => after(delay, () => nova.drop(other)),
       )
     })
 
-    // This would take the room of acme's pieces, if they had given it up.
+    // This would take the room of nova's pieces, if they had given it up.
     globex.upload("ann")
     power_loss()
     restart()
     if replies.0 == "RECEIPT 1" {
-      expect replies.1 == "ERR filed" and acme.fetch("ann") == (acme.contents, "RECEIPT 1")
+      expect replies.1 == "ERR filed" and nova.fetch("ann") == (nova.contents, "RECEIPT 1")
       expect globex.finish("ann") == "RECEIPT 2"
     } else {
-      expect replies == ("ERR unknown", "DROPPED") and acme.status("ann") == "ERR unknown"
+      expect replies == ("ERR unknown", "DROPPED") and nova.status("ann") == "ERR unknown"
       expect globex.finish("ann") == "RECEIPT 1"
     }
   })
@@ -92,30 +92,30 @@ test "a FINISH that races a DROP files the whole bundle or nothing" {
 
 test "a FINISH files nothing that a caller who has hung up was taking back" {
   with_server(flags: slow_flushes, () => {
-    acme.upload("ann")
+    nova.upload("ann")
     [other] = sign_in_many(1) else panic("it makes one")
     (line, status) = each(
-      ("DROP acme {hex_digest(acme.contents)}\n", "ERR unknown"),
-      ("WITHDRAW acme 2 {hex_digest(acme.piece(2))}\n", "MISSING 1 2"),
+      ("DROP nova {hex_digest(nova.contents)}\n", "ERR unknown"),
+      ("WITHDRAW nova 2 {hex_digest(nova.piece(2))}\n", "MISSING 1 2"),
     )
     expect write_bytes(other, line, 100ms).bytes().is_empty()
     close(other)
-    expect acme.finish("ann") == status
+    expect nova.finish("ann") == status
   })
 }
 
 test "a PUT that races a DROP leaves nothing in the next upload of that name" {
   is_put_first = each(false, true)
   with_server(flags: slow_flushes, () => {
-    expect acme.begin("ann") == "MISSING 5 0-4"
+    expect nova.begin("ann") == "MISSING 5 0-4"
     [other] = sign_in_many(1) else panic("it makes one")
     replies = tasks.all(
-      () => after(100ms, () => acme.drop("ann")),
-      () => after(if is_put_first { 0ms } else { 200ms }, () => acme.put(other, 0)),
+      () => after(100ms, () => nova.drop("ann")),
+      () => after(if is_put_first { 0ms } else { 200ms }, () => nova.put(other, 0)),
     )
     expect replies == ("DROPPED", if is_put_first { "SAFE 0" } else { "ERR unknown" })
 
-    next = Sample { ..globex, name: "acme" }
+    next = Sample { ..globex, name: "nova" }
     expect next.begin("ann") == "MISSING 2 0-1"
     power_loss()
     restart()
@@ -128,18 +128,18 @@ test "a BEGIN that shares a batch with a DROP begins the upload afresh" {
     connections = sign_in_many(3)
     set_disk_fault(:slow(200ms))
     replies = tasks.all(
-      () => acme.begin(connections[0]),
-      () => after(1100ms, () => acme.begin(connections[1])),
-      () => after(1800ms, () => acme.drop(connections[2])),
+      () => nova.begin(connections[0]),
+      () => after(1100ms, () => nova.begin(connections[1])),
+      () => after(1800ms, () => nova.drop(connections[2])),
     )
     expect replies == ("MISSING 5 0-4", "MISSING 5 0-4", "DROPPED")
-    expect acme.status("ann") == "MISSING 5 0-4"
+    expect nova.status("ann") == "MISSING 5 0-4"
   })
 }
 
 test "drops share their flushes" {
   with_server(flags: slow_flushes, () => {
-    samples = [acme, globex, acme]
+    samples = [nova, globex, nova]
     for sample in samples { expect sample.begin("ann").starts_with("MISSING") }
     connections = sign_in_many(3)
     set_disk_fault(:error_after(2), optional: true)
@@ -149,19 +149,19 @@ test "drops share their flushes" {
 
 // ## Filling in
 
-const fix = Sample { ..acme, name: "fix", contents: "income 13, costs 5" }
+const amended = Sample { ..nova, name: "amended", contents: "income 13, costs 5" }
 
-// Runs the scene with acme filed, `fix` begun, and a second connection. Whatever it frees is then
-// written over, which mustn't harm acme.
+// Runs the scene with nova filed, `amended` begun, and a second connection. Whatever it frees is
+// then written over, which mustn't harm nova.
 fn with_correction(scene: fn(Str)) {
   with_server(flags: slow_flushes, () => {
-    acme.upload("ann")
-    expect acme.finish("ann") == "RECEIPT 1"
-    expect fix.begin("ann") == "MISSING 5 0-4"
+    nova.upload("ann")
+    expect nova.finish("ann") == "RECEIPT 1"
+    expect amended.begin("ann") == "MISSING 5 0-4"
     [other] = sign_in_many(1) else panic("it makes one")
     scene(other)
     globex.upload("ann")
-    expect acme.fetch("ann") == (acme.contents, "RECEIPT 1")
+    expect nova.fetch("ann") == (nova.contents, "RECEIPT 1")
   })
 }
 
@@ -169,47 +169,47 @@ test "a FILL that races a PUT never replaces a piece that's safe" {
   is_put_first = each(false, true)
   with_correction(other => {
     replies = tasks.all(
-      () => after(100ms, () => fix.fill("ann", acme)),
-      () => after(if is_put_first { 0ms } else { 200ms }, () => fix.put(other, 2)),
+      () => after(100ms, () => amended.fill("ann", nova)),
+      () => after(if is_put_first { 0ms } else { 200ms }, () => amended.put(other, 2)),
     )
     expect replies == ("MISSING 0", if is_put_first { "SAFE 2" } else { "ERR conflict" })
 
     power_loss()
     restart()
-    winner = if is_put_first { fix } else { acme }
-    expect fix.show("ann").has(held_line(2, winner.piece(2)))
-    expect fix.drop("ann") == "DROPPED"
+    winner = if is_put_first { amended } else { nova }
+    expect amended.show("ann").has(held_line(2, winner.piece(2)))
+    expect amended.drop("ann") == "DROPPED"
   })
 }
 
 test "a FILL that races a WITHDRAW comes wholly before it or wholly after" {
   delay = each(0ms, 100ms, 200ms)
   with_correction(other => {
-    expect fix.put("ann", 0) == "SAFE 0"
+    expect amended.put("ann", 0) == "SAFE 0"
     replies = simulate(only: [], () => {
       tasks.all(
-        () => after(100ms, () => fix.fill("ann", acme)),
-        () => after(delay, () => fix.withdraw(other, 0)),
+        () => after(100ms, () => amended.fill("ann", nova)),
+        () => after(delay, () => amended.withdraw(other, 0)),
       )
     })
 
     expect replies.0 == "MISSING 0"
-    expect (replies.1, fix.status("ann")) is ("MISSING 5 0-4", "MISSING 0")
+    expect (replies.1, amended.status("ann")) is ("MISSING 5 0-4", "MISSING 0")
       | ("MISSING 1 0", "MISSING 1 0")
   })
 }
 
 test "a FILL that races a DROP leaves nothing in the next upload of that name" {
   is_fill_first = each(false, true)
-  next = Sample { ..fix, contents: "nil." }
+  next = Sample { ..amended, contents: "nil." }
   with_correction(other => {
     replies = tasks.all(
-      () => after(if is_fill_first { 0ms } else { 200ms }, () => fix.fill("ann", acme)),
-      () => after(100ms, () => fix.drop(other)),
+      () => after(if is_fill_first { 0ms } else { 200ms }, () => amended.fill("ann", nova)),
+      () => after(100ms, () => amended.drop(other)),
     )
     if is_fill_first {
       // The DROP waited while the FILL saved its pieces, so it has to be sent again.
-      expect replies == ("MISSING 0", "ERR conflict") and fix.drop(other) == "DROPPED"
+      expect replies == ("MISSING 0", "ERR conflict") and amended.drop(other) == "DROPPED"
     } else {
       expect replies == ("ERR unknown", "DROPPED")
     }
@@ -224,13 +224,13 @@ test "a FILL that races a DROP leaves nothing in the next upload of that name" {
 test "a FILL that races a FINISH comes wholly before it or wholly after" {
   delay = each(0ms, 100ms, 200ms)
   with_correction(other => {
-    for number in 1..5 { expect fix.put("ann", number) == "SAFE {number}" }
+    for number in 1..5 { expect amended.put("ann", number) == "SAFE {number}" }
     is_whole = each(false, true)
-    if is_whole { expect fix.put("ann", 0) == "SAFE 0" }
+    if is_whole { expect amended.put("ann", 0) == "SAFE 0" }
     replies = simulate(only: [], () => {
       tasks.all(
-        () => after(100ms, () => fix.fill("ann", acme)),
-        () => after(delay, () => fix.finish(other)),
+        () => after(100ms, () => amended.fill("ann", nova)),
+        () => after(delay, () => amended.finish(other)),
       )
     })
 
@@ -241,11 +241,11 @@ test "a FILL that races a FINISH comes wholly before it or wholly after" {
 
 test "fills of different uploads share a flush, and a repeat at the same time needs none" {
   with_correction(other => {
-    second = Sample { ..fix, name: "second" }
+    second = Sample { ..amended, name: "second" }
     expect second.begin(other) == "MISSING 5 0-4"
-    (samples, connections) = ([fix, second, fix], sign_in_many(3))
+    (samples, connections) = ([amended, second, amended], sign_in_many(3))
     set_disk_fault(:error_after(1), optional: true)
-    replies = tasks.map_index(3, i => samples[i].fill(connections[i], acme))
+    replies = tasks.map_index(3, i => samples[i].fill(connections[i], nova))
     expect replies == List.filled(3, "MISSING 0")
     set_disk_fault(:ok)
   })

@@ -3,11 +3,10 @@ import file_details
 import io
 import tasks
 import server/scenarios { main_host, send_sigterm, set_disk_fault, start, start_command, wait }
-import ./client { Sample, sign_in, with_machine }
+import ./client { Sample, acme, sign_in, with_machine }
 
 with scenarios
 
-const acme = Sample { name: "acme", contents: "income-12", piece_size: 6 }
 const ready = Sample { ..acme, name: "ready" }
 const bos = Sample { name: "bos", contents: "VAT due: 700", piece_size: 5 }
 const x = Sample { name: "x", contents: "a", piece_size: 1 }

@@ -1,10 +1,8 @@
 // Putting an unfinished upload right, or giving it up.
 import server/scenarios { power_loss }
-import ./client { Sample, held_line, restart, sign_in, with_server }
+import ./client { Sample, acme, held_line, restart, sign_in, with_server }
 
 with scenarios
-
-const acme = Sample { name: "acme", contents: "income-12", piece_size: 6 }
 
 fn put_a_wrong_piece_right() {
   expect acme.begin("ann") == "MISSING 2 0-1"

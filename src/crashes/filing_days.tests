@@ -1,7 +1,7 @@
 // Stops the server at every write of a day of uploads and filings, and of the recovery after it.
 import tasks
 import server/scenarios { kill, power_loss, program_is_running }
-import ../client { Sample, acme, damage, restart, sign_in, with_server }
+import ../client { Sample, damage, nova, restart, sign_in, with_server }
 import ../faults { Ending, changes_so_far, failing_after, stop_after, with_faults }
 import ./sweeps { Heard, changes_in_recovery, crash_during_recovery, eager, lettered, resume }
 
@@ -164,13 +164,13 @@ test "promises are kept through a power cut at any write of the recovery" {
 test "a damaged piece is never held, whenever the recovery that finds it is cut short" {
   (changes, seed) = (each(0..=changes_in_recovery), each(0..4))
   with_server(() => {
-    acme.upload("ann")
+    nova.upload("ann")
     power_loss()
-    damage(acme.piece(2))
+    damage(nova.piece(2))
     has_recovered = crash_during_recovery(changes, seed)
     if changes == changes_in_recovery { expect has_recovered }
     restart()
-    expect acme.status("ann") == "MISSING 1 2"
+    expect nova.status("ann") == "MISSING 1 2"
   })
 }
 

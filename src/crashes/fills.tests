@@ -1,45 +1,43 @@
 // Stops the server at every write of a FILL, and of the recovery after it.
 import server/scenarios
-import ../client { Sample, restart, sign_in, with_server }
+import ../client { Sample, acme, fix, restart, sign_in, with_server }
 import ../faults { Ending, changes_so_far, stop_after }
 import ./sweeps { changes_in_recovery, crash_during_recovery, lettered }
 
 with scenarios
 
-const original = Sample { name: "acme", contents: "income-12", piece_size: 6 }
-const correction = Sample { name: "fix", contents: "income-13", piece_size: 6 }
 const changes_in_fill = 2
 
 fn with_correction_to_fill(scene: fn()) {
   with_server(() => {
-    for i, sample in [original, Sample { ..original, name: "beta" }] {
+    for i, sample in [acme, Sample { ..acme, name: "beta" }] {
       sample.upload("ann")
       expect sample.finish("ann") == "RECEIPT {i + 1}"
     }
 
-    expect correction.begin("ann") == "MISSING 2 0-1"
-    expect correction.put("ann", 1) == "SAFE 1"
+    expect fix.begin("ann") == "MISSING 2 0-1"
+    expect fix.put("ann", 1) == "SAFE 1"
     scene()
   })
 }
 
-fn fill_correction() -> Text { correction.fill("ann", original) }
+fn fill_correction() -> Text { fix.fill("ann", acme) }
 
 fn expect_fill_kept(reply: Str) {
-  status = correction.status("ann")
+  status = fix.status("ann")
   expect status == "MISSING 0" or (status == "MISSING 1 0" and reply is "" | "ERR disk")
   expect fill_correction() == "MISSING 0"
 
   // If the books had forgotten whose the piece's room is, another piece would now get it.
   if each(false, true) {
-    expect correction.withdraw("ann", 0) == "MISSING 1 0"
+    expect fix.withdraw("ann", 0) == "MISSING 1 0"
     lettered("other", "ab", 1500, 700).upload("ann")
     expect fill_correction() == "MISSING 0"
   }
 
-  expect correction.finish("ann") == "RECEIPT 3"
-  expect correction.fetch("ann") == (correction.contents, "RECEIPT 3")
-  expect original.fetch("ann") == (original.contents, "RECEIPT 1")
+  expect fix.finish("ann") == "RECEIPT 3"
+  expect fix.fetch("ann") == (fix.contents, "RECEIPT 3")
+  expect acme.fetch("ann") == (acme.contents, "RECEIPT 1")
 }
 
 test "the sweeps reach every write of a FILL" {

@@ -12,8 +12,8 @@ with scenarios
 
 type TakeBack = drop | withdraw
 
-const anns = lettered("acme", "ab", 1500, 700)
-const bos = lettered("acme", "yz", 1500, 700)
+const anns = lettered("return", "ab", 1500, 700)
+const bos = lettered("return", "yz", 1500, 700)
 
 // These are on either side of Ann's pieces in the pack.
 const filed_neighbor = lettered("2026", "e", 600, 600)
