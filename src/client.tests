@@ -10,7 +10,7 @@ import server/scenarios {
 import ./main
 
 pub const pack_file = "data/pieces"
-const tokens = "TOKENS=ann:secret-token-of-ann,bo:secret-token-of-bo"
+const tokens: Text = "TOKENS=ann:secret-token-of-ann,bo:secret-token-of-bo"
 
 // Starts the server, with Ann signed in on the connection "ann".
 pub fn with_server(flags: [Text] = [], scene: fn()) {
@@ -22,9 +22,17 @@ pub fn with_server(flags: [Text] = [], scene: fn()) {
 
 // Runs the scene on a machine that has the server installed, and an empty disk.
 pub fn with_machine(autostart: Bool, flags: [Text] = [], scene: fn()) {
-  var settings: List<Str> = [tokens, "--listen", "127.0.0.1:8090", "--data", "data"]
-  for flag in flags { settings.push(flag) }
-  scenarios.run(main.main, autostart: autostart, settings: settings, scene)
+  settings = [tokens] + arguments("data", flags)
+  scenarios.run(main.main, autostart: autostart, settings: settings.map(word => word[..]), scene)
+}
+
+pub fn command_line(folder: Str = "data", port: Int = 8090) -> Text {
+  "--listen 127.0.0.1:{port} --data {folder}"
+}
+
+// The same as a list, which is what a scene's `start` takes.
+pub fn arguments(folder: Str, flags: [Text]) -> List<Text> {
+  command_line(folder).words().map(word => copy word) + flags
 }
 
 pub fn restart() {
@@ -32,9 +40,17 @@ pub fn restart() {
   expect sign_in("ann") == "WELCOME"
 }
 
+// Gives a start time to finish, kills the server, and returns what it has printed.
+pub fn start_and_kill() -> Text {
+  server = start_command(command_line())
+  if server.wait_for_exit(1s) is none { server.signal(:kill) }
+  _ = server.wait_for_exit(1s)
+  server.stdout()
+}
+
 // Starts the server, which has to exit for lack of its pack, and make none.
 pub fn expect_refusal_without_pack() {
-  server = start_command("--listen 127.0.0.1:8090 --data data")
+  server = start_command(command_line())
   expect server.wait_for_exit(5s) == 4
   expect server.stdout() == ""
   expect server.stderr().contains("the pieces file is missing")
@@ -176,4 +192,16 @@ pub fn Sample.fill(self, connection: Str, source: Sample) -> Text {
 pub fn Sample.upload(self, connection: Str) {
   expect @begin(connection).starts_with("MISSING")
   for number in 0..@piece_count() { expect @put(connection, number) == "SAFE {number}" }
+}
+
+// Finishes the upload, and fetches it.
+pub fn Sample.expect_filed(self, connection: Str, receipt: Int) {
+  expect @finish(connection) == "RECEIPT {receipt}"
+  expect @fetch(connection) == (@contents, "RECEIPT {receipt}")
+}
+
+// Sends the whole bundle, and files it.
+pub fn Sample.file(self, connection: Str, receipt: Int) {
+  @upload(connection)
+  @expect_filed(connection, receipt)
 }

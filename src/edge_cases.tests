@@ -2,7 +2,7 @@
 import file_details
 import io
 import server/scenarios { kill, main_host, read_file_bytes, run_command, send_sigterm, write_bytes }
-import ./client { Sample, acme, ask, hex_digest, restart, with_machine, with_server }
+import ./client { Sample, acme, ask, command_line, hex_digest, restart, with_machine, with_server }
 import ./main
 
 with scenarios
@@ -63,14 +63,14 @@ test "a line of 513 bytes, one in small letters, an empty one or a second HELLO 
 test "a start with a bad setting exits with 2, and makes no data folder" {
   flag = each("--flush-after 2001ms", "--flush-bytes 0", "--compact-bytes 0")
   with_machine(autostart: false, () => {
-    expect run_command("--listen 127.0.0.1:8090 --data new {flag}").exit_code == 2
+    expect run_command("{command_line("new")} {flag}").exit_code == 2
     expect not main_host().edit_disk(disk => disk.is_folder("new"))
   })
 }
 
 test "a start without TOKENS exits with 2, and makes no data folder" {
   scenarios.run(main.main, autostart: false, () => {
-    expect run_command("--listen 127.0.0.1:8090 --data new").exit_code == 2
+    expect run_command(command_line("new")).exit_code == 2
     expect not main_host().edit_disk(disk => disk.is_folder("new"))
   })
 }
@@ -91,7 +91,7 @@ test "a start exits with 1 and changes nothing if either file is a link out of t
       }
     })
 
-    expect run_command("--listen 127.0.0.1:8090 --data data").exit_code == 1
+    expect run_command(command_line()).exit_code == 1
     expect (read_file_bytes(name), read_file_bytes("data/{other}")) == before
 
     main_host().run_function(() => io.rename("./{name}", "data/{name}"))

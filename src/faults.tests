@@ -26,6 +26,12 @@ pub fn with_faults<R>(faults: Faults, work: fn() -> R) -> R {
   outcome
 }
 
+// Whether the work hasn't yet met all of its faults.
+pub fn has_faults_to_come() -> Bool {
+  main_host()
+    .edit_disk(disk => not disk.failing_changes.is_empty() or not disk.failing_calls.is_empty())
+}
+
 pub fn changes_so_far() -> Int { main_host().edit_disk(disk => disk.changes_tried) }
 
 pub type Ending =

@@ -9,16 +9,6 @@ with scenarios
 
 const gamma = Sample { ..acme, name: "gamma" }
 
-fn file(sample: Sample, receipt: Int) {
-  sample.upload("ann")
-  expect_filed(sample, receipt)
-}
-
-fn expect_filed(sample: Sample, receipt: Int) {
-  expect sample.finish("ann") == "RECEIPT {receipt}"
-  expect sample.fetch("ann") == (sample.contents, "RECEIPT {receipt}")
-}
-
 fn begin_correction(sample: Sample) {
   expect sample.begin("ann") == "MISSING 2 0-1"
   expect sample.put("ann", 1) == "SAFE 1"
@@ -31,7 +21,7 @@ fn file_a_correction() {
   expect pack_size() == size
   expect fix.show("ann")
     == [fix.plan_line(), held_line(0, "income"), held_line(1, "-13"), "MISSING 0"]
-  expect_filed(fix, 3)
+  fix.expect_filed("ann", 3)
 }
 
 fn file_a_longer_one() {
@@ -39,7 +29,7 @@ fn file_a_longer_one() {
   expect long.begin("ann") == "MISSING 3 0-2"
   expect long.fill("ann", acme) == "MISSING 2 1-2"
   for number in [1, 2] { expect long.put("ann", number) == "SAFE {number}" }
-  expect_filed(long, 4)
+  long.expect_filed("ann", 4)
 }
 
 fn try_what_is_refused() {
@@ -65,13 +55,13 @@ fn correct_the_correction() {
   kill()
   restart()
   expect next.status("ann") == "MISSING 0"
-  expect_filed(next, 5)
+  next.expect_filed("ann", 5)
 }
 
 test "a correction only needs the pieces that changed" {
   with_server(() => {
-    file(acme, 1)
-    file(Sample { ..acme, name: "beta" }, 2)
+    acme.file("ann", 1)
+    Sample { ..acme, name: "beta" }.file("ann", 2)
     expect gamma.begin("ann") == "MISSING 2 0-1"
     expect gamma.put("ann", 0) == "SAFE 0"
 
@@ -84,34 +74,34 @@ test "a correction only needs the pieces that changed" {
 
 test "a shorter bundle gets just the pieces that are the right size" {
   with_server(() => {
-    file(acme, 1)
+    acme.file("ann", 1)
     (contents, status) =
       each(("inc", "MISSING 1 0"), ("income", "MISSING 0"), ("income-1", "MISSING 1 1"))
     short = Sample { ..fix, contents }
     expect short.begin("ann").starts_with("MISSING")
     expect short.fill("ann", acme) == status
     short.upload("ann")
-    expect_filed(short, 2)
+    short.expect_filed("ann", 2)
   })
 }
 
 test "a piece that was filled in counts as one that was sent" {
   with_server(() => {
-    file(acme, 1)
+    acme.file("ann", 1)
     expect fix.begin("ann") == "MISSING 2 0-1"
     expect fix.fill("ann", acme) == "MISSING 0"
     expect [fix.put("ann", 0), fix.put("ann", 1)] == ["SAFE 0", "ERR conflict"]
     expect fix.finish("ann") == "ERR mismatch"
     expect fix.withdraw_bytes("ann", 1, "-12") == "MISSING 1 1"
     expect fix.put("ann", 1) == "SAFE 1"
-    expect_filed(fix, 2)
-    expect_filed(acme, 1)
+    fix.expect_filed("ann", 2)
+    acme.expect_filed("ann", 1)
   })
 }
 
 test "taking back a correction frees just the pieces that were sent, also after restarts" {
   with_server(() => {
-    file(acme, 1)
+    acme.file("ann", 1)
     begin_correction(fix)
     expect fix.fill("ann", acme) == "MISSING 0"
 
@@ -131,14 +121,14 @@ test "taking back a correction frees just the pieces that were sent, also after 
     other = Sample { name: "other", contents: "costs 700", piece_size: 6 }
     other.upload("ann")
     expect pack_size() == size + block_size
-    expect_filed(other, 2)
-    expect_filed(acme, 1)
+    other.expect_filed("ann", 2)
+    acme.expect_filed("ann", 1)
   })
 }
 
 test "nothing is filled in if the disk has spoiled a piece that's needed" {
   with_server(() => {
-    file(acme, 1)
+    acme.file("ann", 1)
     damage("-12")
     expect fix.begin("ann") == "MISSING 2 0-1"
     expect fix.fill("ann", acme) == "ERR damaged"
@@ -146,13 +136,13 @@ test "nothing is filled in if the disk has spoiled a piece that's needed" {
 
     expect fix.put("ann", 1) == "SAFE 1"
     expect fix.fill("ann", acme) == "MISSING 0"
-    expect_filed(fix, 2)
+    fix.expect_filed("ann", 2)
   })
 }
 
 test "nothing is filled in from a filing whose bytes are gone" {
   with_server(() => {
-    file(acme, 1)
+    acme.file("ann", 1)
     kill()
     write_file(pack_file, [])
     restart()
@@ -167,7 +157,7 @@ test "nothing is filled in from a filing whose bytes are gone" {
 
 test "a piece that's spoiled once it's filled in goes back on the missing list, and stays there" {
   with_server(() => {
-    file(acme, 1)
+    acme.file("ann", 1)
     begin_correction(fix)
     expect fix.fill("ann", acme) == "MISSING 0"
     damage("income")
@@ -175,6 +165,6 @@ test "a piece that's spoiled once it's filled in goes back on the missing list, 
     expect fix.fill("ann", acme) == "ERR damaged"
     expect fix.status("ann") == "MISSING 1 0"
     expect fix.put("ann", 0) == "SAFE 0"
-    expect_filed(fix, 2)
+    fix.expect_filed("ann", 2)
   })
 }

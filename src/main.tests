@@ -1,5 +1,5 @@
 // What a client sees of each request.
-import server/scenarios { checkpoint, close, send_sigterm, write_bytes }
+import server/scenarios { checkpoint, send_sigterm, write_bytes }
 import ./client { Sample, ask, held_line, hex_digest, nova, sign_in, with_server }
 
 with scenarios

@@ -4,9 +4,10 @@ import server/scenarios {
   write_bytes, write_file,
 }
 import ./client {
-  Sample, acme, expect_refusal_without_pack, leave_link_for_pack, linked_file, pack_file, restart,
-  take_pack_away, with_server,
+  Sample, acme, command_line, expect_refusal_without_pack, leave_link_for_pack, linked_file,
+  pack_file, restart, start_and_kill, take_pack_away, with_server,
 }
+import ./faults { has_faults_to_come, with_faults }
 
 with scenarios
 
@@ -72,7 +73,7 @@ test "a link that leads nowhere is no pack" {
 test "nothing is lost if the pack goes while the server is starting" {
   with_used_folder(() => {
     set_disk_fault(:slow(1s))
-    server = start_command("--listen 127.0.0.1:8090 --data data")
+    server = start_command(command_line())
 
     // It flushes the folder's name, looks for the pack, and flushes a new journal and its name.
     (flushes_done, exit_code) = each((0, 4), (1, 1), (2, 1))
@@ -93,17 +94,14 @@ test "a start loses nothing whichever call of the disk fails, with the pack or w
   (calls, is_away) = (each(0..=calls_in_start), each(false, true))
   with_used_folder(() => {
     pack = if is_away { take_pack_away() } else { none }
-    main_host().edit_disk(disk => { disk.failing_calls = [calls] })
-    server = start_command("--listen 127.0.0.1:8090 --data data")
-    if server.wait_for_exit(1s) is none { server.signal(:kill) }
-    _ = server.wait_for_exit(1s)
-    main_host().edit_disk(disk => {
-      if calls == calls_in_start { expect not disk.failing_calls.is_empty() }
-      disk.failing_calls.clear()
+    printed = with_faults(:calls([calls]), () => {
+      output = start_and_kill()
+      if calls == calls_in_start { expect has_faults_to_come() }
+      output
     })
 
     if pack is some(contents) {
-      expect server.stdout() == "" and read_file_bytes(pack_file) is none
+      expect printed == "" and read_file_bytes(pack_file) is none
       write_file(pack_file, contents)
     }
 
@@ -119,7 +117,7 @@ test "a start without room for a new journal, or that can't read, exits with 1 a
       main_host().edit_disk(disk => disk.denied.push(each(pack_file, "data/journal")))
     }
 
-    expect run_command("--listen 127.0.0.1:8090 --data data").exit_code == 1
+    expect run_command(command_line()).exit_code == 1
     set_disk_fault(:ok)
     main_host().edit_disk(disk => disk.denied.clear())
     expect_nothing_lost()

@@ -3,6 +3,7 @@ import io
 import server/scenarios { kill, main_host, power_loss, read_file_bytes }
 import ./bundle { block_size }
 import ./client { Sample, acme, fix, pack_file, restart, sign_in, with_server }
+import ./faults { Faults, has_faults_to_come, with_faults }
 
 with scenarios
 
@@ -23,9 +24,10 @@ fn with_room_taken_back(flags: [Text] = [], scene: fn()) {
 // Ann's piece is written, and its flush fails. The pack is then cut back, by one write and a
 // truncation, which fails too.
 fn fail_flush_and_truncation() {
-  main_host().edit_disk(disk => { disk.failing_changes = [1, 1] })
-  expect acme.put("ann", 0) == "ERR disk"
-  expect main_host().edit_disk(disk => disk.failing_changes.is_empty())
+  with_faults(:changes([1, 1]), () => {
+    expect acme.put("ann", 0) == "ERR disk"
+    expect not has_faults_to_come()
+  })
 }
 
 test "everyone carries on after a flush and a truncation fail, in room that was taken back" {
@@ -44,11 +46,11 @@ test "everyone carries on after a flush and a truncation fail, in room that was 
 
 // Each request is sent while the disk fails, for as often as it's refused, and has to work at the
 // first try after that. Both sorts of room are used, and every kind of write is made.
-data Trouble { step: Step, faults: Faults }
+data Trouble { step: Step, pattern: Pattern }
 type Troubles = List<Trouble> where it.size <= 12
 
-// Each gap is how many calls work before one fails. A look or a read is a call, but not a change.
-type Faults = changes([ShortGap; 4]) | calls([LongGap; 4])
+// Four faults that are close together.
+type Pattern = changes([ShortGap; 4]) | calls([LongGap; 4])
 type ShortGap = Int where 0 <= it <= 3
 type LongGap = Int where 0 <= it <= 15
 
@@ -76,18 +78,15 @@ fn Step.run(self) -> Text {
 }
 
 fn Trouble.strike(self) {
-  main_host().edit_disk(disk => match @faults {
-    :changes(gaps) => disk.failing_changes = gaps.map(gap => Int(gap))
-    :calls(gaps) => disk.failing_calls = gaps.map(gap => Int(gap))
-  })
-
-  for _ in 0..4 {
-    if @step.run() != "ERR disk" { break }
+  planned: Faults = match @pattern {
+    :changes(gaps) => :changes(gaps.map(gap => Int(gap)))
+    :calls(gaps) => :calls(gaps.map(gap => Int(gap)))
   }
 
-  main_host().edit_disk(disk => {
-    disk.failing_calls.clear()
-    disk.failing_changes.clear()
+  with_faults(planned, () => {
+    for _ in 0..4 {
+      if @step.run() != "ERR disk" { break }
+    }
   })
 }
 
@@ -116,14 +115,14 @@ test "any request works once the disk is sound, whatever has failed" (troubles: 
 }
 
 test "it does so after any four failed writes that are close together" {
-  faults = Faults.changes([each(0..4), each(0..4), each(0..4), each(0..4)])
-  expect_to_carry_on([Trouble { step: each(Step.all), faults }])
+  pattern = Pattern.changes([each(0..4), each(0..4), each(0..4), each(0..4)])
+  expect_to_carry_on([Trouble { step: each(Step.all), pattern }])
 }
 
 test "it does so after a failed flush and any two failed calls" {
   with_room_taken_back(() => {
     fail_flush_and_truncation()
-    Trouble { step: :reuse, faults: :calls([each(0..16), each(0..16), 15, 15]) }.strike()
+    Trouble { step: :reuse, pattern: :calls([each(0..16), each(0..16), 15, 15]) }.strike()
     expect [acme.put("ann", 0), ready.finish("bo")] == ["SAFE 0", "RECEIPT 1"]
   })
 }

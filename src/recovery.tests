@@ -2,7 +2,7 @@ import server/scenarios {
   checkpoint, power_loss, read_file_bytes, remove_file, run_command, send_sigterm, write_file,
 }
 import ./bundle { block_size }
-import ./client { damage, globex, nova, pack_file, restart, sign_in, with_server }
+import ./client { command_line, damage, globex, nova, pack_file, restart, sign_in, with_server }
 
 with scenarios
 
@@ -60,7 +60,7 @@ test "the server won't start if it could have lost receipts" {
       else => remove_file("data/journal")
     }
 
-    expect run_command("--listen 127.0.0.1:8090 --data data").exit_code == 4
+    expect run_command(command_line()).exit_code == 4
   })
 }
 
@@ -84,7 +84,7 @@ test "a filing whose record is spoiled stops the server, even if nothing was sav
     expect nova.finish("ann") == "RECEIPT 1"
     if each(false, true) { send_sigterm() } else { power_loss() }
     spoil_journal(start_of_filing + each(places_in_a_record))
-    expect run_command("--listen 127.0.0.1:8090 --data data").exit_code == 4
+    expect run_command(command_line()).exit_code == 4
   })
 }
 

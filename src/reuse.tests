@@ -8,6 +8,7 @@ import ./bundle { block_size }
 import ./client {
   Sample, pack_file, pack_size, restart, sign_in, sign_in_many, take_pack_away, with_server,
 }
+import ./faults { failing_after, stop_after, with_faults }
 
 with scenarios
 
@@ -25,11 +26,6 @@ fn upload_and_drop(sample: Sample) {
   expect sample.drop("ann") == "DROPPED"
 }
 
-fn expect_filed(sample: Sample, who: Str, receipt: Int) {
-  expect sample.finish(who) == "RECEIPT {receipt}"
-  expect sample.fetch(who) == (sample.contents, "RECEIPT {receipt}")
-}
-
 test "anyone's pieces of any size use the room of a dropped upload, also after restarts" {
   with_server(() => {
     upload_and_drop(sample("abc", 2))
@@ -42,7 +38,7 @@ test "anyone's pieces of any size use the room of a dropped upload, also after r
     his = each(sample("uvwxyz", 1), sample("xy", 3), sample("z", 6))
     his.upload("bo")
     expect pack_blocks() == 6
-    expect_filed(his, "bo", 1)
+    his.expect_filed("bo", 1)
   })
 }
 
@@ -63,7 +59,7 @@ test "a piece only makes the pack grow if no unbroken stretch can hold it" {
     hers.upload("ann")
     expect pack_blocks() == 11
     for i, each_one in [hers, sample("x", 2), sample("y", 1), sample("z", 3)] {
-      expect_filed(each_one, "ann", i + 1)
+      each_one.expect_filed("ann", i + 1)
     }
   })
 }
@@ -80,8 +76,8 @@ test "pieces that share a batch get different room, and those that lose a race g
 
     sample("uvw", 1).upload("ann")
     expect pack_blocks() == 6
-    expect_filed(next, "ann", 1)
-    expect_filed(sample("uvw", 1), "ann", 2)
+    next.expect_filed("ann", 1)
+    sample("uvw", 1).expect_filed("ann", 2)
   })
 }
 
@@ -97,7 +93,7 @@ test "a write that fails uses up no room" {
     expect pack_blocks() == 2
     power_loss()
     restart()
-    expect_filed(next, "ann", 1)
+    next.expect_filed("ann", 1)
   })
 }
 
@@ -106,16 +102,8 @@ test "a record that failed never comes to point at another piece's bytes" {
     upload_and_drop(sample("a", 1))
     (first, second) = (sample("x", 1), sample("y", 1))
     for bundle in [first, second] { expect bundle.begin("ann") == "MISSING 1 0" }
-    main_host().edit_disk(disk => { disk.failing_changes = [each(0..6), 0] })
-    _ = first.put("ann", 0)
-    main_host().edit_disk(disk => {
-      disk.failing_changes.clear()
-      disk.power_loss_after = each(0..12)
-    })
-
-    _ = second.put("ann", 0)
-    kill()
-    main_host().edit_disk(disk => disk.restart(each(0..4)))
+    _ = with_faults(failing_after(each(0..6), failures: 2), () => first.put("ann", 0))
+    _ = stop_after(each(0..12), :power_cut, seed: each(0..8), () => second.put("ann", 0))
     since = checkpoint()
     restart()
     expect since.was_logged(" 0 damaged")
@@ -137,9 +125,9 @@ test "room that's beyond the end of a new or shorter pack isn't given out" {
     var bundles: List<Sample> = [sample("tuvw", 1), sample("x", 5)]
     if each(false, true) { bundles.reverse() }
     for bundle in bundles { bundle.upload("ann") }
-    for i, bundle in bundles { expect_filed(bundle, "ann", i + 1) }
+    for i, bundle in bundles { bundle.expect_filed("ann", i + 1) }
     restart()
-    for i, bundle in bundles { expect_filed(bundle, "ann", i + 1) }
+    for i, bundle in bundles { bundle.expect_filed("ann", i + 1) }
   })
 }
 
@@ -153,7 +141,7 @@ test "a piece whose last block was cut short leaves room that can be used" {
     expect hers.withdraw("ann", 1) == "MISSING 1 1"
     expect hers.put("ann", 1) == "SAFE 1"
     expect pack_blocks() == 2
-    expect_filed(hers, "ann", 1)
+    hers.expect_filed("ann", 1)
   })
 }
 

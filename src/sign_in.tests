@@ -1,8 +1,8 @@
 // What a connection's first line may be.
 import json
 import shlex
-import server/scenarios { kill, run_command, start, start_command, write_bytes }
-import ./client { with_machine, with_server }
+import server/scenarios { run_command, start, start_command, write_bytes }
+import ./client { command_line, with_machine, with_server }
 
 with scenarios
 
@@ -31,7 +31,7 @@ test "a first line that's too long is a bad request, and only HELLO may be longe
 test "a token of over 16,384 bytes stops the start" {
   with_machine(autostart: false, () => {
     tokens = "TOKENS=ann:{"a".repeat(16_385)}"
-    expect run_command("{tokens} --listen 127.0.0.1:8090 --data data").exit_code == 2
+    expect run_command("{tokens} {command_line()}").exit_code == 2
   })
 }
 
@@ -53,7 +53,7 @@ test "any token that a start accepts signs in" (
   token = parts.join("")
   tokens = shlex.join([json.object().put(token, "ann").finish()])
   with_machine(autostart: false, () => {
-    server = start_command("TOKENS={tokens} --listen 127.0.0.1:8090 --data data")
+    server = start_command("TOKENS={tokens} {command_line()}")
     if server.wait_for_exit(1s) is some(code) {
       expect code == 2
     } else {

@@ -1,6 +1,7 @@
 // What happens when the server stops, or its disk fails.
-import server/scenarios { kill, main_host, power_loss, run_command, send_sigterm, set_disk_fault }
-import ./client { Sample, nova, restart, with_server }
+import server/scenarios { kill, power_loss, run_command, send_sigterm, set_disk_fault }
+import ./client { Sample, command_line, nova, restart, with_server }
+import ./faults { failing_after, with_faults }
 
 with scenarios
 
@@ -57,11 +58,7 @@ test "a piece isn't safe on a bad disk, and can be sent again once it's mended" 
 // Runs the request while that many calls that change the disk work, and the next few fail. Then the
 // journal may keep a record that the books never got.
 fn with_failures(request: fn() -> Text) -> Text {
-  failing = [each(0..8)] + List.filled(each(0..3), 0)
-  main_host().edit_disk(disk => { disk.failing_changes = failing })
-  reply = request()
-  main_host().edit_disk(disk => disk.failing_changes.clear())
-  reply
+  with_faults(failing_after(each(0..8), failures: each(1..=3)), request)
 }
 
 test "a piece that's safe again isn't lost to an earlier WITHDRAW or DROP that failed" {
@@ -120,9 +117,7 @@ test "nothing is taken back on a bad disk, and it can be once that's mended" {
 }
 
 test "a second server can't use the same folder" {
-  with_server(() => {
-    expect run_command("--listen 127.0.0.1:8091 --data data").exit_code == 3
-  })
+  with_server(() => { expect run_command(command_line(port: 8091)).exit_code == 3 })
 }
 
 const copy_of_nova = Sample { ..nova, name: "copy" }

@@ -3,7 +3,7 @@ import file_details
 import io
 import tasks
 import server/scenarios { main_host, send_sigterm, set_disk_fault, start, start_command, wait }
-import ./client { Sample, acme, sign_in, with_machine }
+import ./client { Sample, acme, arguments, command_line, sign_in, with_machine }
 
 with scenarios
 
@@ -14,7 +14,7 @@ const x = Sample { name: "x", contents: "a", piece_size: 1 }
 type Swap = rename | link
 
 fn start_on(folder: Str, flags: [Text] = []) {
-  start(["--listen", "127.0.0.1:8090", "--data", folder] + flags)
+  start(arguments(folder, flags))
   for who in ["ann", "bo"] { expect sign_in(who) == "WELCOME" }
 }
 
@@ -158,7 +158,7 @@ test "and whichever flush of a start it comes in, even if that folder is empty" 
 
     before = files_in("other")
     set_disk_fault(:slow(flush_time), optional: true)
-    server = start_command("--listen 127.0.0.1:8090 --data data")
+    server = start_command(command_line())
     (_, other) = swap_during_flush(flush, how)
     if server.wait_for_exit(1s) is some(code) {
       expect code == 1

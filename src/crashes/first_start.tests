@@ -1,7 +1,9 @@
 // Stops the server at every write of a start that makes the pack, and of the first filing after it.
 import io
 import server/scenarios { kill, main_host, start_command }
-import ../client { acme, leave_link_for_pack, restart, sign_in, take_pack_away, with_machine }
+import ../client {
+  acme, command_line, leave_link_for_pack, restart, sign_in, take_pack_away, with_machine,
+}
 import ../faults { Ending, reboot, stop_after }
 import ./sweeps { Heard, resume }
 
@@ -23,7 +25,7 @@ fn prepare(folder: Packless) {
 
 // Starts the server, tries to file one bundle, and kills it.
 fn first_filing() -> Heard {
-  server = start_command("--listen 127.0.0.1:8090 --data data")
+  server = start_command(command_line())
   var heard = Heard { puts: [], finish: "" }
   if server.wait_for_exit(1s) is not none { return heard }
   expect sign_in("ann") == "WELCOME"

@@ -1,7 +1,6 @@
 // What the crash tests share. Each of them is a sweep, which stops the server at every write in
 // turn, and checks that it has kept its word.
-import server/scenarios { start_command }
-import ../client { Sample }
+import ../client { Sample, start_and_kill }
 import ../faults { stop_after }
 
 // Compaction runs as often as it can, so that it meets the faults too.
@@ -56,10 +55,5 @@ pub const changes_in_recovery = 24
 // Starts the server with the power about to fail, and reboots. Returns whether it got as far as
 // listening.
 pub fn crash_during_recovery(changes: Int, seed: Int) -> Bool {
-  stop_after(changes, :power_cut, seed, () => {
-    server = start_command("--listen 127.0.0.1:8090 --data data")
-    if server.wait_for_exit(1s) is none { server.signal(:kill) }
-    _ = server.wait_for_exit(1s)
-    server.stdout().contains("listening")
-  })
+  stop_after(changes, :power_cut, seed, start_and_kill).contains("listening")
 }
