@@ -2,8 +2,9 @@
 import io
 import server/scenarios { kill, main_host, power_loss, read_file_bytes }
 import ./bundle { block_size }
-import ./client { Sample, acme, fix, pack_file, restart, sign_in, with_server }
+import ./client { Sample, acme, pack_file, restart, sign_in, with_server }
 import ./faults { Faults, has_faults_to_come, with_faults }
+import ./steps { Step, draft, prepare_steps }
 
 with scenarios
 
@@ -14,9 +15,7 @@ fn with_room_taken_back(flags: [Text] = [], scene: fn()) {
   with_server(flags: flags, () => {
     expect sign_in("bo") == "WELCOME"
     ready.upload("bo")
-    expect acme.begin("ann") == "MISSING 2 0-1"
-    expect acme.put_bytes("ann", 0, "incone") == "SAFE 0"
-    expect acme.withdraw_bytes("ann", 0, "incone") == "MISSING 2 0-1"
+    prepare_steps()
     scene()
   })
 }
@@ -25,7 +24,7 @@ fn with_room_taken_back(flags: [Text] = [], scene: fn()) {
 // truncation, which fails too.
 fn fail_flush_and_truncation() {
   with_faults(:changes([1, 1]), () => {
-    expect acme.put("ann", 0) == "ERR disk"
+    expect draft.put("ann", 0) == "ERR disk"
     expect not has_faults_to_come()
   })
 }
@@ -33,19 +32,19 @@ fn fail_flush_and_truncation() {
 test "everyone carries on after a flush and a truncation fail, in room that was taken back" {
   with_room_taken_back(() => {
     fail_flush_and_truncation()
-    expect acme.put("ann", 0) == "SAFE 0"
-    expect ready.finish("bo") == "RECEIPT 1"
+    expect draft.put("ann", 0) == "SAFE 0"
+    expect ready.finish("bo") == "RECEIPT 2"
 
     kill()
     restart()
-    expect acme.status("ann") == "MISSING 1 1"
+    expect draft.status("ann") == "MISSING 1 1"
     expect sign_in("bo") == "WELCOME"
-    expect ready.fetch("bo") == (ready.contents, "RECEIPT 1")
+    expect ready.fetch("bo") == (ready.contents, "RECEIPT 2")
   })
 }
 
 // Each request is sent while the disk fails, for as often as it's refused, and has to work at the
-// first try after that. Both sorts of room are used, and every kind of write is made.
+// first try after that.
 data Trouble { step: Step, pattern: Pattern }
 type Troubles = List<Trouble> where it.size <= 12
 
@@ -53,29 +52,6 @@ type Troubles = List<Trouble> where it.size <= 12
 type Pattern = changes([ShortGap; 4]) | calls([LongGap; 4])
 type ShortGap = Int where 0 <= it <= 3
 type LongGap = Int where 0 <= it <= 15
-
-table Step | reply: Str {
-  reuse    | "SAFE 0"
-  append   | "SAFE 1"
-  withdraw | "MISSING 1 1"
-  resend   | "SAFE 1"
-  finish   | "RECEIPT 1"
-  begin    | "MISSING 2 0-1"
-  fill     | "MISSING 0"
-  drop     | "DROPPED"
-}
-
-fn Step.run(self) -> Text {
-  match self {
-    :reuse => acme.put("ann", 0)
-    :append | :resend => acme.put("ann", 1)
-    :withdraw => acme.withdraw("ann", 1)
-    :finish => acme.finish("ann")
-    :begin => fix.begin("ann")
-    :fill => fix.fill("ann", acme)
-    :drop => fix.drop("ann")
-  }
-}
 
 fn Trouble.strike(self) {
   planned: Faults = match @pattern {
@@ -101,12 +77,12 @@ fn expect_to_carry_on(troubles: [Trouble]) {
     }
 
     expect sign_in("bo") == "WELCOME"  // He may have been silent for too long.
-    expect ready.finish("bo") == "RECEIPT 2"
+    expect ready.finish("bo") == "RECEIPT 3"
     power_loss()
     restart()
     expect sign_in("bo") == "WELCOME"
-    expect acme.fetch("ann") == (acme.contents, "RECEIPT 1")
-    expect ready.fetch("bo") == (ready.contents, "RECEIPT 2")
+    expect draft.fetch("ann") == (draft.contents, "RECEIPT 2")
+    expect ready.fetch("bo") == (ready.contents, "RECEIPT 3")
   })
 }
 
@@ -123,7 +99,7 @@ test "it does so after a failed flush and any two failed calls" {
   with_room_taken_back(() => {
     fail_flush_and_truncation()
     Trouble { step: :reuse, pattern: :calls([each(0..16), each(0..16), 15, 15]) }.strike()
-    expect [acme.put("ann", 0), ready.finish("bo")] == ["SAFE 0", "RECEIPT 1"]
+    expect [draft.put("ann", 0), ready.finish("bo")] == ["SAFE 0", "RECEIPT 2"]
   })
 }
 
@@ -135,13 +111,13 @@ test "a pack that something else has replaced, cut or added to is refused, and l
     meddling = each(Meddling.all)
     main_host().run_function(() => match meddling {
       :replace => io.save(pack_file, io.read(pack_file))
-      :cut => io.open_to_write(pack_file).resize(2 * block_size)
+      :cut => io.open_to_write(pack_file).resize(5 * block_size)  // This cuts off the free room.
       :add => io.open_to_write(pack_file).add(List.filled(block_size, u8('x')))
     })
 
     before = read_file_bytes(pack_file)
     for _ in 0..3 {
-      expect [acme.put("ann", 0), ready.finish("bo")] == ["ERR disk", "ERR disk"]
+      expect [draft.put("ann", 0), ready.finish("bo")] == ["ERR disk", "ERR disk"]
     }
 
     expect read_file_bytes(pack_file) == before

@@ -4,6 +4,7 @@ import io
 import tasks
 import server/scenarios { main_host, send_sigterm, set_disk_fault, start, start_command, wait }
 import ./client { Sample, acme, arguments, command_line, sign_in, with_machine }
+import ./steps { Step, draft, expect_to_work, prepare_steps }
 
 with scenarios
 
@@ -41,7 +42,7 @@ fn swap_folders(how: Swap) -> (Text, Text) {
 }
 
 // Bo has a filing in `other`. The scene begins with the server running on `data`, where Ann has
-// filed `acme` and sent all of `ready`.
+// sent all of `ready`, and prepared for the steps.
 fn with_two_folders(how: Swap, flags: [Text], scene: fn()) {
   with_machine(autostart: false, () => {
     start_on("other")
@@ -56,19 +57,20 @@ fn with_two_folders(how: Swap, flags: [Text], scene: fn()) {
     }
 
     start_on("data", flags)
-    acme.upload("ann")
-    expect acme.finish("ann") == "RECEIPT 1"
     ready.upload("ann")
+    prepare_steps()
     scene()
   })
 }
 
-fn expect_nothing_lost(first_folder: Str) {
+// Ann then goes on with the steps that she hasn't got past.
+fn expect_nothing_lost(first_folder: Str, steps_left: [Step]) {
   start_on("data")
   expect bos.fetch("bo") == (bos.contents, "RECEIPT 1")
   start_on(first_folder)
   expect acme.fetch("ann") == (acme.contents, "RECEIPT 1")
-  expect ready.finish("ann") == "RECEIPT 2"
+  expect_to_work(steps_left)
+  expect ready.finish("ann") == "RECEIPT 3"
 }
 
 test "a folder that's put in the data folder's place is left as it is" {
@@ -86,32 +88,8 @@ test "a folder that's put in the data folder's place is left as it is" {
 
     send_sigterm()
     expect files_in(other) == before
-    expect_nothing_lost(first)
+    expect_nothing_lost(first, Step.all)
   })
-}
-
-const fix = Sample { ..acme, name: "fix" }
-
-// Each of these makes a write. `reuse` gets the room that `withdraw` leaves.
-table Request | reply: Str {
-  begin       | "MISSING 2 0-1"
-  put         | "SAFE 0"
-  fill        | "MISSING 0"
-  finish      | "RECEIPT 2"
-  withdraw    | "MISSING 1 0"
-  reuse       | "SAFE 0"
-  drop        | "DROPPED"
-}
-
-fn Request.run(self) -> Text {
-  match self {
-    :begin => fix.begin("ann")
-    :put | :reuse => fix.put("ann", 0)
-    :fill => fix.fill("ann", acme)
-    :finish => ready.finish("ann")
-    :withdraw => fix.withdraw("ann", 0)
-    :drop => fix.drop("ann")
-  }
 }
 
 const flush_time = 200ms
@@ -125,20 +103,20 @@ fn swap_during_flush(number: Int, how: Swap) -> (Text, Text) {
 }
 
 test "the other folder is left as it is, whichever flush of whichever request the swap comes in" {
-  (how, request, flush) = (each(Swap.all), each(Request.all), each(0..8))
+  (how, step, flush) = (each(Swap.all), each(Step.all), each(0..8))
   with_two_folders(how, ["--compact-bytes", "1"], () => {
-    for earlier in Request.all[..Int(request)] { expect earlier.run() == earlier.reply }
+    expect_to_work(Step.all[..Int(step)])
     before = files_in("other")
-    ((first, other), reply) = tasks.all(() => swap_during_flush(flush, how), () => request.run())
-    expect reply == "ERR disk" or (flush > 0 and reply == request.reply)
+    ((first, other), reply) = tasks.all(() => swap_during_flush(flush, how), () => step.run())
+    expect reply == "ERR disk" or (flush > 0 and reply == step.reply)
     for _ in 0..3 {
-      if reply == "ERR disk" { expect request.run() == "ERR disk" }
+      if reply == "ERR disk" { expect step.run() == "ERR disk" }
       expect x.begin("ann") == "ERR disk"
     }
 
     send_sigterm()
     expect files_in(other) == before
-    expect_nothing_lost(first)
+    expect_nothing_lost(first, Step.all[Int(step)..])
   })
 }
 
@@ -183,7 +161,7 @@ test "the server carries on once its own folder is back" {
       io.rename("old", "data")
     })
 
-    for request in Request.all { expect request.run() == request.reply }
+    expect_to_work(Step.all)
   })
 }
 
@@ -199,7 +177,10 @@ test "either file may be a link within the folder, which is refused once it lead
     })
 
     start_on("data", ["--compact-bytes", "1"])
-    for request in Request.all { expect request.run() == request.reply }
+    expect_to_work(Step.all)
+
+    // The next piece then goes in this one's room, and otherwise at the end.
+    if each(false, true) { expect ready.withdraw("ann", 0) == "MISSING 1 0" }
     main_host().run_function(() => {
       expect io.stat_no_follow("data/journal")?.kind == :link
       io.copy_file("data/p", "data/copy")
@@ -210,6 +191,6 @@ test "either file may be a link within the folder, which is refused once it lead
     expect x.begin("ann") == "MISSING 1 0"
     for _ in 0..2 { expect x.put("ann", 0) == "ERR disk" }
     start_on("data")
-    expect ready.fetch("ann") == (ready.contents, "RECEIPT 2")
+    expect draft.fetch("ann") == (draft.contents, "RECEIPT 2")
   })
 }
