@@ -5,7 +5,7 @@ PROGRAM and PORT have to be set. With the argument "largest", the bundle has 16 
 """
 import sys
 
-from filing_day import MAX_PIECE_SIZE, MAX_PIECES, Bundle, Client, pack_size, server_until_killed, timed
+from harness import MAX_PIECE_SIZE, MAX_PIECES, Bundle, Client, pack_size, running_server, timed
 
 CHANGED = 100
 
@@ -30,13 +30,13 @@ def fill_in(correction):
 
 original = Bundle("acme", MAX_PIECES, MAX_PIECE_SIZE if sys.argv[1:] == ["largest"] else 4096)
 correction = Correction("fix", original)
-with server_until_killed():
+with running_server():
     original.send(original.begin())
     assert timed("finish", lambda: Client().ask("FINISH acme")) == "RECEIPT 1"
     fill_in(correction)
 
 # Of all that's dropped, only the changed piece leaves room, so the other bundle harms nothing.
-with server_until_killed():
+with running_server():
     assert correction.begin() == []
     assert correction.drop(Client()) == "DROPPED"
     other, size = Bundle("other", 8, original.piece_size), pack_size()

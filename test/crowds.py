@@ -3,7 +3,6 @@
 
 PROGRAM and PORT have to be set.
 """
-import hashlib
 import itertools
 import os
 import shutil
@@ -11,24 +10,19 @@ import time
 from concurrent.futures import ThreadPoolExecutor
 from contextlib import contextmanager
 
-from filing_day import MAX_PIECE_SIZE, MAX_PIECES, Bundle, Client, TurnedAway, start_server
+from harness import MAX_PIECE_SIZE, MAX_PIECES, Bundle, Client, TurnedAway, running_server
 
 TRY_LATER = {"ERR busy", "ERR full"}
 
 
-@contextmanager
 def small_server():
     """Each part starts the server again, so that no earlier connection still has a place."""
-    server = start_server("--flush-after", "1ms", STET_MEMORY="32M")
-    try:
-        yield
-    finally:
-        server.kill()
-        server.wait()
+    return running_server("--flush-after", "1ms", STET_MEMORY="32M")
 
 
 @contextmanager
-def flushes_failing():
+def data_folder_moved_away():
+    """Meanwhile, every request that needs a write gets ERR disk."""
     os.rename("data", "away")
     yield
     os.rename("away", "data")
@@ -86,9 +80,8 @@ def expect_answered(work, answer):
 def nobody_is_cut_off(bundle, receipt):
     with small_server():
         bundle.begin()
-    piece = bundle.piece(0)
-    put = f"PUT {bundle.name} 0 {len(piece)} {hashlib.sha256(piece).hexdigest()}"
-    expect_answered(lambda client: client.ask(put, piece), "SAFE 0")
+    put = bundle.put_request(0)
+    expect_answered(lambda client: client.ask(*put), "SAFE 0")
 
     with small_server():
         bundle.send(bundle.begin(), callers=32)
@@ -143,7 +136,7 @@ def full_books_can_be_given_up(bundle):
         assert bundle.show(client) == bundle.listing() + ["MISSING 0"]
 
         # A DROP that has failed leaves its pieces in doubt, so one that's sent again is saved again.
-        with flushes_failing():
+        with data_folder_moved_away():
             assert bundle.drop(client) == "ERR disk"
         bundle.put(client, 7)
 
@@ -155,7 +148,6 @@ def full_books_can_be_given_up(bundle):
 def fills_stop_when_the_books_are_full(bundle, callers):
     """One line adds a whole bundle's pieces to the books. These would take more than all the memory."""
     names = [f"copy-{number}" for number in range(500_000 // bundle.count)]
-    plan = f"{bundle.count * bundle.piece_size} {bundle.piece_size} {bundle.digest}"
 
     def ask_of_each(request, names):
         def ask_share(caller):
@@ -172,7 +164,7 @@ def fills_stop_when_the_books_are_full(bundle, callers):
     with small_server():
         bundle.send(bundle.begin(), callers=24)
         assert Client().ask(f"FINISH {bundle.name}") == "RECEIPT 1"
-        ask_of_each("BEGIN {} " + plan, names)
+        ask_of_each("BEGIN {} " + bundle.plan(), names)
 
     with small_server():
         replies = ask_of_each("FILL {} " + bundle.name, names)

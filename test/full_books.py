@@ -3,30 +3,28 @@
 
 PROGRAM and PORT have to be set. The argument is the memory limit in MB, which is 24 without it.
 """
-import hashlib
 import itertools
 import sys
 import time
 from concurrent.futures import ThreadPoolExecutor
 
-from filing_day import MAX_PIECE_SIZE, Bundle, Client, start_server, timed
+from harness import MAX_PIECE_SIZE, Bundle, Client, SmallBundle, running_server, timed
 
 MEMORY = int(sys.argv[1]) if sys.argv[1:] else 24
 CALLERS = 40
-DIGEST = hashlib.sha256(b"a").hexdigest()
 
 
 def send_until_full(caller):
     client, names = Client(), []
     for number in itertools.count():
-        name = f"{caller}-{number}"
-        reply = client.ask(f"BEGIN {name} 1 1 {DIGEST}")
+        bundle = SmallBundle(f"{caller}-{number}", [b"a"])
+        reply = client.ask(bundle.begin_line())
         if reply == "MISSING 1 0":
-            reply = client.ask(f"PUT {name} 0 1 {DIGEST}", b"a")
+            reply = client.ask(*bundle.put_request(0))
         if reply != "SAFE 0":
             assert reply == "ERR full"
             return names
-        names.append(name)
+        names.append(bundle.name)
 
 
 def finish_all(names):
@@ -42,8 +40,7 @@ def promptly(work):
 
 
 old, ready, begun = (Bundle(name, 4, MAX_PIECE_SIZE, who="bo") for name in ["old", "ready", "begun"])
-server = start_server("--flush-after", "0s", STET_MEMORY=f"{MEMORY}M")
-try:
+with running_server("--flush-after", "0s", STET_MEMORY=f"{MEMORY}M"):
     for bundle in [old, ready]:
         bundle.send(bundle.begin(), callers=1)
     begun.begin()
@@ -59,7 +56,4 @@ try:
 
     promptly(lambda: timed("fetch", lambda: old.expect_fetched("RECEIPT 1")))
     assert promptly(lambda: timed("finish", lambda: Client("bo").ask("FINISH ready"))) == f"RECEIPT {count + 2}"
-    put = f"PUT begun 0 {MAX_PIECE_SIZE} {begun.piece_digest(0)}"
-    assert promptly(lambda: timed("put", lambda: Client("bo").ask(put, begun.piece(0)))) in ["SAFE 0", "ERR full"]
-finally:
-    server.kill()
+    assert promptly(lambda: timed("put", lambda: Client("bo").ask(*begun.put_request(0)))) in ["SAFE 0", "ERR full"]

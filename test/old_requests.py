@@ -3,46 +3,31 @@
 
 PROGRAM and PORT have to be set.
 """
-import hashlib
 import shutil
 import socket
 import time
 from contextlib import contextmanager
 
-from filing_day import MAX_PIECE_SIZE, Bundle, Client, server_until_killed
+from harness import MAX_PIECE_SIZE, Bundle, Client, SmallBundle, request, running_server
 
 PIECES = [b"income", b"-12"]
+ACME, X = SmallBundle("acme", PIECES), SmallBundle("x", PIECES)
 BIG = Bundle("big", 256, MAX_PIECE_SIZE)
+DROP, WITHDRAW = X.drop_line(), X.withdraw_line(0)
 
 
-def digest(data):
-    return hashlib.sha256(data).hexdigest()
-
-
-def begin(name):
-    return f"BEGIN {name} 9 6 {digest(b'income-12')}"
-
-
-def put(name, number, piece):
-    return f"PUT {name} {number} {len(piece)} {digest(piece)}"
-
-
-def send_pieces(client, name, numbers=(0, 1)):
-    for number in numbers:
-        assert client.ask(put(name, number, PIECES[number]), PIECES[number]) == f"SAFE {number}"
-
-
-DROP = f"DROP x {digest(b'income-12')}"
-WITHDRAW = f"WITHDRAW x 0 {digest(b'income')}"
+def send_pieces(client, bundle):
+    for number in range(bundle.count):
+        bundle.put(client, number)
 
 
 @contextmanager
 def big_sent_and_x_begun():
     shutil.rmtree("data", ignore_errors=True)
-    with server_until_killed():
+    with running_server():
         BIG.send(BIG.begin(), callers=8)
         client = Client()
-        assert client.ask(begin("x")) == "MISSING 2 0-1"
+        assert client.ask(X.begin_line()) == "MISSING 2 0-1"
         yield client
 
 
@@ -54,33 +39,33 @@ def send_behind_finish(client, line):
 def a_closed_connection_takes_back_nothing_later(line, reply):
     with big_sent_and_x_begun() as first:
         if line == WITHDRAW:
-            send_pieces(first, "x", [0])
+            X.put(first, 0)
         send_behind_finish(first, line)
         first.input.close()
         first.socket.close()
 
         second = Client()
         assert second.ask(line) == reply
-        assert second.ask(begin("x")) == "MISSING 2 0-1"
-        send_pieces(second, "x")
+        assert second.ask(X.begin_line()) == "MISSING 2 0-1"
+        send_pieces(second, X)
         while second.ask("STATUS big") != "RECEIPT 1":
             time.sleep(0.05)
         time.sleep(1)
         assert second.ask("STATUS x") == "MISSING 0"
 
-    with server_until_killed():
+    with running_server():
         assert Client().ask("STATUS x") == "MISSING 0"
 
 
 def an_open_connection_is_told_and_can_repeat_it():
     with big_sent_and_x_begun() as first:
-        first.ask(begin("acme"))
-        send_pieces(first, "acme")
+        first.ask(ACME.begin_line())
+        send_pieces(first, ACME)
         assert first.ask("FINISH acme") == "RECEIPT 1"
         send_behind_finish(first, DROP)
 
         second = Client()
-        replies = [second.ask(line) for line in [DROP, begin("x"), "FILL x acme"]]
+        replies = [second.ask(line) for line in [DROP, X.begin_line(), "FILL x acme"]]
         assert replies == ["DROPPED", "MISSING 2 0-1", "MISSING 0"]
 
         # On a busy machine, the FINISH may be over too soon, and then the DROP comes first.
@@ -94,15 +79,16 @@ def an_open_connection_is_told_and_can_repeat_it():
 
 def a_connection_takes_back_its_own():
     shutil.rmtree("data")
-    with server_until_killed():
+    with running_server():
         client = Client()
-        lines = [
-            begin("y"),
-            put("y", 0, b"incone"),
-            f"inconeWITHDRAW y 0 {digest(b'incone')}",
-            f"DROP y {digest(b'income-12')}\n",
+        right, wrong = SmallBundle("y", PIECES), SmallBundle("y", [b"incone", b"-12"])
+        requests = [
+            request(right.begin_line()),
+            request(*wrong.put_request(0)),
+            request(wrong.withdraw_line(0)),
+            request(right.drop_line()),
         ]
-        client.socket.sendall("\n".join(lines).encode())
+        client.socket.sendall(b"".join(requests))
         client.socket.shutdown(socket.SHUT_WR)
         assert client.input.read() == b"MISSING 2 0-1\nSAFE 0\nMISSING 2 0-1\nDROPPED\n"
 

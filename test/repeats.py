@@ -7,7 +7,7 @@ import os
 import sys
 from concurrent.futures import ThreadPoolExecutor
 
-from filing_day import MAX_PIECE_SIZE, Bundle, Client, start_server
+from harness import MAX_PIECE_SIZE, Bundle, Client, running_server
 
 PIECES, CALLERS = 32, 16
 
@@ -39,8 +39,7 @@ if not os.path.exists("/proc/self/io"):
         reason.write("this system doesn't count the bytes that a process reads")
     sys.exit(0)
 
-server = start_server()
-try:
+with running_server() as server:
     answers = {"whole": "RECEIPT 1", "spoiled": f"MISSING 1 {PIECES - 1}", "wrong": "ERR mismatch"}
     for name, answer in answers.items():
         bundle = Bundle(name, PIECES, MAX_PIECE_SIZE)
@@ -53,5 +52,3 @@ try:
 
     Bundle("again", PIECES, MAX_PIECE_SIZE).begin()
     expect_one_reading(server, "FILL again whole", "MISSING 0")
-finally:
-    server.kill()

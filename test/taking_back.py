@@ -9,7 +9,7 @@ import sys
 import threading
 from concurrent.futures import ThreadPoolExecutor
 
-from filing_day import CALLERS, MAX_PIECE_SIZE, MAX_PIECES, Bundle, Client, pack_size, server_until_killed, timed
+from harness import CALLERS, MAX_PIECE_SIZE, MAX_PIECES, Bundle, Client, pack_size, request, running_server, timed
 
 MIB = 1 << 20
 
@@ -21,7 +21,7 @@ def send(bundle, callers=8):
 def turns_share_the_same_room():
     bundles = [Bundle("hers", 16, MIB), Bundle("his", 256, 64 << 10, who="bo")]
     for first_turn in range(0, 40, 5):
-        with server_until_killed():
+        with running_server():
             for turn in range(first_turn, first_turn + 5):
                 bundle = bundles[turn % 2]
                 send(bundle)
@@ -32,11 +32,11 @@ def turns_share_the_same_room():
 def the_room_goes_with_the_pack():
     os.remove("data/pieces")
     bundle = Bundle("larger", 512, 64 << 10, who="bo")
-    with server_until_killed():
+    with running_server():
         send(bundle)
         assert Client("bo").ask("FINISH larger") == "RECEIPT 1"
         bundle.expect_fetched("RECEIPT 1")
-    with server_until_killed():
+    with running_server():
         bundle.expect_fetched("RECEIPT 1")
 
 
@@ -52,16 +52,16 @@ def finishes_race_drops():
 
     def race(bundle, clients, is_drop_first):
         send(bundle, callers=2)
-        requests = list(zip(clients, [f"FINISH {bundle.name}\n", f"DROP {bundle.name} {bundle.digest}\n"]))
+        requests = list(zip(clients, [f"FINISH {bundle.name}", bundle.drop_line()]))
         for client, line in reversed(requests) if is_drop_first else requests:
-            client.socket.sendall(line.encode())
+            client.socket.sendall(request(line))
         finished, dropped = (client.read_line() for client in clients)
         if (finished, dropped) != ("ERR unknown", "DROPPED"):
             assert dropped == "ERR filed"
             filings[bundle] = finished
 
     shutil.rmtree("data")
-    with server_until_killed(), ThreadPoolExecutor(1) as pool:
+    with running_server(), ThreadPoolExecutor(1) as pool:
         bo, clients = pool.submit(keep_filing), [Client(), Client()]
         try:
             for number in range(200):
@@ -71,7 +71,7 @@ def finishes_race_drops():
         bo.result()
 
     assert set(filings.values()) == {f"RECEIPT {number + 1}" for number in range(len(filings))}
-    with server_until_killed():
+    with running_server():
         for bundle, receipt in filings.items():
             bundle.expect_fetched(receipt)
 
@@ -85,14 +85,14 @@ def the_most_pieces_can_be_taken_back(piece_size):
         return [int(bundle.withdraw(client, number).split(" ", 2)[1]) for number in numbers[caller::CALLERS]]
 
     listing = bundle.listing()
-    with server_until_killed(), ThreadPoolExecutor(CALLERS) as pool:
+    with running_server(), ThreadPoolExecutor(CALLERS) as pool:
         timed("sending", lambda: send(bundle, CALLERS))
         size = pack_size()
         assert timed("show", lambda: bundle.show(Client())) == listing + ["MISSING 0"]
         counts = timed("withdrawals", lambda: sum(pool.map(withdraw_share, range(CALLERS)), []))
         assert sorted(counts) == list(range(1, len(numbers) + 1)), "they didn't take turns"
 
-    with server_until_killed():
+    with running_server():
         assert bundle.begin() == numbers
         timed("sending them again", lambda: send(bundle, CALLERS))
         assert timed("drop", lambda: bundle.drop(Client())) == "DROPPED"
