@@ -9,6 +9,7 @@ import server/config
 import ./data_folder { DataFile, DataFolder }
 import ./journal_file { Damaged }
 import ./ledger { Books, Change }
+import ./pack { Presence }
 import ./protocol { Reply }
 
 // A journal file whose contents are all flushed, and which rebuilds exactly the books.
@@ -21,30 +22,29 @@ pub unique type Journal { folder: read DataFolder, compact_bytes: Int, file: Goo
 // may have a torn end, or records that read back but were never flushed.
 //
 // It fails, and leaves the folder as it was, if the books need a pack and there's none.
-pub fn Journal.open(
-  folder: DataFolder,
-  compact_bytes: Int,
-  must_exist: Bool,
-  has_pack: Bool,
-) -> Journal {
+pub fn Journal.open(folder: DataFolder, compact_bytes: Int, pack_found: Presence) -> Journal {
   // A journal that's there is replayed before it's replaced, and one that should be there isn't
   // made.
   claim before rewrite(_) {
-    replay returned _ or (io.Folder.exists returned false and not must_exist)
+    replay returned _ or (io.Folder.exists returned false and pack_found is :absent)
   }
 
   // Without a pack, it writes nothing unless the books need none, once they've been replayed.
-  claim before rewrite(_) { has_pack or last Books.needs_pack returned false }
+  claim before rewrite(_) {
+    pack_found is :present or last Books.needs_pack returned false
+  }
+
   claim before Books.apply_all(_) { Books.needs_pack never called }
   claim never uses files except [files.read, rewrite]
 
   if folder.handle.exists(DataFile.journal.name) {
     replay(folder)
-  } else if must_exist {
+  } else if pack_found is not :absent {
+    // The journal is made first, so a pack without one means that the receipts have been lost.
     fail config.exit_error(4, "there are pieces, but the journal is missing")
   }
 
-  if not has_pack and Books.needs_pack() {
+  if pack_found is not :present and Books.needs_pack() {
     fail config.exit_error(4, "there are safe pieces or filings, but the pieces file is missing")
   }
 

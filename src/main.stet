@@ -40,13 +40,15 @@ claim before serve(_, _, _) {
 // An empty pack never stands in for one that holds a safe piece or a filing. Unless its file is
 // there, it's only opened if the replayed books list nothing in it.
 claim before Pack.open(_) {
-  last Pack.has_file returned true or Ledger.needs_pack returned false
+  last Pack.look_for returned :present or Ledger.needs_pack returned false
 }
 
 claim never uses Books.needs_pack except [Journal.open]
 
 // The journal is told whether the file is there, and no other step of a start could make it.
-claim before Journal.open(_, _, _, has_pack) { last Pack.has_file returned has_pack }
+claim before Journal.open(_, _, pack_found) {
+  last Pack.look_for returned found and found == pack_found
+}
 
 claim never uses files except [
   files.read,
@@ -113,15 +115,9 @@ pub fn main() {
       TakeBackLine = take_back_line.Waiting.new(),
       Writes = mailbox.new() {
     // A pack that's there is opened at once, so that no empty one is made if it goes meanwhile.
-    saved_pack = if Pack.has_file(folder) { Pack.open(folder) } else { none }
-
-    // The journal is made first, so a pack without one means that the receipts have been lost.
-    var journal = Journal.open(
-      folder,
-      options.compact_bytes,
-      must_exist: Pack.exists(folder),
-      has_pack: saved_pack is not none,
-    )
+    pack_found = Pack.look_for(folder)
+    saved_pack = if pack_found is :present { Pack.open(folder) } else { none }
+    var journal = Journal.open(folder, options.compact_bytes, pack_found)
     var pack = saved_pack else Pack.open(folder)
     reader = Reader.open(folder)
     recovery.check_pieces(edit journal, reader)

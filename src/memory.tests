@@ -21,7 +21,7 @@ test "a start doesn't need memory for a journal of pieces that were sent one at 
   folder = DataFolder.open(".")
   id = UploadId { accountant: "ann", name: "acme" }
   with Books = Ledger.new() {
-    var journal = Journal.open(folder, compact_bytes, must_exist: false, has_pack: false)
+    var journal = Journal.open(folder, compact_bytes, pack_found: :absent)
     journal.record([:begun(id, Plan { size: 501, piece_size: 1, digest: [0; 32] })])
     for number in 0..500 {
       journal.record([:stored(id, number, Extent { at: 0, size: 1, digest: [0; 32] })])
@@ -30,7 +30,7 @@ test "a start doesn't need memory for a journal of pieces that were sent one at 
 
   with Books = Ledger.new() {
     tasks.isolated(limits: little_memory, () => {
-      _ = Journal.open(folder, compact_bytes, must_exist: true, has_pack: true)
+      _ = Journal.open(folder, compact_bytes, pack_found: :present)
     })
 
     expect Books.missing(id) == [500]
@@ -62,7 +62,7 @@ fn changes_of(upload: Int, progress: Progress, piece: Extent) -> List<Change> {
 
 fn save_many_uploads(folder: DataFolder, progress: Progress, uploads_per_batch: Size) {
   with Books = Ledger.new() {
-    var journal = Journal.open(folder, compact_bytes, must_exist: false, has_pack: false)
+    var journal = Journal.open(folder, compact_bytes, pack_found: :absent)
     var pack = Pack.open(folder)
     piece = pack.add(Blob(['x']))
     pack.flush()
@@ -87,7 +87,7 @@ test "a start needs little memory besides the books, whatever has been saved" {
   for _ in 0..2 {
     with Books = Ledger.new() {
       tasks.isolated(limits: little_memory, () => {
-        var journal = Journal.open(folder, compact_bytes, must_exist: true, has_pack: true)
+        var journal = Journal.open(folder, compact_bytes, pack_found: :present)
         recovery.check_pieces(edit journal, Reader.open(folder))
       })
 

@@ -1,7 +1,7 @@
 // What a start does when the pieces file isn't in the data folder.
 import server/scenarios {
-  main_host, read_file_bytes, run_command, send_sigterm, set_disk_fault, start_command, wait,
-  write_bytes, write_file,
+  main_host, read_file_bytes, remove_file, run_command, send_sigterm, set_disk_fault, start_command,
+  wait, write_bytes, write_file,
 }
 import ./client {
   Sample, acme, command_line, expect_refusal_without_pack, leave_link_for_pack, linked_file,
@@ -67,6 +67,15 @@ test "a link that leads nowhere is no pack" {
     expect read_file_bytes(linked_file) is none
     write_file(linked_file, pack)
     expect_nothing_lost()
+  })
+}
+
+test "a link that leads nowhere still shows that there should be a journal" {
+  with_used_folder(() => {
+    _ = leave_link_for_pack()
+    remove_file("data/journal")
+    outcome = run_command(command_line())
+    expect outcome.exit_code == 4 and outcome.stderr.contains("the journal is missing")
   })
 }
 

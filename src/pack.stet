@@ -29,15 +29,18 @@ pub unique type Pack {
 // The part of the file that won't be cut off.
 spec fn Pack.kept_size(self) -> Size { @good_size else @file.size }
 
-pub fn Pack.exists(folder: DataFolder) -> Bool { folder.handle.exists(DataFile.pieces.name) }
+// What a start finds in the pack's place. A broken link, which leads nowhere, is no pack, but it
+// shows that the folder isn't new.
+pub type Presence = present | broken_link | absent
 
-// Unlike `exists`, this is false for a link that leads nowhere.
-pub fn Pack.has_file(folder: DataFolder) -> Bool {
+pub fn Pack.look_for(folder: DataFolder) -> Presence {
   claim if succeeds {
-    last io.stat(folder.path_of(:pieces)) returned found and result == (found is not none)
+    last io.stat(folder.path_of(:pieces)) returned found
+      and (result is :present) == (found is not none)
   }
 
-  io.stat(folder.path_of(:pieces)) is not none
+  if io.stat(folder.path_of(:pieces)) is not none { return :present }
+  if folder.handle.exists(DataFile.pieces.name) { :broken_link } else { :absent }
 }
 
 // Makes an empty file if there's none.
