@@ -1,3 +1,4 @@
+// Finishing an upload, and fetching the filing.
 import tasks
 import server/scenarios { power_loss, set_disk_fault }
 import ./bundle { block_size }

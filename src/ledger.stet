@@ -22,7 +22,6 @@ pub shared port Books = Ledger {
   answer_withdraw,
   answer_drop,
   plan,
-  piece,
   is_borrowed,
   pieces,
   held,
@@ -84,10 +83,12 @@ data Upload { plan: Plan, pieces: Pieces = Map(), borrowed: PieceSet = PieceSet.
 pub data Filing { receipt: Int, plan: Plan, index: Extent }
 
 // Receipts count from 1, in the order that the journal has the filings. `room` is the blocks of the
-// pack that were given up, and haven't been used again.
+// pack that were given up, and haven't been used again. `reserved` is the room that has been taken
+// out of that for the pieces of the batch that's being gathered, until `release_room` puts it back.
 //
 // Each upload is boxed, so that most of its memory comes free as soon as it goes, and their table
-// is small enough to be copied when it shrinks.
+// is small enough to be copied when it shrinks. `removals_before_shrink` is how many more uploads
+// may be filed or dropped without `remove_upload` shrinking it.
 pub type Ledger {
   uploads: Map<UploadId, Box<Upload>> = Map(),
   filings: Map<UploadId, Filing> = Map(),
@@ -398,7 +399,7 @@ fn Ledger.find_plan(self, id: UploadId) -> Plan? {
 }
 
 // Returns where a piece of an unfinished upload is, if it's held.
-pub fn Ledger.piece(self, id: UploadId, number: Size) -> Extent? {
+fn Ledger.piece(self, id: UploadId, number: Size) -> Extent? {
   claim never panics
 
   (try @uploads.get(id)).pieces.get(number)

@@ -50,7 +50,7 @@ test "the server won't start without its pack, and has lost nothing once it's ba
   })
 }
 
-test "a refusal leaves the journal as it was, and needs no room on the disk" {
+test "a start that lacks its pack leaves the journal as it was, even on a full disk" {
   with_used_folder(() => {
     journal = read_file_bytes("data/journal")
     _ = take_pack_away()

@@ -217,7 +217,7 @@ test "the server agrees with a plain model" (actions: Actions) {
   compare_all([Model { who: "ann", name: "return" }, Model { who: "bo", name: "return" }], actions)
 }
 
-test "it does so too as a filing is corrected" (actions: Actions) {
+test "the server agrees with a plain model as a filing is corrected" (actions: Actions) {
   start: List<Action> = [
     :ask(0, :send_all(:original)),
     :ask(0, :finish),

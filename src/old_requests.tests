@@ -181,7 +181,7 @@ test "a request that waits for a FILL's turn doesn't take back what that fills i
   })
 }
 
-test "nor does one that waits for a slow reader of a FETCH" {
+test "a DROP that waits behind a slow FETCH doesn't take back what's saved meanwhile" {
   large = Sample { name: "large", contents: "0123456789".repeat(30_000), piece_size: 100_000 }
   with_two_connections(() => {
     large.upload("ann")
@@ -208,7 +208,7 @@ test "a request that has waited still works if nothing that it takes back was sa
   })
 }
 
-test "one with nothing ahead of it takes back what any connection has saved" {
+test "a WITHDRAW or a DROP with nothing ahead of it takes back what any connection has saved" {
   (request, reply) = each((Request.drop, "DROPPED"), (Request.withdraw(1), "MISSING 1 1"))
   with_two_connections(() => {
     is_busy = each(false, true)

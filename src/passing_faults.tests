@@ -90,12 +90,12 @@ test "any request works once the disk is sound, whatever has failed" (troubles: 
   expect_to_carry_on(troubles)
 }
 
-test "it does so after any four failed writes that are close together" {
+test "any request works once the disk is sound, after four failed writes close together" {
   pattern = Pattern.changes([each(0..4), each(0..4), each(0..4), each(0..4)])
   expect_to_carry_on([Trouble { step: each(Step.all), pattern }])
 }
 
-test "it does so after a failed flush and any two failed calls" {
+test "a PUT and a FINISH work again after a failed flush and any two failed calls" {
   with_room_taken_back(() => {
     fail_flush_and_truncation()
     Trouble { step: :reuse, pattern: :calls([each(0..16), each(0..16), 15, 15]) }.strike()

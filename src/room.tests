@@ -21,7 +21,7 @@ fn runs_in(is_free: [Bool]) -> List<Stretch> {
   runs
 }
 
-test "it agrees with a flag for each block" (steps: List<Step>) {
+test "the list of free room agrees with a flag for each block" (steps: List<Step>) {
   var room = Room.new(), is_free = List.filled(block_count, false)
   for Step { is_added, start, end } in steps {
     if is_added { room.add(Stretch { start, end }) } else { room.remove(Stretch { start, end }) }

@@ -46,7 +46,9 @@ test "a backlog is overtaken by just what other connections saved after it began
   compare(steps, memory: 1 << 20, (answer, is_saved) => { expect answer == is_saved })
 }
 
-test "with too little memory, it's still overtaken by all of that" (steps: [Step]) {
+test "with too little memory, a backlog is still overtaken by all that others saved" (
+  steps: [Step],
+) {
   compare(steps, memory_per_stamp * each(0..4), (answer, is_saved) => {
     expect answer or not is_saved
   })

@@ -102,7 +102,7 @@ fn swap_during_flush(number: Int, how: Swap) -> (Text, Text) {
   swap_folders(how)
 }
 
-test "the other folder is left as it is, whichever flush of whichever request the swap comes in" {
+test "a folder that's swapped in during any flush of any request is left as it is" {
   (how, step, flush) = (each(Swap.all), each(Step.all), each(0..8))
   with_two_folders(how, ["--compact-bytes", "1"], () => {
     expect_to_work(Step.all[..Int(step)])
@@ -120,7 +120,7 @@ test "the other folder is left as it is, whichever flush of whichever request th
   })
 }
 
-test "and whichever flush of a start it comes in, even if that folder is empty" {
+test "a folder that's swapped in during any flush of a start is left as it is, even if empty" {
   (how, flush, is_empty) = (each(Swap.all), each(1..6), each(false, true))
   with_two_folders(how, [], () => {
     send_sigterm()

@@ -95,7 +95,7 @@ test "taking back is all or nothing, and harms nothing else, whichever write it 
   })
 }
 
-test "the same holds through a power cut at any write of the recovery" {
+test "taking back is all or nothing through a power cut at any write of the recovery" {
   set_time_limit(120s)
   (how, ending) = (each(TakeBack.all), each(Ending.power_cut, :kill))
   (first, second) = (each(0..=changes_in_take_back), each(0..=changes_in_recovery))
@@ -108,7 +108,7 @@ test "the same holds through a power cut at any write of the recovery" {
   })
 }
 
-test "the same holds through whatever faults the simulation finds" {
+test "taking back is all or nothing through whatever faults the simulation finds" {
   how = each(TakeBack.all)
   with_pieces_to_take_back(eager, () => {
     (reply, heard) = simulate(() => take_back_day(how))
