@@ -60,7 +60,7 @@ These are the ones that neither SPEC.md nor README.md gives.
   gets it, and nor does a FILL that has nothing to fill in.
 - A FINISH, FETCH, SHOW, WITHDRAW or FILL waits for memory if it has to. If none comes free, it gets
   `ERR busy`, even between two pieces, and the connection closes.
-- A connection is closed after 60 s of silence, or if one request takes over 10 minutes to arrive.
+- A connection is closed if one request takes over 10 minutes to arrive.
 - SIGTERM gives running requests about 10 s. A FINISH that's cut off can be sent again.
 
 ### The pieces file

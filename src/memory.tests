@@ -73,7 +73,7 @@ fn save_many_uploads(folder: DataFolder, progress: Progress, uploads_per_batch: 
 }
 
 // Each start ends with a compaction.
-test "a start needs little memory besides the books, whatever has been saved" {
+test "a start needs little memory besides the books, for many uploads of one piece" {
   progress = each(Progress.all)
   folder = DataFolder.open(".")
   save_many_uploads(folder, progress, uploads_per_batch: each(8, 64))
